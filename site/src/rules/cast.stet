@@ -1,0 +1,77 @@
+// The people and the music that a crew may catch, and what each of them has allowed.
+
+pub type Kind = person | music
+
+// For music, `full` means that it's approved.
+pub table Permission | covers_picture: Bool | covers_sound: Bool | is_refusal: Bool {
+  not_asked          | false                | false              | false
+  full               | true                 | true               | false
+  voice_only         | false                | true               | false
+  picture_only       | true                 | false              | false
+  declined           | false                | false              | true
+  withdrawn          | false                | false              | true
+}
+
+// A person can limit a release, but music is either approved or it isn't.
+pub fn Kind.can_have(self, permission: Permission) -> Bool {
+  self == :person or permission is not (:voice_only | :picture_only)
+}
+
+pub data Subject {
+  name: Text,
+  kind: Kind = :person,
+  description: Text = "",
+  permission: Permission = :not_asked,
+} where kind.can_have(permission)
+
+pub type SubjectId = Int
+pub type Cast = Map<SubjectId, Subject>
+
+// Something that the log follows through a shot. Music is only ever heard.
+pub type Track = seen(SubjectId) | heard(SubjectId) | star
+
+pub fn Track.subject(self) -> SubjectId? {
+  match self {
+    :seen(id) | :heard(id) => id
+    :star => none
+  }
+}
+
+// The rule in the brief's words, kept apart from the table above so that each checks the other.
+pub spec fn is_permitted(cast: Cast, track: Track) -> Bool {
+  match track {
+    :seen(id) => cast.get(id) is some(subject) and subject.permission is :full | :picture_only
+    :heard(id) => cast.get(id) is some(subject) and match subject.kind {
+      :person => subject.permission is :full | :voice_only
+      :music => subject.permission == :full
+    }
+    :star => true
+  }
+}
+
+// Someone who isn't in the cast has allowed nothing.
+pub fn permits(cast: Cast, track: Track) -> Bool {
+  claim result == is_permitted(cast, track)
+
+  match track {
+    :seen(id) => cast.get(id)?.permission.covers_picture else false
+    :heard(id) => cast.get(id)?.permission.covers_sound else false
+    :star => true
+  }
+}
+
+// Whose permission is missing while these tracks are on, in the order that they joined the cast.
+pub fn blockers_among(cast: Cast, tracks: [Track]) -> List<SubjectId> {
+  claim every id: SubjectId {
+    result.has(id)
+      == any track in tracks { track.subject() == id and not is_permitted(cast, track) }
+  }
+
+  var blockers = List<SubjectId>()
+  for track in tracks {
+    id = track.subject() else continue
+    if not permits(cast, track) and not blockers.has(id) { blockers.push(id) }
+  }
+
+  blockers.sorted()
+}
