@@ -1,0 +1,99 @@
+// Divides a shot into cleared and blocked stretches. They're never saved, but always worked out
+// from the marks and today's permissions, so they can't be out of date.
+import ./cast { Cast, SubjectId, blockers_among, is_permitted }
+import ./shot { Second, Shot }
+
+// A run of seconds that's waiting on the same people and music. `starred` counts its seconds that
+// are under a star.
+pub data Stretch { key from: Second, to: Second, blockers: List<SubjectId>, starred: Int }
+
+pub fn Stretch.is_cleared(self) -> Bool { @blockers.is_empty() }
+
+pub fn Stretch.length(self) -> Int { @to - @from }
+
+// Everyone who's seen or heard in this second has given the matching permission.
+pub spec fn is_usable(cast: Cast, shot: Shot, second: Int) -> Bool {
+  every mark in shot.marks {
+    if mark.from <= second < mark.to { is_permitted(cast, mark.track) }
+  }
+}
+
+pub spec fn blocks(cast: Cast, shot: Shot, id: SubjectId, second: Int) -> Bool {
+  any mark in shot.marks {
+    mark.from <= second < mark.to
+      and mark.track.subject() == id
+      and not is_permitted(cast, mark.track)
+  }
+}
+
+pub spec fn is_starred(shot: Shot, second: Int) -> Bool {
+  any mark in shot.marks { mark.from <= second < mark.to and mark.track == :star }
+}
+
+// The stretches run from 0 to `end`. None is empty, and each starts where the one before it stops.
+pub spec fn covers_exactly(stretches: [Stretch], end: Int) -> Bool {
+  (if stretches.is_empty() {
+    end == 0
+  } else {
+    stretches[0].from == 0 and stretches[stretches.size - 1].to == end
+  })
+    and (every stretch in stretches { stretch.from < stretch.to })
+    and (every i in 1..stretches.size { stretches[i - 1].to == stretches[i].from })
+}
+
+// All that a stretch says is true of every second in it.
+pub spec fn is_accurate(cast: Cast, shot: Shot, stretch: Stretch) -> Bool {
+  (every second in stretch.from..stretch.to {
+    stretch.is_cleared() == is_usable(cast, shot, second)
+  })
+    and (every second in stretch.from..stretch.to {
+      every id: SubjectId { stretch.blockers.has(id) == blocks(cast, shot, id, second) }
+    })
+    and stretch.starred
+      == range_list(stretch.from, stretch.to).count(second => is_starred(shot, second))
+}
+
+pub fn stretches_of(cast: Cast, shot: Shot) -> List<Stretch> {
+  claim covers_exactly(result, shot.length)
+  claim every stretch in result { is_accurate(cast, shot, stretch) }
+
+  var stretches = List<Stretch>(), at: Second = 0
+  while at < shot.length {
+    invariant at <= shot.length and covers_exactly(stretches, at)
+    invariant every stretch in stretches { is_accurate(cast, shot, stretch) }
+
+    piece = piece_at(cast, shot, at)
+    at = piece.to
+    if stretches.last() is some(last) and last.blockers == piece.blockers {
+      stretches[stretches.size - 1] = joined(last, piece)
+    } else {
+      stretches.push(piece)
+    }
+  }
+
+  stretches
+}
+
+// The stretch from this second until the next time that anything changes.
+fn piece_at(cast: Cast, shot: Shot, from: Second) -> Stretch {
+  require from < shot.length
+  claim result.from == from and from < result.to <= shot.length
+  claim is_accurate(cast, shot, result)
+
+  to = shot.next_change(from)
+  tracks = shot.tracks_at(from)
+  starred = if tracks.has(:star) { to - from } else { 0 }
+  blockers = blockers_among(cast, tracks)
+
+  // What's true of the first second is true of the rest, since no mark starts or ends among them.
+  prove every id: SubjectId { blockers.has(id) == blocks(cast, shot, id, from) }
+  prove if not blockers.is_empty() { blocks(cast, shot, blockers[0], from) }
+  prove blockers.is_empty() == is_usable(cast, shot, from)
+  prove every second in from..to { is_starred(shot, second) == tracks.has(:star) }
+
+  Stretch { from, to, blockers, starred }
+}
+
+fn joined(first: Stretch, second: Stretch) -> Stretch {
+  Stretch { ..first, to: second.to, starred: first.starred + second.starred }
+}

@@ -1,0 +1,43 @@
+// A shot and the marks that were logged in it. Times are whole seconds from the shot's start.
+import ./cast { SubjectId, Track }
+
+// A shot that's left rolling stops growing after a day.
+pub const longest_shot = 86_400
+
+pub type Second = Int where 0 <= it <= longest_shot
+
+// A mark covers the seconds from `from` up to, but not including, `to`.
+pub data Mark { track: Track, from: Second, to: Second, note: Text = "" } where from < to
+
+pub fn Mark.covers(self, second: Int) -> Bool { @from <= second < @to }
+
+pub data Shot { key number: Int, title: Text = "", length: Second, marks: List<Mark> = [] }
+  where marks.all(mark => mark.to <= length)
+
+pub fn Shot.tracks_at(self, second: Int) -> List<Track> {
+  claim every track: Track {
+    result.has(track)
+      == any mark in @marks { mark.track == track and mark.from <= second < mark.to }
+  }
+
+  @marks.filter(mark => mark.covers(second)).map(mark => mark.track)
+}
+
+// The first second after this one at which a mark starts or ends, or else the shot's end.
+pub fn Shot.next_change(self, after: Second) -> Second {
+  require after < @length
+  claim after < result <= @length
+  claim every mark in @marks {
+    not (after < mark.from < result) and not (after < mark.to < result)
+  }
+
+  var next = @length
+  for mark in @marks {
+    if after < mark.from < next { next = mark.from }
+    if after < mark.to < next { next = mark.to }
+  }
+
+  next
+}
+
+pub fn Shot.features(self, id: SubjectId) -> Bool { @marks.any(mark => mark.track.subject() == id) }
