@@ -11,6 +11,10 @@ pub fn Stretch.is_cleared(self) -> Bool { @blockers.is_empty() }
 
 pub fn Stretch.length(self) -> Int { @to - @from }
 
+pub fn Stretch.waits_only_on(self, id: SubjectId) -> Bool {
+  @blockers.has(id) and @blockers.all(other => other == id)
+}
+
 // Everyone who's seen or heard in this second has given the matching permission.
 pub spec fn is_usable(cast: Cast, shot: Shot, second: Int) -> Bool {
   every mark in shot.marks {

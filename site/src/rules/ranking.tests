@@ -1,0 +1,69 @@
+import ./cast { Permission }
+import ./examples { DrawnMark, ada, ben, cast_of, mark, radio, shot_from }
+import ./footage { Footage }
+
+// Ada is in far more footage than Ben, but less of hers is starred.
+const counter = Shot {
+  number: 1,
+  length: 100,
+  marks: [mark(:seen(ada), 0, 80), mark(:heard(ben), 75, 100), mark(:star, 70, 90)],
+}
+
+const window = Shot {
+  number: 2,
+  length: 30,
+  marks: [mark(:seen(ben), 0, 10), mark(:heard(radio), 20, 30), mark(:star, 8, 12)],
+}
+
+test "starred footage decides the order, across all the shots" {
+  expect rank(cast_of(:not_asked, :not_asked), [counter, window]) == [
+    Lead { id: ben, starred: 12, seconds: 30, shares: [Share { others: [ada], starred: 5 }] },
+    Lead { id: ada, starred: 5, seconds: 75, shares: [Share { others: [ben], starred: 5 }] },
+    Lead { id: radio, starred: 0, seconds: 10, shares: [] },
+  ]
+}
+
+test "someone with a limited release is listed for what the limit holds up" {
+  expect rank(cast_of(:full, :voice_only, for_radio: :full), [counter, window])
+    == [Lead { id: ben, starred: 2, seconds: 10, shares: [] }]
+}
+
+test "someone who said no isn't listed, and what they share isn't promised" {
+  expect rank(cast_of(:not_asked, :declined), [counter])
+    == [Lead { id: ada, starred: 5, seconds: 75, shares: [] }]
+}
+
+test "a pair who share a starred moment come before someone who frees only plain footage" {
+  shot = Shot {
+    number: 1,
+    length: 60,
+    marks: [
+      mark(:seen(ada), 10, 60),
+      mark(:seen(ben), 0, 5),
+      mark(:heard(radio), 0, 8),
+      mark(:star, 0, 5),
+    ],
+  }
+
+  expect rank(cast_of(:not_asked, :not_asked), [shot]).map(lead => lead.id) == [radio, ben, ada]
+}
+
+expect rank(cast_of(:not_asked, :not_asked), []).is_empty()
+
+fn cleared(cast: Cast, shot: Shot) -> Footage {
+  footage_where(stretches_of(cast, shot), it => it.is_cleared())
+}
+
+test "signing frees just what the ranking promised" (
+  drawn: List<DrawnMark>,
+  for_ada: Permission,
+  for_ben: Permission,
+) {
+  (cast, shot) = (cast_of(for_ada, for_ben), shot_from(drawn))
+  for lead in rank(cast, [shot]) {
+    var signed = copy cast
+    signed[lead.id].permission = :full
+    promised = Footage { seconds: lead.seconds, starred: lead.starred }
+    expect cleared(signed, shot) == cleared(cast, shot).plus(promised)
+  }
+}
