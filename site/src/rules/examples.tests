@@ -38,3 +38,5 @@ pub fn shot_from(drawn: [DrawnMark]) -> Shot {
   marks = drawn.map(it => mark(track_for(it.track), it.from, it.from + it.extra + 1))
   Shot { number: 1, length: 25, marks }
 }
+
+pub const start = Moment.checked_from_ms(1_800_000_000_000) else panic("that's a time in 2027")

@@ -1,0 +1,92 @@
+// The shot that's being filmed, or is about to be. A part of a second counts as the whole of it,
+// so that nobody is logged for less time than they were there.
+import ./cast { Track }
+import ./shot { Mark, Second, Shot, longest_shot }
+
+// A moment is only noticed once it has begun, so a star reaches back this many seconds.
+pub const star_lead_in = 3
+
+// `length` includes the second that's under way. `open` has the second at which each track that's
+// still on began. Before the camera rolls, that's whoever will be there from the start.
+pub type Recording {
+  pub readonly number: Int = 1,
+  pub readonly started: Moment? = none,
+  pub readonly length: Second = 1,
+  closed: List<Mark> = [],
+  open: Map<Track, Second> = Map(),
+}
+  claim @length >= 1
+  claim every mark in @closed { mark.to <= @length }
+  claim every _, since in @open { since < @length }
+
+pub fn Recording.new() -> Recording { Recording {} }
+
+pub fn Recording.is_rolling(self) -> Bool { @started is not none }
+
+pub fn Recording.is_on(self, track: Track) -> Bool { @open.has(track) }
+
+pub fn Recording.tracks(self) -> List<Track> { @open.keys() }
+
+pub spec fn Recording.has_logged(self, track: Track, second: Int) -> Bool {
+  (any mark in @closed { mark.track == track and mark.from <= second < mark.to })
+    or (@open.get(track) is some(since) and since <= second < @length)
+}
+
+pub fn Recording.roll(edit self, now: Moment) {
+  if @started is none { @started = now }
+}
+
+// Catches up with the clock. If that's been set back, the shot waits for it and doesn't shrink.
+pub fn Recording.advance(edit self, now: Moment) {
+  claim @length >= old @length
+  claim identical(self, Recording { ..old self, length: @length })
+
+  started = @started else return
+  second = (now - started).ms() / 1000
+  @length = (second + 1).clamp(@length, longest_shot)
+}
+
+// Turns a track on or off, in the second that's under way.
+pub fn Recording.toggle(edit self, track: Track) {
+  claim every other: Track {
+    @is_on(other) == ((old self).is_on(other) != (other == track))
+  }
+
+  // While the camera rolls, a tap is always logged, and never erases what was logged before it.
+  claim if @is_rolling() { @has_logged(track, @length - 1) }
+  claim every other: Track {
+    every second in 0..@length {
+      if @is_rolling() and (old self).has_logged(other, second) { @has_logged(other, second) }
+    }
+  }
+
+  if @open.swap_remove(track) is some(since) {
+    if @is_rolling() { @closed.push(Mark { track, from: since, to: @length }) }
+  } else {
+    lead_in = if track == :star { star_lead_in } else { 0 }
+    @open[track] = max(0, @length - 1 - lead_in)
+  }
+}
+
+// The shot as it would be if it were cut now.
+pub fn Recording.shot(self) -> Shot {
+  claim result.number == @number and result.length == @length
+  claim every track: Track {
+    every second in 0..@length {
+      @has_logged(track, second)
+        == any mark in result.marks { mark.track == track and mark.from <= second < mark.to }
+    }
+  }
+
+  still_on = @open.map((track, since) => Mark { track, from: since, to: @length })
+  Shot { number: @number, length: @length, marks: @closed + still_on }
+}
+
+// People stay where they are between shots, so they carry over to the next one. A star doesn't.
+pub fn Recording.next(self) -> Recording {
+  claim result.number == @number + 1 and not result.is_rolling()
+  claim every track: Track { result.is_on(track) == (@is_on(track) and track != :star) }
+
+  staying = @tracks().filter(track => track != :star)
+  Recording { number: @number + 1, open: Map.of(staying, track => (track, Second(0))) }
+}
