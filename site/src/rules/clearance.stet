@@ -1,6 +1,6 @@
 // Divides a shot into cleared and blocked stretches. They're never saved, but always worked out
 // from the marks and today's permissions, so they can't be out of date.
-import ./cast { Cast, SubjectId, blockers_among, is_permitted }
+import ./cast { Cast, SubjectId, Track, blockers_among, is_permitted }
 import ./shot { Second, Shot }
 
 // A run of seconds that's waiting on the same people and music. `starred` counts its seconds that
@@ -57,9 +57,23 @@ pub spec fn is_accurate(cast: Cast, shot: Shot, stretch: Stretch) -> Bool {
       == range_list(stretch.from, stretch.to).count(second => is_starred(shot, second))
 }
 
+spec fn has_agreed(cast: Cast, track: Track) -> Bool {
+  id = track.subject() else return true
+  cast.get(id) is some(subject) and subject.permission is not (:not_asked | :declined | :withdrawn)
+}
+
 pub fn stretches_of(cast: Cast, shot: Shot) -> List<Stretch> {
   claim covers_exactly(result, shot.length)
   claim every stretch in result { is_accurate(cast, shot, stretch) }
+
+  // The harm: footage of someone who never agreed, or who took it back, is called cleared.
+  claim every stretch in result {
+    every mark in shot.marks {
+      if stretch.is_cleared() and mark.from < stretch.to and stretch.from < mark.to {
+        has_agreed(cast, mark.track)
+      }
+    }
+  }
 
   var stretches = List<Stretch>(), at: Second = 0
   while at < shot.length {

@@ -1,0 +1,114 @@
+// All that's known about one day's filming, and every change that can be made to it.
+import ./cast { Cast, Permission, Subject, SubjectId, Track }
+import ./clearance { is_usable }
+import ./recording { Recording }
+import ./shot { Shot }
+
+pub type Shoot {
+  pub title: Text = "",
+  pub readonly cast: Cast = Cast(),
+  pub readonly shots: List<Shot> = [],
+  pub readonly recording: Recording = Recording(),
+  next_id: SubjectId = 1,
+}
+  // An id or a shot's number is never used twice.
+  claim every id, _ in @cast { id < @next_id }
+  claim every shot in @shots { shot.number < @recording.number }
+  claim every later in 0..@shots.size {
+    every earlier in 0..later { @shots[earlier].number < @shots[later].number }
+  }
+
+pub fn Shoot.new(title: Str = "") -> Shoot { Shoot { title } }
+
+pub fn Shoot.add_subject(edit self, take subject: Subject) -> ignorable SubjectId {
+  claim not (old @cast).has(result) and @cast.get(result) == subject
+  claim every id, other in old @cast { @cast.get(id) == other }
+
+  id = @next_id
+  @next_id += 1
+  @cast[id] = subject
+  id
+}
+
+pub fn Shoot.describe(edit self, id: SubjectId, name: Str, description: Str) {
+  if edit @cast.get(id) is some(subject) {
+    subject.name = name
+    subject.description = description
+  }
+}
+
+pub fn Shoot.set_permission(edit self, id: SubjectId, permission: Permission) {
+  claim if (old @cast).get(id) is some(subject) and subject.kind.can_have(permission) {
+    @cast.get(id) == Subject { ..subject, permission }
+  }
+
+  claim every other, subject in old @cast { other == id or @cast.get(other) == subject }
+  claim identical(self, Shoot { ..old self, cast: @cast })
+
+  // After a withdrawal, no second in which they're seen or heard is usable, in any shot.
+  claim if permission == :withdrawn {
+    every shot in @shots {
+      every mark in shot.marks {
+        every second in mark.from..mark.to {
+          mark.track.subject() != id or not is_usable(@cast, shot, second)
+        }
+      }
+    }
+  }
+
+  if edit @cast.get(id) is some(subject) and subject.kind.can_have(permission) {
+    subject.permission = permission
+  }
+}
+
+pub fn Shoot.has_logged(self, id: SubjectId) -> Bool {
+  @shots.any(shot => shot.features(id)) or @recording.shot().features(id)
+}
+
+// Whoever is in the footage has to stay, since their permission decides whether it can be used.
+pub fn Shoot.remove_subject(edit self, id: SubjectId) {
+  claim identical(self, Shoot { ..old self, cast: @cast })
+  claim every other, subject in old @cast {
+    if other == id and not old @has_logged(id) {
+      not @cast.has(id)
+    } else {
+      @cast.get(other) == subject
+    }
+  }
+
+  if not @has_logged(id) { @cast.retain((other, _) => other != id) }
+}
+
+fn Shoot.can_log(self, track: Track) -> Bool {
+  match track {
+    :seen(id) => @cast.get(id)?.kind == :person
+    :heard(id) => @cast.has(id)
+    :star => true
+  }
+}
+
+pub fn Shoot.roll(edit self, now: Moment) { @recording.roll(now) }
+
+pub fn Shoot.toggle(edit self, track: Track, now: Moment) {
+  if not @can_log(track) or (track == :star and not @recording.is_rolling()) { return }
+  @recording.advance(now)
+  @recording.toggle(track)
+}
+
+pub fn Shoot.cut(edit self, now: Moment) {
+  claim not @recording.is_rolling()
+  claim @shots.size == old @shots.size + if old @recording.is_rolling() { 1 } else { 0 }
+  claim identical(@shots[..old @shots.size], old @shots[..])
+
+  if not @recording.is_rolling() { return }
+  @recording.advance(now)
+  @shots.push(@recording.shot())
+  @recording = @recording.next()
+}
+
+// Every shot, including the one that's rolling, as far as it has got.
+pub fn Shoot.shots_at(self, now: Moment) -> List<Shot> {
+  var ended = copy self
+  ended.cut(now)
+  ended.shots
+}

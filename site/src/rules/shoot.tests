@@ -1,0 +1,66 @@
+import ./clearance { stretches_of }
+import ./examples { ada, ben, mark, radio, start }
+
+// Ada is in both shots, Ben only speaks in the second, and the radio is never on.
+fn two_shots() -> Shoot {
+  var shoot = Shoot()
+  shoot.add_subject(Subject { name: "Ada", permission: :full })
+  shoot.add_subject(Subject { name: "Ben", permission: :full })
+  shoot.add_subject(Subject { name: "Radio", kind: :music })
+  shoot.roll(start)
+  shoot.toggle(:seen(ada), start + 4s)
+  shoot.toggle(:star, start + 8s)
+  shoot.cut(start + 9.5s)
+  shoot.roll(start + 60s)
+  shoot.toggle(:seen(ada), start + 62s)
+  shoot.toggle(:heard(ben), start + 65s)
+  shoot.cut(start + 67.5s)
+  shoot
+}
+
+fn blocked(shoot: Shoot) -> List<List<(Int, Int)>> {
+  shoot.shots.map(shot => {
+    stretches_of(shoot.cast, shot)
+      .filter(it => not it.is_cleared())
+      .map(it => (Int(it.from), Int(it.to)))
+  })
+}
+
+test "whoever is there at a cut is there when the next shot starts, but a star ends" {
+  expect two_shots().shots == [
+    Shot { number: 1, length: 10, marks: [mark(:seen(ada), 4, 10), mark(:star, 5, 10)] },
+    Shot { number: 2, length: 8, marks: [mark(:seen(ada), 0, 3), mark(:heard(ben), 5, 8)] },
+  ]
+}
+
+test "a withdrawal blocks every shot that they're in, and signing again clears them" {
+  var shoot = two_shots()
+  shoot.set_permission(ada, :withdrawn)
+  expect blocked(shoot) == [[(4, 10)], [(0, 3)]]
+  shoot.set_permission(ada, :full)
+  expect shoot == two_shots()
+}
+
+test "only someone who was never logged can be removed" {
+  var shoot = two_shots()
+  for id in [ada, ben, radio] { shoot.remove_subject(id) }
+  expect shoot.cast.keys() == [ada, ben]
+  expect shoot.add_subject(Subject { name: "Cy" }) == 4
+}
+
+test "changes that make no sense are ignored" {
+  var shoot = two_shots()
+  shoot.cut(start + 70s)
+  shoot.toggle(:star, start + 70s)
+  shoot.toggle(:seen(radio), start + 70s)
+  shoot.toggle(:heard(99), start + 70s)
+  shoot.set_permission(radio, :voice_only)
+  expect shoot == two_shots()
+}
+
+test "the shot that's rolling is counted as far as it has got" {
+  var shoot = two_shots()
+  expect shoot.shots_at(start + 90s).map(shot => Int(shot.length)) == [10, 8]
+  shoot.roll(start + 100s)
+  expect shoot.shots_at(start + 104.5s).map(shot => Int(shot.length)) == [10, 8, 5]
+}
