@@ -2,10 +2,11 @@
 import ./cast { Cast, Permission, Subject, SubjectId, Track }
 import ./clearance { is_usable }
 import ./recording { Recording }
-import ./shot { Shot }
+import ./shot { Mark, Shot }
 
 pub type Shoot {
   pub title: Text = "",
+  pub is_sample: Bool = false,
   pub readonly cast: Cast = Cast(),
   pub readonly shots: List<Shot> = [],
   pub readonly recording: Recording = Recording(),
@@ -111,4 +112,19 @@ pub fn Shoot.shots_at(self, now: Moment) -> List<Shot> {
   var ended = copy self
   ended.cut(now)
   ended.shots
+}
+
+fn Shoot.position_of(self, number: Int) -> Int? { @shots.find_where(shot => shot.number == number) }
+
+pub fn Shoot.name_shot(edit self, number: Int, title: Str) {
+  at = @position_of(number) else return
+  @shots[at].title = title
+}
+
+// Returns false if the shot has gone, or the mark doesn't belong in it.
+pub fn Shoot.add_mark(edit self, number: Int, take mark: Mark) -> Bool {
+  at = @position_of(number) else return false
+  if mark.to > @shots[at].length or not @can_log(mark.track) { return false }
+  @shots[at].marks.push(mark)
+  true
 }

@@ -64,3 +64,13 @@ test "the shot that's rolling is counted as far as it has got" {
   shoot.roll(start + 100s)
   expect shoot.shots_at(start + 104.5s).map(shot => Int(shot.length)) == [10, 8, 5]
 }
+
+test "a mark can be added afterward, if it's inside the shot and names someone in the cast" {
+  var shoot = two_shots()
+  expect not shoot.add_mark(2, mark(:heard(radio), 6, 9))
+  expect not shoot.add_mark(2, mark(:seen(radio), 6, 8))
+  expect not shoot.add_mark(3, mark(:heard(radio), 0, 1))
+  expect shoot == two_shots()
+  expect shoot.add_mark(2, mark(:heard(radio), 6, 8))
+  expect blocked(shoot) == [[], [(6, 8)]]
+}
