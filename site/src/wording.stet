@@ -1,6 +1,6 @@
 // How the page names things.
 import locale
-import ./rules/cast { Cast, SubjectId }
+import ./rules/cast { Cast, SubjectId, Track }
 import ./rules/shot { Shot }
 import ./rules/timecode { timecode }
 
@@ -19,3 +19,14 @@ pub fn shot_name(shot: Shot) -> Text {
 }
 
 pub fn span_text(from: Int, to: Int) -> Text { "{timecode(from)}–{timecode(to)}" }
+
+pub fn track_name(cast: Cast, track: Track) -> Text {
+  match track {
+    :seen(id) => "{name_of(cast, id)} seen"
+    :heard(id) if is_music(cast, id) => "{name_of(cast, id)} playing"
+    :heard(id) => "{name_of(cast, id)} heard"
+    :star => "Starred"
+  }
+}
+
+pub fn is_music(cast: Cast, id: SubjectId) -> Bool { cast.get(id)?.kind == :music }

@@ -1,21 +1,42 @@
-// The screen for going through the shots.
+// The screen for going through the shots, one at a time.
 import ../rules/review { Review }
 import ../rules/timecode { timecode }
 import ../state
 import ../wording { shot_name }
+import ./shot_detail { ShotDetail }
 import ./strip { Legend, Strip }
 
+var chosen: Int? = none
+
+// The newest shot stands in until one is chosen, or if that one has gone.
+live current = state.reviews.first_where(it => it.number == @chosen) else state.reviews.last()
+
 pub view ShotsScreen() {
-  <section class="panel">
-    <header><h2>"Shots"</h2><Legend/></header>
-    <ShotList/>
-  </section>
+  <div class="shots">
+    <section class="panel">
+      <header><h2>"Shots"</h2><Legend/></header>
+      <ShotList current={@current?.number}/>
+    </section>
+    if @current is some(review) { <ShotDetail review={review} key={review.number}/> }
+  </div>
 }
 
-pub view ShotList() {
+pub view ShotList(current: Int? = none) {
+  if state.reviews.is_empty() {
+    <p class="empty">"No shots yet. Each one appears here once you roll."</p>
+  }
   <ol class="shot-list">
     for review in state.reviews {
-      <li><ShotSummary review={review}/></li>
+      <li>
+        <button
+          class="plain shot"
+          aria-label={shot_name(review.shot)}
+          aria-current={review.number == current}
+          on.click={@chosen = review.number}
+        >
+          <ShotSummary review={review}/>
+        </button>
+      </li>
     }
   </ol>
 }

@@ -1,0 +1,23 @@
+// Steps and questions that the page tests share.
+import test_tabs { BrowserTab, css }
+
+// Each row of a table, with a bar between its cells.
+pub fn rows(tab: BrowserTab, table: Str) -> List<Text> {
+  width = tab.count(css("{table} th"))
+  tab.texts(css("{table} td")).chunks(width).map(cells => cells.join(" | "))
+}
+
+// Where each bar is drawn, in percent of its row, and what it's called.
+pub fn bars(tab: BrowserTab, row: Str) -> List<Text> {
+  List.filled_by(tab.count(css("{row} .span")), i => {
+    bar = css("{row} .span:nth-child({i + 1})")
+    style = tab.attribute(bar, "style") else ""
+    "{percent_in(style, "left:")}+{percent_in(style, "width:")} {tab.name_of(bar)}"
+  })
+}
+
+fn percent_in(style: Str, property: Str) -> Text {
+  rest = style.cut_text(property).1 else panic("a bar has no {property}")
+  amount = rest.cut('%').0.trim().to_float() else panic("that isn't a number")
+  amount.to_fixed(0)
+}

@@ -1,0 +1,40 @@
+import test_tabs { css, open_tab }
+import ../helpers { bars, rows }
+
+with test_tabs
+
+test "each shot says how much of it is cleared" {
+  tab = open_tab("/")
+  expect tab.texts(css(".shot-line small"))
+    == ["0:54 of 1:35 cleared", "0:42 of 2:30 cleared", "0:22 of 2:00 cleared"]
+}
+
+test "a shot's stretches are listed with whom they're waiting on" {
+  tab = open_tab("/")
+  tab.click("Shot 2: The window seat")
+  expect rows(tab, ".stretch-table") == [
+    "0:00–0:14 | Cleared |  | 0:14 | ",
+    "0:14–1:36 | Blocked | Walter | 1:22 | ★ 0:52",
+    "1:36–1:56 | Blocked | Walter and Man with laptop | 0:20 | ★ 0:04",
+    "1:56–2:02 | Blocked | Walter | 0:06 | ",
+    "2:02–2:30 | Cleared |  | 0:28 | ★ 0:14",
+  ]
+}
+
+test "the timeline draws each stretch and mark at its time" {
+  tab = open_tab("/")
+  tab.click("Shot 1: Opening up")
+  expect bars(tab, ".timeline .stretches") == [
+    "0+40 0:00–0:38 Cleared",
+    "40+19 0:38–0:56 Blocked by Priya",
+    "59+17 0:56–1:12 Cleared",
+    "76+24 1:12–1:35 Blocked by Café radio",
+  ]
+  expect tab.count(css(".timeline .stretches .blocked[aria-label*=Blocked]")) == 2
+  expect tab.texts(css(".lane-name"))
+    == ["Footage", "Starred", "Marisol", "Marisol", "Priya", "Priya", "Café radio"]
+
+  // Priya's release covers her voice, and not her picture.
+  expect bars(tab, ".marks:has(.blocked[aria-label*=Priya])") == ["40+19 0:38–0:56 Priya seen"]
+  expect bars(tab, ".marks:has(.permitted[aria-label*=Priya])") == ["32+15 0:30–0:44 Priya heard"]
+}

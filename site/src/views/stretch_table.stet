@@ -1,0 +1,51 @@
+// A shot's stretches, as a list that an editor can work from.
+import fields
+import extra/data_table { column }
+import ../rules/review { Review }
+import ../rules/timecode { timecode }
+import ../state
+import ../wording { names_of, span_text }
+
+data StretchRow {
+  from: Int,
+  to: Int,
+  length: Int,
+  is_cleared: Bool,
+  waiting_on: Text,
+  starred: Int,
+}
+
+pub StretchRow is fields.Fields
+
+pub view StretchTable(review: Review) {
+  live rows = review.stretches.map(stretch => StretchRow {
+    from: stretch.from,
+    to: stretch.to,
+    length: stretch.length(),
+    is_cleared: stretch.is_cleared(),
+    waiting_on: names_of(state.shoot.cast, stretch.blockers),
+    starred: stretch.starred,
+  })
+
+  live columns = [
+    column("from", "Stretch", cell_class: "time start"),
+    column("is_cleared", "Status", cell_class: "card-top"),
+    column("waiting_on", "Waiting on", cell_class: "wrap"),
+    column("length", "Length"),
+    column("starred", "Starred"),
+  ]
+  live table = data_table.table(@rows, row => "{row.from}", @columns, is_paged: false)
+
+  <data_table.Table table={@table} label="Stretches" class="stretch-table">
+    view cell(row, field) {
+      match field {
+        "from" => "{span_text(row.from, row.to)}"
+        "is_cleared" if row.is_cleared => <span class="badge success">"Cleared"</span>
+        "is_cleared" => <span class="badge danger">"Blocked"</span>
+        "waiting_on" => "{row.waiting_on}"
+        "length" => "{timecode(row.length)}"
+        else => if row.starred > 0 { "★ {timecode(row.starred)}" }
+      }
+    }
+  </data_table.Table>
+}
