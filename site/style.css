@@ -30,4 +30,5 @@ body { background: var(--paper) }
   background: var(--card);
 }
 .panel > header { display: flex; flex-wrap: wrap; align-items: center; justify-content: space-between; gap: 0.5rem 1rem }
-.panel h2 { margin: 0; font-size: 1.25rem }
+.panel h2 { margin: 0; font: 700 1.375rem/1.2 var(--font-heading) }
+.panel table { --background: var(--card); font-variant-numeric: tabular-nums }

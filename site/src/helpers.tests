@@ -21,3 +21,9 @@ fn percent_in(style: Str, property: Str) -> Text {
   amount = rest.cut('%').0.trim().to_float() else panic("that isn't a number")
   amount.to_fixed(0)
 }
+
+// The monitor's clock, who's in picture, who's in sound, and its verdict.
+pub fn monitor(tab: BrowserTab) -> Text {
+  parts = [".clock", ".in-picture li", ".in-sound li:not(.quiet)", ".verdict"]
+  parts.map(part => tab.texts(css(part)).join(", ")).join(" | ")
+}

@@ -1,5 +1,5 @@
 import test_tabs { css, open_tab }
-import ../helpers { bars, rows }
+import ../helpers { bars, monitor, rows }
 
 with test_tabs
 
@@ -37,4 +37,18 @@ test "the timeline draws each stretch and mark at its time" {
   // Priya's release covers her voice, and not her picture.
   expect bars(tab, ".marks:has(.blocked[aria-label*=Priya])") == ["40+19 0:38–0:56 Priya seen"]
   expect bars(tab, ".marks:has(.permitted[aria-label*=Priya])") == ["32+15 0:30–0:44 Priya heard"]
+}
+
+test "the monitor shows who was there at the playhead, right up to a mark's edges" {
+  tab = open_tab("/")
+  tab.click("Shot 1: Opening up")
+  tab.type("Playhead", "37")
+  expect monitor(tab) == "0:37 | Marisol | Marisol, Priya | Cleared"
+  tab.type("Playhead", "38")
+  expect monitor(tab) == "0:38 | Marisol, Priya | Marisol, Priya | Blocked by Priya"
+  expect tab.texts(css(".in-picture .lacks-permission")) == ["Priya"]
+  expect tab.count(css(".in-sound .lacks-permission")) == 0
+  tab.type("Playhead", "94")
+  expect monitor(tab) == "1:34 | Marisol | Café radio | Blocked by Café radio"
+  expect tab.texts(css(".in-sound .lacks-permission")) == ["Café radio"]
 }

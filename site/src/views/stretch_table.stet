@@ -28,7 +28,7 @@ pub view StretchTable(review: Review) {
   })
 
   live columns = [
-    column("from", "Stretch", cell_class: "time start"),
+    column("from", "Stretch", cell_class: "leading"),
     column("is_cleared", "Status", cell_class: "card-top"),
     column("waiting_on", "Waiting on", cell_class: "wrap"),
     column("length", "Length"),

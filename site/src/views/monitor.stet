@@ -1,0 +1,60 @@
+// A camera monitor that shows who's in picture and sound at one moment, and whether that's usable.
+import icons { Icon }
+import ../rules/cast { SubjectId, Track, blockers_among, permits }
+import ../rules/timecode { timecode }
+import ../state
+import ../wording { name_of, verdict }
+import ./scenery { Cafe, Figure }
+import ./timeline { TrackIcon }
+
+// `children` go in the top left corner.
+pub view Monitor(tracks: [Track], second: Int, children: view()) {
+  live cast = state.shoot.cast
+  live blockers = blockers_among(@cast, tracks)
+  live seen = @cast.keys().filter(id => tracks.has(:seen(id)))
+  live heard = @cast.keys().filter(id => tracks.has(:heard(id)))
+
+  <section class="monitor" class.is-blocked={not @blockers.is_empty()} aria-label="Monitor">
+    <div class="picture" class.is-starred={tracks.has(:star)}>
+      <Cafe/>
+      <div class="readout">
+        <span class="caption">children()</span>
+        if tracks.has(:star) {
+          <span class="star-lamp"><Icon name={icons.star}/>"Starred"</span>
+        }
+        <span role="timer" class="clock">{timecode(second)}</span>
+      </div>
+      <ul class="in-picture" aria-label="In picture">
+        for id in @seen { <InPicture id={id}/> }
+      </ul>
+      if @seen.is_empty() { <p class="nobody">"Nobody in picture"</p> }
+    </div>
+    <ul class="in-sound" aria-label="In sound">
+      for id in @heard { <InSound id={id}/> }
+      if @heard.is_empty() {
+        <li class="quiet"><Icon name={icons.mic_off}/>"No voices or music"</li>
+      }
+    </ul>
+    <p class="verdict" role="status">
+      <Icon name={if @blockers.is_empty() { icons.circle_check } else { icons.ban }}/>
+      <span>{verdict(@cast, @blockers)}</span>
+    </p>
+  </section>
+}
+
+view InPicture(id: SubjectId) {
+  live is_permitted = permits(state.shoot.cast, :seen(id))
+
+  <li class.lacks-permission={not @is_permitted}>
+    <span class="tag">{name_of(state.shoot.cast, id)}</span>
+    <Figure seed={id} is_obscured={not @is_permitted}/>
+  </li>
+}
+
+view InSound(id: SubjectId) {
+  <li class.lacks-permission={not permits(state.shoot.cast, :heard(id))}>
+    <TrackIcon track={Track.heard(id)}/>
+    <span>{name_of(state.shoot.cast, id)}</span>
+    <span class="levels" aria-hidden="true"><i></i><i></i><i></i><i></i></span>
+  </li>
+}
