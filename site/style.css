@@ -32,3 +32,10 @@ body { background: var(--paper) }
 .panel > header { display: flex; flex-wrap: wrap; align-items: center; justify-content: space-between; gap: 0.5rem 1rem }
 .panel h2 { margin: 0; font: 700 1.375rem/1.2 var(--font-heading) }
 .panel table { --background: var(--card); font-variant-numeric: tabular-nums }
+
+/* The red lamp that shows while the camera rolls. */
+.tally { width: 0.625rem; height: 0.625rem; border-radius: 50%; background: #f0483a; box-shadow: 0 0 0.5rem #f0483a }
+
+@media (width < 40rem) {
+  .panel { padding: 0.875rem }
+}

@@ -1,11 +1,62 @@
+import icons { Icon }
+import widgets/tabs
 import widgets/tooltips
+import ./navigation { Screen }
+import ./rules/timecode { timecode }
 import ./state
+import ./views/log { LogScreen }
 import ./views/shots { ShotsScreen }
 
 view Page() {
-  <main>
-    <h1>{state.shoot.title}</h1>
-    <ShotsScreen/>
+  <div class="app">
+    <header class="top">
+      <hgroup>
+        <p class="wordmark"><img src="/icon.svg" alt=""/>"Who Is in Shot"</p>
+        <h1>{state.shoot.title}</h1>
+      </hgroup>
+      <ScreenTabs/>
+      <div class="tools">
+        if state.is_rolling and navigation.screen != :log {
+          <button
+            class="ghost"
+            aria-label="Back to the shot that’s rolling"
+            on.click={navigation.go_to(:log)}
+          >
+            <span class="tally"></span>
+            "{timecode(state.second)}"
+          </button>
+        }
+      </div>
+    </header>
+    <main>
+      <tabs.Panel id="screens">
+        match navigation.screen {
+          :log => <LogScreen/>
+          :shots => <ShotsScreen/>
+        }
+      </tabs.Panel>
+    </main>
     <tooltips.Tooltips/>
-  </main>
+  </div>
+}
+
+view ScreenTabs() {
+  <tabs.Tabs
+    id="screens"
+    class="screens"
+    aria-label="Screens"
+    items={Screen.all}
+    selected={navigation.screen}
+    on.select={navigation.go_to(value)}
+  >
+    view label(screen) {
+      <Icon name={icon_for(screen)}/>
+      "{screen.title}"
+    }
+  </tabs.Tabs>
+}
+
+table icon_for(screen: Screen) -> icons.Drawing {
+  :log   => icons.video
+  :shots => icons.film
 }

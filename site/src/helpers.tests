@@ -1,5 +1,13 @@
 // Steps and questions that the page tests share.
-import test_tabs { BrowserTab, css }
+import test_tabs { BrowserTab, css, open_tab, role }
+
+pub fn open_screen(title: Str) -> BrowserTab {
+  tab = open_tab("/")
+  go_to(tab, title)
+  tab
+}
+
+pub fn go_to(tab: BrowserTab, title: Str) { tab.click(role(:tab, title)) }
 
 // Each row of a table, with a bar between its cells.
 pub fn rows(tab: BrowserTab, table: Str) -> List<Text> {

@@ -1,5 +1,6 @@
 // The shot that's being filmed, or is about to be. A part of a second counts as the whole of it,
 // so that nobody is logged for less time than they were there.
+import json { Json }
 import ./cast { Track }
 import ./shot { Mark, Second, Shot, longest_shot }
 
@@ -18,6 +19,8 @@ pub type Recording {
   claim @length >= 1
   claim every mark in @closed { mark.to <= @length }
   claim every _, since in @open { since < @length }
+
+pub Recording is Json
 
 pub fn Recording.new() -> Recording { Recording {} }
 

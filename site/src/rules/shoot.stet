@@ -1,4 +1,5 @@
 // All that's known about one day's filming, and every change that can be made to it.
+import json { Json }
 import ./cast { Cast, Permission, Subject, SubjectId, Track }
 import ./clearance { is_usable }
 import ./recording { Recording }
@@ -15,9 +16,9 @@ pub type Shoot {
   // An id or a shot's number is never used twice.
   claim every id, _ in @cast { id < @next_id }
   claim every shot in @shots { shot.number < @recording.number }
-  claim every later in 0..@shots.size {
-    every earlier in 0..later { @shots[earlier].number < @shots[later].number }
-  }
+  claim every i in 1..@shots.size { @shots[i - 1].number < @shots[i].number }
+
+pub Shoot is Json
 
 pub fn Shoot.new(title: Str = "") -> Shoot { Shoot { title } }
 
@@ -107,11 +108,12 @@ pub fn Shoot.cut(edit self, now: Moment) {
   @recording = @recording.next()
 }
 
-// Every shot, including the one that's rolling, as far as it has got.
-pub fn Shoot.shots_at(self, now: Moment) -> List<Shot> {
-  var ended = copy self
-  ended.cut(now)
-  ended.shots
+// The shot that's rolling, as far as it has got.
+pub fn Shoot.rolling_shot(self, now: Moment) -> Shot? {
+  if not @recording.is_rolling() { return none }
+  var recording = copy @recording
+  recording.advance(now)
+  recording.shot()
 }
 
 fn Shoot.position_of(self, number: Int) -> Int? { @shots.find_where(shot => shot.number == number) }

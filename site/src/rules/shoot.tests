@@ -60,9 +60,10 @@ test "changes that make no sense are ignored" {
 
 test "the shot that's rolling is counted as far as it has got" {
   var shoot = two_shots()
-  expect shoot.shots_at(start + 90s).map(shot => Int(shot.length)) == [10, 8]
+  expect shoot.rolling_shot(start + 90s) is none
   shoot.roll(start + 100s)
-  expect shoot.shots_at(start + 104.5s).map(shot => Int(shot.length)) == [10, 8, 5]
+  expect shoot.rolling_shot(start + 104.5s)
+    == Shot { number: 3, length: 5, marks: [mark(:heard(ben), 0, 5)] }
 }
 
 test "a mark can be added afterward, if it's inside the shot and names someone in the cast" {

@@ -1,4 +1,5 @@
 // The screen for going through the shots, one at a time.
+import ../navigation
 import ../rules/review { Review }
 import ../rules/timecode { timecode }
 import ../state
@@ -6,10 +7,9 @@ import ../wording { shot_name }
 import ./shot_detail { ShotDetail }
 import ./strip { Legend, Strip }
 
-var chosen: Int? = none
-
 // The newest shot stands in until one is chosen, or if that one has gone.
-live current = state.reviews.first_where(it => it.number == @chosen) else state.reviews.last()
+live current =
+  state.reviews.first_where(it => it.number == navigation.chosen_shot) else state.reviews.last()
 
 pub view ShotsScreen() {
   <div class="shots">
@@ -32,7 +32,7 @@ pub view ShotList(current: Int? = none) {
           class="plain shot"
           aria-label={shot_name(review.shot)}
           aria-current={review.number == current}
-          on.click={@chosen = review.number}
+          on.click={navigation.open_shot(review.number)}
         >
           <ShotSummary review={review}/>
         </button>

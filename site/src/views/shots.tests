@@ -1,16 +1,16 @@
-import test_tabs { css, open_tab }
-import ../helpers { bars, monitor, rows }
+import test_tabs { css }
+import ../helpers { bars, monitor, open_screen, rows }
 
 with test_tabs
 
 test "each shot says how much of it is cleared" {
-  tab = open_tab("/")
+  tab = open_screen("Shots")
   expect tab.texts(css(".shot-line small"))
     == ["0:54 of 1:35 cleared", "0:42 of 2:30 cleared", "0:22 of 2:00 cleared"]
 }
 
 test "a shot's stretches are listed with whom they're waiting on" {
-  tab = open_tab("/")
+  tab = open_screen("Shots")
   tab.click("Shot 2: The window seat")
   expect rows(tab, ".stretch-table") == [
     "0:00–0:14 | Cleared |  | 0:14 | ",
@@ -22,7 +22,7 @@ test "a shot's stretches are listed with whom they're waiting on" {
 }
 
 test "the timeline draws each stretch and mark at its time" {
-  tab = open_tab("/")
+  tab = open_screen("Shots")
   tab.click("Shot 1: Opening up")
   expect bars(tab, ".timeline .stretches") == [
     "0+40 0:00–0:38 Cleared",
@@ -40,7 +40,7 @@ test "the timeline draws each stretch and mark at its time" {
 }
 
 test "the monitor shows who was there at the playhead, right up to a mark's edges" {
-  tab = open_tab("/")
+  tab = open_screen("Shots")
   tab.click("Shot 1: Opening up")
   tab.type("Playhead", "37")
   expect monitor(tab) == "0:37 | Marisol | Marisol, Priya | Cleared"

@@ -1,0 +1,58 @@
+// The buttons that tap people and music in and out. Rows never change places, so that a thumb can
+// learn where they are.
+import avatar { Avatar }
+import ../logging
+import ../rules/cast { Subject, SubjectId, Track, permits }
+import ../state
+import ../wording { track_name }
+import ./timeline { TrackIcon }
+
+pub view Board() {
+  <section class="panel board">
+    <header>
+      <h2>"Who’s here"</h2>
+      <small class="muted">
+        if state.is_rolling {
+          "Tap them in as they appear, and out as they go."
+        } else {
+          "Tap in whoever is there at the start, then roll."
+        }
+      </small>
+    </header>
+    <ul>
+      for id, subject in state.shoot.cast key id { <BoardRow id={id} subject={subject}/> }
+    </ul>
+  </section>
+}
+
+view BoardRow(id: SubjectId, subject: Subject) {
+  <li>
+    <Avatar name={subject.name} class="wide-only"/>
+    <div class="who">
+      <strong>{subject.name}</strong>
+      <small class="muted">{subject.description}</small>
+    </div>
+    <div class="toggles">
+      match subject.kind {
+        :person => {
+          <Toggle track={Track.seen(id)} label="Seen"/>
+          <Toggle track={Track.heard(id)} label="Heard"/>
+        }
+        :music => <Toggle track={Track.heard(id)} label="Playing"/>
+      }
+    </div>
+  </li>
+}
+
+view Toggle(track: Track, label: Str) {
+  <button
+    class="toggle"
+    class.lacks-permission={not permits(state.shoot.cast, track)}
+    aria-label={track_name(state.shoot.cast, track)}
+    aria-pressed={state.shoot.recording.is_on(track)}
+    on.click={logging.toggle(track)}
+  >
+    <TrackIcon track={track}/>
+    <span>{label}</span>
+  </button>
+}

@@ -1,0 +1,20 @@
+.log { display: grid; grid-template-columns: minmax(0, 1fr) 31rem; align-items: start; gap: 1rem }
+.camera { --monitor-shape: 2.9; position: sticky; top: 1rem; display: grid; grid-template-columns: minmax(0, 1fr); gap: 0.75rem }
+
+.transport { display: grid; grid-template-columns: 1fr 1fr; gap: 0.75rem }
+.transport button { height: 3.5rem; border-radius: 0.875rem; font-size: 1.125rem; font-weight: 650; touch-action: manipulation }
+.roll { border-color: transparent; background: var(--primary); color: var(--primary-foreground) }
+.roll :global(svg) { fill: #f0483a; stroke: none }
+.roll.is-rolling :global(svg) { fill: currentColor }
+.starring { background: var(--card) }
+.starring :global(svg) { fill: var(--star); stroke: none }
+.starring.is-on { border-color: transparent; background: var(--star); color: #2b1d00 }
+.starring.is-on :global(svg) { fill: currentColor }
+
+@media (width < 62rem) {
+  .log { display: flex; flex-direction: column; align-items: stretch; gap: 0.5rem }
+  .camera { display: contents }
+  .transport { position: sticky; top: 0; z-index: 2; padding-block: 0.25rem; background: var(--paper) }
+  .transport button { height: 3.125rem }
+  .progress { order: 1 }
+}

@@ -1,0 +1,63 @@
+// The screen that's used while filming.
+import icons { Icon }
+import ../logging
+import ../rules/recording { star_lead_in }
+import ../state
+import ./board { Board }
+import ./monitor { Monitor }
+import ./shots { ShotList }
+import ./strip { Legend }
+import ./timeline { Timeline }
+
+pub view LogScreen() {
+  live number = state.shoot.recording.number
+
+  <div class="log">
+    <div class="camera">
+      <Monitor tracks={state.shoot.recording.tracks()} second={state.second}>
+        if state.is_rolling {
+          <span class="tally"></span>"Rolling · Shot {@number}"
+        } else {
+          "Standby · Shot {@number}"
+        }
+      </Monitor>
+      <Transport/>
+      <section class="panel progress">
+        if state.rolling_review is some(review) {
+          <header><h2>"Shot {review.number} so far"</h2><Legend/></header>
+          <Timeline review={review}></Timeline>
+        } else {
+          <header><h2>"In the can"</h2><Legend/></header>
+          <ShotList/>
+        }
+      </section>
+    </div>
+    <Board/>
+  </div>
+}
+
+view Transport() {
+  live is_starring = state.shoot.recording.is_on(:star)
+
+  <div class="transport">
+    // The second click of a double one would undo the first, and leave a stub of a shot.
+    <button
+      class="roll"
+      class.is-rolling={state.is_rolling}
+      on.click={if event.click_count < 2 { logging.roll_or_cut() }}
+    >
+      <Icon name={if state.is_rolling { icons.square } else { icons.circle }}/>
+      if state.is_rolling { "Cut" } else { "Roll" }
+    </button>
+    <button
+      class="starring"
+      class.is-on={@is_starring}
+      disabled={not state.is_rolling}
+      data-tip="A star starts {star_lead_in} seconds before you tap, and runs until you tap again"
+      on.click={logging.toggle(:star)}
+    >
+      <Icon name={icons.star}/>
+      if @is_starring { "End star" } else { "Star this" }
+    </button>
+  </div>
+}

@@ -1,0 +1,76 @@
+import test_tabs { css, open_tab, wait }
+import ../helpers { bars, monitor }
+
+with test_tabs
+
+test "the monitor follows the taps, and names whoever blocks the shot" {
+  tab = open_tab("/")
+  expect monitor(tab) == "0:00 | Marisol, Walter | Marisol, Priya | Blocked by Walter"
+  tab.click("Walter seen")
+  expect monitor(tab) == "0:00 | Marisol | Marisol, Priya | Cleared"
+  tab.click("Priya seen")
+  tab.click("Café radio playing")
+  expect tab.texts(css(".verdict")) == ["Blocked by Priya and Café radio"]
+  expect tab.attribute("Priya seen", "aria-pressed") == "true"
+  expect tab.attribute("Walter seen", "aria-pressed") == "false"
+}
+
+test "a shot is drawn as it rolls, and is kept at the cut" {
+  tab = open_tab("/")
+  expect tab.is_disabled("Star this")
+  tab.click("Roll")
+  wait(4.5s)
+  tab.click("Walter seen")
+  wait(5s)
+  tab.click("Star this")
+  wait(3s)
+  tab.click("End star")
+  wait(2s)
+  tab.click("June heard")
+  wait(5s)
+  expect tab.texts(css(".clock")) == ["0:19"]
+  stretches: List<Text> = [
+    "0+25 0:00–0:05 Blocked by Walter",
+    "25+45 0:05–0:14 Cleared",
+    "70+30 0:14–0:20 Blocked by June",
+  ]
+  expect bars(tab, ".timeline .stretches") == stretches
+
+  tab.click("Cut")
+  expect bars(tab, "[aria-label='Shot 4'] .stretches") == stretches
+  expect bars(tab, "[aria-label='Shot 4'] .stars") == ["30+35 0:06–0:13 ★"]
+  expect monitor(tab) == "0:00 | Marisol | Marisol, Priya, June | Blocked by June"
+}
+
+test "a shot goes on rolling through a reload" {
+  tab = open_tab("/")
+  tab.click("Roll")
+  wait(30.5s)
+  tab.click("Walter seen")
+  tab.reload()
+  wait(9s)
+  tab.click("Cut")
+  expect tab.texts(css(".shot-line small")).last() == "0:09 of 0:40 cleared"
+}
+
+test "a double click on Roll or Cut counts once" {
+  tab = open_tab("/")
+  tab.double_click(css(".roll"))
+  expect tab.is_visible("Shot 4 so far")
+  wait(5s)
+  tab.double_click(css(".roll"))
+  expect tab.is_visible("Roll") and tab.count(css(".shot")) == 4
+}
+
+test "two tabs log the same shot together" {
+  (first, second) = (open_tab("/"), open_tab("/"))
+  first.click("Roll")
+  wait(2.5s)
+  second.click("Walter seen")
+  first.click("Accordion playing")
+  wait(7s)
+  expect monitor(first) == "0:09 | Marisol | Marisol, Priya, Accordion | Cleared"
+  expect monitor(second) == monitor(first)
+  second.click("Cut")
+  expect first.texts(css(".shot-line small")).last() == "0:07 of 0:10 cleared"
+}
