@@ -39,3 +39,10 @@ body { background: var(--paper) }
 @media (width < 40rem) {
   .panel { padding: 0.875rem }
 }
+
+/* Toasts keep to the left, clear of the buttons that tap people in and of a phone's tabs. */
+.toasts { --toasts-inset: auto auto 1rem 1rem }
+
+@media (width < 62rem) {
+  .toasts { --toasts-inset: auto auto 4.25rem 0.625rem }
+}

@@ -1,5 +1,6 @@
 import icons { Icon }
 import widgets/tabs
+import widgets/toasts
 import widgets/tooltips
 import ./navigation { Screen }
 import ./rules/timecode { timecode }
@@ -36,6 +37,7 @@ view Page() {
         }
       </tabs.Panel>
     </main>
+    <toasts.ToastList/>
     <tooltips.Tooltips/>
   </div>
 }

@@ -35,3 +35,18 @@ pub fn monitor(tab: BrowserTab) -> Text {
   parts = [".clock", ".in-picture li", ".in-sound li:not(.quiet)", ".verdict"]
   parts.map(part => tab.texts(css(part)).join(", ")).join(" | ")
 }
+
+pub fn record(tab: BrowserTab, name: Str, permission: Str) {
+  tab.click(css("[aria-label^='Permission for {name}:']"))
+  tab.click(role(:menuitemradio, permission))
+}
+
+// How much of each shot is cleared, as the list of shots has it.
+pub fn cleared(tab: BrowserTab) -> List<Text> {
+  tab.texts(css(".shot-line small")).map(text => text.cut(' ').0)
+}
+
+// The newest toast's words, without its button.
+pub fn last_toast(tab: BrowserTab) -> Text {
+  (tab.texts(css(".toast")).last() else "").replace(" ×", "")
+}

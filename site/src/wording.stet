@@ -1,6 +1,7 @@
 // How the page names things.
 import locale
-import ./rules/cast { Cast, SubjectId, Track }
+import ./rules/cast { Cast, Kind, Permission, SubjectId, Track }
+import ./rules/review { Review, grand_totals }
 import ./rules/shot { Shot }
 import ./rules/timecode { timecode }
 
@@ -30,3 +31,43 @@ pub fn track_name(cast: Cast, track: Track) -> Text {
 }
 
 pub fn is_music(cast: Cast, id: SubjectId) -> Bool { cast.get(id)?.kind == :music }
+
+pub table permission_label(kind: Kind, permission: Permission) -> Str {
+  :person | :not_asked    => "No release"
+  :music  | :not_asked    => "Not approved"
+  :person | :full         => "Signed"
+  :music  | :full         => "Approved"
+  _       | :voice_only   => "Voice only"
+  _       | :picture_only => "Picture only"
+  _       | :declined     => "Declined"
+  _       | :withdrawn    => "Withdrawn"
+}
+
+pub table permission_meaning(kind: Kind, permission: Permission) -> Str {
+  _       | :not_asked    => "Still to be asked"
+  :person | :full         => "May be seen and heard"
+  :music  | :full         => "May be heard"
+  _       | :voice_only   => "May be heard, but not seen"
+  _       | :picture_only => "May be seen, but not heard"
+  _       | :declined     => "Was asked, and said no"
+  _       | :withdrawn    => "Permission was taken back"
+}
+
+pub fn shots_text(numbers: [Int]) -> Text {
+  noun = if numbers.size == 1 { "shot" } else { "shots" }
+  "{noun} {locale.list(numbers.map(number => "{number}"))}"
+}
+
+// What a change of permission did to the footage.
+pub fn effect_text(before: [Review], after: [Review]) -> Text {
+  changed = after.filter(review => not before.has(review)).map(review => review.number)
+  if changed.is_empty() { return "No shot has changed." }
+  (was, now) = (grand_totals(before).cleared, grand_totals(after).cleared)
+  amount = if was.seconds == now.seconds {
+    "stays at {timecode(now.seconds)}"
+  } else {
+    "goes from {timecode(was.seconds)} to {timecode(now.seconds)}"
+  }
+
+  "Updated {shots_text(changed)}. Cleared footage {amount}."
+}

@@ -1,10 +1,13 @@
 // The buttons that tap people and music in and out. Rows never change places, so that a thumb can
 // learn where they are.
 import avatar { Avatar }
+import icons { Icon }
+import ../casting
 import ../logging
-import ../rules/cast { Subject, SubjectId, Track, permits }
+import ../rules/cast { Kind, Subject, SubjectId, Track, permits }
 import ../state
 import ../wording { track_name }
+import ./permission { PermissionMenu }
 import ./timeline { TrackIcon }
 
 pub view Board() {
@@ -22,6 +25,10 @@ pub view Board() {
     <ul>
       for id, subject in state.shoot.cast key id { <BoardRow id={id} subject={subject}/> }
     </ul>
+    if state.shoot.cast.is_empty() {
+      <p class="empty">"Add the people in the room, and any music that’s playing."</p>
+    }
+    <AddForm/>
   </section>
 }
 
@@ -32,6 +39,7 @@ view BoardRow(id: SubjectId, subject: Subject) {
       <strong>{subject.name}</strong>
       <small class="muted">{subject.description}</small>
     </div>
+    <PermissionMenu id={id} subject={subject}/>
     <div class="toggles">
       match subject.kind {
         :person => {
@@ -55,4 +63,27 @@ view Toggle(track: Track, label: Str) {
     <TrackIcon track={track}/>
     <span>{label}</span>
   </button>
+}
+
+view AddForm() {
+  var name = ""
+
+  fn add(kind: Kind) {
+    casting.add(@name, kind)
+    @name = ""
+  }
+
+  <form on.submit={add(:person)}>
+    <input
+      aria-label="Name to add"
+      placeholder="Name, or leave blank"
+      maxlength="60"
+      autocomplete="off"
+      value={edit @name}
+    />
+    <button aria-label="Add person"><Icon name={icons.plus}/>"Person"</button>
+    <button type="button" aria-label="Add music" on.click={add(:music)}>
+      <Icon name={icons.plus}/>"Music"
+    </button>
+  </form>
 }

@@ -1,0 +1,30 @@
+// Adding people and music, and recording what they allow.
+import widgets/toasts
+import ./rules/cast { Kind, Permission, Subject, SubjectId }
+import ./rules/names { distinct_name }
+import ./rules/shoot { Shoot }
+import ./state
+import ./wording { effect_text, permission_label }
+
+pub fn add(name: Str, kind: Kind) {
+  state.change(shoot => shoot.add_subject(Subject {
+    name: distinct_name(shoot.cast, name, kind),
+    kind,
+  }))
+}
+
+pub fn set_permission(id: SubjectId, permission: Permission) {
+  subject = copy (state.shoot.cast.get(id) else return)
+  if subject.permission == permission { return }
+  change_and_report(
+    "{subject.name}: {permission_label(subject.kind, permission)}",
+    shoot => shoot.set_permission(id, permission),
+  )
+}
+
+// A permission reaches shots that aren't on the screen, so the page says what became of them.
+fn change_and_report(summary: Str, make_change: pure fn(edit Shoot)) {
+  before = copy state.reviews
+  state.change(make_change)
+  toasts.show("{summary}. {effect_text(before, state.reviews)}", duration: 7s)
+}

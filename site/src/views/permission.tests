@@ -1,0 +1,56 @@
+import test_tabs { css, open_tab, role, wait }
+import ../helpers { cleared, last_toast, monitor, record }
+
+with test_tabs
+
+test "a signature frees footage, and the page says how much" {
+  tab = open_tab("/")
+  record(tab, "Walter", "Signed")
+  expect cleared(tab) == ["0:54", "2:10", "0:22"]
+  expect last_toast(tab)
+    == "Walter: Signed. Updated shot 2. Cleared footage goes from 1:58 to 3:26."
+  expect tab.texts(css(".verdict")) == ["Cleared"]
+}
+
+test "a limited release frees only what it covers" {
+  tab = open_tab("/")
+  record(tab, "Walter", "Voice only")
+  expect last_toast(tab) == "Walter: Voice only. No shot has changed."
+  record(tab, "Walter", "Picture only")
+  expect cleared(tab) == ["0:54", "1:04", "0:22"]
+}
+
+test "a withdrawal reaches every shot, including the one that's rolling" {
+  tab = open_tab("/")
+  tab.click("Walter seen")
+  tab.click("Roll")
+  wait(9.5s)
+  record(tab, "Marisol", "Withdrawn")
+  expect last_toast(tab)
+    == "Marisol: Withdrawn. Updated shots 1, 2, and 4. Cleared footage goes from 2:08 to 0:22."
+  tab.click("Cut")
+  tab.reload()
+  expect cleared(tab) == ["0:00", "0:00", "0:22", "0:00"]
+}
+
+test "music is approved or not, and has no limited release" {
+  tab = open_tab("/")
+  tab.click("Permission for Café radio: Not approved")
+  expect tab.count(role(:menuitemradio)) == 4
+  tab.click("Approved")
+  expect cleared(tab) == ["1:17", "0:42", "0:30"]
+}
+
+test "someone who's added starts with no permission, and always has a name of their own" {
+  tab = open_tab("/")
+  tab.click("Add person")
+  tab.type("Name to add", " walter ")
+  tab.press("enter")
+  tab.type("Name to add", "Ringtone")
+  tab.click("Add music")
+  expect tab.texts(css(".who strong"))[8..] == ["Person 1", "walter 2", "Ringtone"]
+  expect tab.value("Name to add") == ""
+  tab.click("Person 1 heard")
+  tab.click("Ringtone playing")
+  expect monitor(tab).ends_with("Blocked by Walter, Person 1, and Ringtone")
+}
