@@ -9,6 +9,7 @@
   --paper: light-dark(#f6f2ea, #161412);
   --cleared: light-dark(#27936a, #3db584);
   --blocked: light-dark(#d6493c, #e2604f);
+  --freed: light-dark(#2f6fd6, #6ea3f7);
   --star: light-dark(#eeac1a, #f5be3c);
 }
 
@@ -46,3 +47,6 @@ body { background: var(--paper) }
 @media (width < 62rem) {
   .toasts { --toasts-inset: auto auto 4.25rem 0.625rem }
 }
+
+dialog h2 { overflow-wrap: anywhere; font: 700 1.375rem/1.2 var(--font-heading) }
+footer .apart { margin-inline-end: auto }

@@ -5,8 +5,11 @@ import widgets/tooltips
 import ./navigation { Screen }
 import ./rules/timecode { timecode }
 import ./state
+import ./views/ask { AskScreen }
 import ./views/log { LogScreen }
+import ./views/releases { ReleasesScreen }
 import ./views/shots { ShotsScreen }
+import ./views/subject_dialog { SubjectDialog }
 
 view Page() {
   <div class="app">
@@ -34,9 +37,12 @@ view Page() {
         match navigation.screen {
           :log => <LogScreen/>
           :shots => <ShotsScreen/>
+          :ask => <AskScreen/>
+          :releases => <ReleasesScreen/>
         }
       </tabs.Panel>
     </main>
+    <SubjectDialog/>
     <toasts.ToastList/>
     <tooltips.Tooltips/>
   </div>
@@ -59,6 +65,8 @@ view ScreenTabs() {
 }
 
 table icon_for(screen: Screen) -> icons.Drawing {
-  :log   => icons.video
-  :shots => icons.film
+  :log      => icons.video
+  :shots    => icons.film
+  :ask      => icons.list_ordered
+  :releases => icons.signature
 }

@@ -13,6 +13,21 @@ pub fn add(name: Str, kind: Kind) {
   }))
 }
 
+// A name that's left blank stays as it was.
+pub fn describe(id: SubjectId, name: Str, description: Str) {
+  subject = copy (state.shoot.cast.get(id) else return)
+  wanted: Str = if name.is_blank() { subject.name } else { name }
+  state.change(shoot => {
+    shoot.describe(
+      id,
+      distinct_name(shoot.cast, wanted, subject.kind, renaming: id),
+      description.trim(),
+    )
+  })
+}
+
+pub fn remove(id: SubjectId) { state.change(shoot => shoot.remove_subject(id)) }
+
 pub fn set_permission(id: SubjectId, permission: Permission) {
   subject = copy (state.shoot.cast.get(id) else return)
   if subject.permission == permission { return }

@@ -20,7 +20,8 @@ pub fn bars(tab: BrowserTab, row: Str) -> List<Text> {
   List.filled_by(tab.count(css("{row} .span")), i => {
     bar = css("{row} .span:nth-child({i + 1})")
     style = tab.attribute(bar, "style") else ""
-    "{percent_in(style, "left:")}+{percent_in(style, "width:")} {tab.name_of(bar)}"
+    label = tab.attribute(bar, "aria-label") else ""
+    "{percent_in(style, "left:")}+{percent_in(style, "width:")} {label}"
   })
 }
 

@@ -3,14 +3,20 @@
 pub table Screen | title: Str {
   log            | "Log"
   shots          | "Shots"
+  ask            | "Whom to ask"
+  releases       | "Releases"
 }
 
 pub var screen = Screen.log
 pub var chosen_shot: Int? = none
 
+// The second at which the chosen shot opens, if it was chosen by one of its moments.
+pub var cue: Int? = none
+
 pub fn go_to(next: Screen) { @screen = next }
 
-pub fn open_shot(number: Int) {
+pub fn open_shot(number: Int, at: Int? = none) {
   @chosen_shot = number
+  @cue = at
   go_to(:shots)
 }

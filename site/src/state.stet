@@ -1,5 +1,6 @@
 // The shoot that's open, and all that's worked out from it. Every change goes through `change`.
 import storage
+import ./rules/ranking { rank }
 import ./rules/review { grand_totals, review }
 import ./rules/shoot { Shoot }
 import ./sample { sample_shoot }
@@ -24,6 +25,7 @@ pub live reviews = if @rolling_review is some(rolling) {
 }
 
 pub live totals = grand_totals(@reviews)
+pub live leads = rank(@shoot.cast, @reviews.map(it => it.shot))
 
 // The second that's under way in the shot that's rolling.
 pub live second = if @rolling_shot is some(shot) { shot.length - 1 } else { 0 }

@@ -41,3 +41,14 @@ pub fn Shot.next_change(self, after: Second) -> Second {
 }
 
 pub fn Shot.features(self, id: SubjectId) -> Bool { @marks.any(mark => mark.track.subject() == id) }
+
+// How long a track is on. A second that's under two of its marks counts once.
+pub fn Shot.seconds_on(self, track: Track) -> Int {
+  var total = 0, counted_to = 0
+  for mark in @marks.filter(it => it.track == track).sorted_by(it => it.from) {
+    total += max(0, mark.to - max(mark.from, counted_to))
+    counted_to = max(counted_to, mark.to)
+  }
+
+  total
+}

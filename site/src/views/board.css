@@ -1,7 +1,8 @@
 .board { gap: 0.5rem }
 ul { margin: 0; padding: 0; list-style: none }
 li { display: flex; align-items: center; gap: 0.625rem; margin: 0; padding-block: 0.4375rem; border-top: 1px solid var(--border) }
-.who { flex: 1; display: grid; grid-template-columns: minmax(0, 1fr); min-width: 0; line-height: 1.3 }
+.who { flex: 1; display: grid; grid-template-columns: minmax(0, 1fr); gap: 0; min-width: 0; padding: 0; line-height: 1.3; text-align: start }
+.who:hover strong { text-decoration: underline }
 .who strong { font-size: 0.9375rem; font-weight: 600 }
 .who strong, .who small { overflow: hidden; text-overflow: ellipsis; white-space: nowrap }
 

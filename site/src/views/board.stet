@@ -8,6 +8,7 @@ import ../rules/cast { Kind, Subject, SubjectId, Track, permits }
 import ../state
 import ../wording { track_name }
 import ./permission { PermissionMenu }
+import ./subject_dialog
 import ./timeline { TrackIcon }
 
 pub view Board() {
@@ -35,10 +36,10 @@ pub view Board() {
 view BoardRow(id: SubjectId, subject: Subject) {
   <li>
     <Avatar name={subject.name} class="wide-only"/>
-    <div class="who">
+    <button class="plain who" aria-label="Edit {subject.name}" on.click={subject_dialog.open(id)}>
       <strong>{subject.name}</strong>
       <small class="muted">{subject.description}</small>
-    </div>
+    </button>
     <PermissionMenu id={id} subject={subject}/>
     <div class="toggles">
       match subject.kind {

@@ -1,4 +1,5 @@
 // One shot in full, with a playhead that shows who was there at any second.
+import ../navigation
 import ../rules/review { Review }
 import ../rules/timecode { timecode }
 import ../wording { shot_name }
@@ -8,7 +9,7 @@ import ./strip { percent }
 import ./timeline { Timeline }
 
 pub view ShotDetail(review: Review) {
-  var playhead: Int = review.shot.marks.first_where(mark => mark.track == :star)?.from else 0
+  var playhead = opening_second(review)
 
   <article class="panel">
     <header><h2>{shot_name(review.shot)}</h2></header>
@@ -21,6 +22,11 @@ pub view ShotDetail(review: Review) {
     <small class="muted">"Drag along the timeline to see who was there."</small>
     <StretchTable review={review}/>
   </article>
+}
+
+fn opening_second(review: Review) -> Int {
+  if navigation.chosen_shot == review.number and navigation.cue is some(second) { return second }
+  review.shot.marks.first_where(mark => mark.track == :star)?.from else 0
 }
 
 // An unseen slider covers the timeline, and brings the browser's own dragging and keys.

@@ -12,7 +12,7 @@ pub view Strip(review: Review) {
           to={mark.to}
           length={review.shot.length}
           class="star"
-          label="{span_text(mark.from, mark.to)} ★ {mark.note}"
+          label={"{span_text(mark.from, mark.to)} ★ {mark.note}".trim()}
         />
       }
     </div>

@@ -1,0 +1,95 @@
+// The screen for the last minutes on location: whom to approach, and what that would free.
+import ../rules/cast { Subject, SubjectId }
+import ../rules/ranking { Lead, Share }
+import ../rules/timecode { timecode }
+import ../state
+import ../wording { names_of }
+import ./highlights { Highlights }
+import ./permission { PermissionMenu }
+
+pub view AskScreen() {
+  var pointed_at: SubjectId? = none
+
+  live previewed = state.leads.first_where(lead => lead.id == @pointed_at) else state.leads.first()
+
+  <div class="ask">
+    <section class="panel">
+      <header>
+        <h2>"Before you leave"</h2>
+        <small class="muted">"Ranked by the starred footage that each would free"</small>
+      </header>
+      if state.leads.is_empty() { <p class="empty">{nobody_to_ask()}</p> }
+      <ol class="leads" tabindex="-1">
+        for i, lead in state.leads {
+          <LeadCard
+            place={i + 1}
+            lead={lead}
+            class.is-previewed={lead.id == @previewed?.id}
+            on.pointerenter={@pointed_at = lead.id}
+            on.focusin={@pointed_at = lead.id}
+          />
+        }
+      </ol>
+      <Refusals/>
+    </section>
+    <Highlights lead={@previewed}/>
+  </div>
+}
+
+fn nobody_to_ask() -> Str {
+  if state.reviews.is_empty() {
+    return "Nobody to ask yet. Log a shot, and star its best moments."
+  }
+
+  if state.totals.blocked.seconds == 0 { return "Every second is cleared. That’s a wrap." }
+  "Nobody is left to ask. What’s still blocked was refused."
+}
+
+view LeadCard(place: Int, lead: Lead, ...li) {
+  subject = state.shoot.cast.get(lead.id) else return
+
+  <li class="lead" ...>
+    <span class="place" aria-hidden="true">"{place}"</span>
+    <div class="about">
+      <h3>{subject.name}" "<small>{subject.description}</small></h3>
+      <p class="request">"{request(subject)} {gain_text(lead)}"</p>
+      for share in lead.shares key share.others { <p class="share">{share_text(share)}</p> }
+      <PermissionMenu id={lead.id} subject={subject}/>
+    </div>
+    <p class="gain" class.is-nothing={lead.starred == 0}>
+      <strong>"+{timecode(lead.starred)}"</strong>" starred"
+    </p>
+  </li>
+}
+
+fn request(subject: Subject) -> Str {
+  if subject.kind == :music { return "Get it approved." }
+  match subject.permission {
+    :voice_only => "Ask to add picture."
+    :picture_only => "Ask to add voice."
+    else => "Ask for a release."
+  }
+}
+
+fn gain_text(lead: Lead) -> Text {
+  if lead.seconds == 0 {
+    "That frees nothing by itself."
+  } else {
+    "That frees {timecode(lead.seconds)} in all."
+  }
+}
+
+fn share_text(share: Share) -> Text {
+  "+{timecode(share.starred)} starred together with {names_of(state.shoot.cast, share.others)}"
+}
+
+view Refusals() {
+  live cast = state.shoot.cast
+  live refused = @cast.keys().filter(id => @cast[id].permission.is_refusal)
+
+  if not @refused.is_empty() {
+    <p class="refusals muted">
+      "Left off the list, as the answer was no: {names_of(@cast, @refused)}."
+    </p>
+  }
+}
