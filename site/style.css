@@ -13,7 +13,7 @@
   --star: light-dark(#eeac1a, #f5be3c);
 }
 
-body { background: var(--paper) }
+html, body { background: var(--paper) }
 
 /* Blocked footage is hatched as well as red, so that color isn't the only sign of it. */
 .cleared { background: var(--cleared) }
@@ -25,6 +25,7 @@ body { background: var(--paper) }
   grid-template-columns: minmax(0, 1fr);
   align-content: start;
   gap: 0.875rem;
+  --background: var(--card);
   padding: 1.125rem;
   border: 1px solid var(--border);
   border-radius: 0.875rem;
@@ -32,7 +33,7 @@ body { background: var(--paper) }
 }
 .panel > header { display: flex; flex-wrap: wrap; align-items: center; justify-content: space-between; gap: 0.5rem 1rem }
 .panel h2 { margin: 0; font: 700 1.375rem/1.2 var(--font-heading) }
-.panel table { --background: var(--card); font-variant-numeric: tabular-nums }
+.panel table { font-variant-numeric: tabular-nums }
 
 /* The red lamp that shows while the camera rolls. */
 .tally { width: 0.625rem; height: 0.625rem; border-radius: 50%; background: #f0483a; box-shadow: 0 0 0.5rem #f0483a }

@@ -4,7 +4,7 @@ import ./rules/cast { Kind, Permission, Subject, SubjectId }
 import ./rules/names { distinct_name }
 import ./rules/shoot { Shoot }
 import ./state
-import ./wording { effect_text, permission_label }
+import ./wording { effect_text, name_of, permission_label }
 
 pub fn add(name: Str, kind: Kind) {
   state.change(shoot => shoot.add_subject(Subject {
@@ -34,6 +34,14 @@ pub fn set_permission(id: SubjectId, permission: Permission) {
   change_and_report(
     "{subject.name}: {permission_label(subject.kind, permission)}",
     shoot => shoot.set_permission(id, permission),
+  )
+}
+
+pub fn set_withheld(id: SubjectId, shot_number: Int, is_withheld: Bool) {
+  standing = if is_withheld { "Kept out of" } else { "No longer kept out of" }
+  change_and_report(
+    "{name_of(state.shoot.cast, id)}: {standing} shot {shot_number}",
+    shoot => shoot.set_withheld(id, shot_number, is_withheld),
   )
 }
 

@@ -17,11 +17,13 @@ pub fn Kind.can_have(self, permission: Permission) -> Bool {
   self == :person or permission is not (:voice_only | :picture_only)
 }
 
+// `withheld_shots` are those that they want to be kept out of, whatever else they sign.
 pub data Subject {
   name: Text,
   kind: Kind = :person,
   description: Text = "",
   permission: Permission = :not_asked,
+  withheld_shots: List<Int> = [],
 } where kind.can_have(permission)
 
 pub type SubjectId = Int
@@ -38,39 +40,51 @@ pub fn Track.subject(self) -> SubjectId? {
 }
 
 // The rule in the brief's words, kept apart from the table above so that each checks the other.
-pub spec fn is_permitted(cast: Cast, track: Track) -> Bool {
-  match track {
-    :seen(id) => cast.get(id) is some(subject) and subject.permission is :full | :picture_only
-    :heard(id) => cast.get(id) is some(subject) and match subject.kind {
-      :person => subject.permission is :full | :voice_only
-      :music => subject.permission == :full
-    }
-    :star => true
-  }
+pub spec fn is_permitted(cast: Cast, shot_number: Int, track: Track) -> Bool {
+  id = track.subject() else return true
+  subject = cast.get(id) else return false
+  if subject.withheld_shots.has(shot_number) { return false }
+  if track is :seen(_) { return subject.permission is :full | :picture_only }
+  if subject.kind == :music { return subject.permission == :full }
+  subject.permission is :full | :voice_only
 }
 
 // Someone who isn't in the cast has allowed nothing.
-pub fn permits(cast: Cast, track: Track) -> Bool {
-  claim result == is_permitted(cast, track)
+pub fn permits(cast: Cast, shot_number: Int, track: Track) -> Bool {
+  claim result == is_permitted(cast, shot_number, track)
 
   match track {
-    :seen(id) => cast.get(id)?.permission.covers_picture else false
-    :heard(id) => cast.get(id)?.permission.covers_sound else false
+    :seen(id) => permission_in(cast, shot_number, id).covers_picture
+    :heard(id) => permission_in(cast, shot_number, id).covers_sound
     :star => true
   }
 }
 
+// What someone allows in one shot. To withhold a shot is to decline it.
+pub fn permission_in(cast: Cast, shot_number: Int, id: SubjectId) -> Permission {
+  if withholds(cast, shot_number, id) {
+    :declined
+  } else {
+    cast.get(id)?.permission else :not_asked
+  }
+}
+
+pub fn withholds(cast: Cast, shot_number: Int, id: SubjectId) -> Bool {
+  cast.get(id) is some(subject) and subject.withheld_shots.has(shot_number)
+}
+
 // Whose permission is missing while these tracks are on, in the order that they joined the cast.
-pub fn blockers_among(cast: Cast, tracks: [Track]) -> List<SubjectId> {
+pub fn blockers_among(cast: Cast, shot_number: Int, tracks: [Track]) -> List<SubjectId> {
   claim every id: SubjectId {
-    result.has(id)
-      == any track in tracks { track.subject() == id and not is_permitted(cast, track) }
+    result.has(id) == any track in tracks {
+      track.subject() == id and not is_permitted(cast, shot_number, track)
+    }
   }
 
   var blockers = List<SubjectId>()
   for track in tracks {
     id = track.subject() else continue
-    if not permits(cast, track) and not blockers.has(id) { blockers.push(id) }
+    if not permits(cast, shot_number, track) and not blockers.has(id) { blockers.push(id) }
   }
 
   blockers.sorted()

@@ -4,7 +4,7 @@ fn alone(permission: Permission) -> Cast {
 
 test "each release covers just what it says" {
   covered = Permission.all.map(permission => {
-    (permits(alone(permission), :seen(1)), permits(alone(permission), :heard(1)))
+    (permits(alone(permission), 1, :seen(1)), permits(alone(permission), 1, :heard(1)))
   })
 
   expect covered == [
@@ -19,7 +19,7 @@ test "each release covers just what it says" {
 
 test "strangers block, and each is named once, in order" {
   tracks: List<Track> = [:seen(9), :star, :heard(9), :seen(1), :heard(4)]
-  expect blockers_among(alone(:full), tracks) == [4, 9]
+  expect blockers_among(alone(:full), 1, tracks) == [4, 9]
 }
 
 expect not Kind.music.can_have(:voice_only) and Kind.music.can_have(:withdrawn)

@@ -18,7 +18,7 @@ pub fn Stretch.waits_only_on(self, id: SubjectId) -> Bool {
 // Everyone who's seen or heard in this second has given the matching permission.
 pub spec fn is_usable(cast: Cast, shot: Shot, second: Int) -> Bool {
   every mark in shot.marks {
-    if mark.from <= second < mark.to { is_permitted(cast, mark.track) }
+    if mark.from <= second < mark.to { is_permitted(cast, shot.number, mark.track) }
   }
 }
 
@@ -26,7 +26,7 @@ pub spec fn blocks(cast: Cast, shot: Shot, id: SubjectId, second: Int) -> Bool {
   any mark in shot.marks {
     mark.from <= second < mark.to
       and mark.track.subject() == id
-      and not is_permitted(cast, mark.track)
+      and not is_permitted(cast, shot.number, mark.track)
   }
 }
 
@@ -57,9 +57,11 @@ pub spec fn is_accurate(cast: Cast, shot: Shot, stretch: Stretch) -> Bool {
       == range_list(stretch.from, stretch.to).count(second => is_starred(shot, second))
 }
 
-spec fn has_agreed(cast: Cast, track: Track) -> Bool {
+spec fn has_agreed(cast: Cast, shot_number: Int, track: Track) -> Bool {
   id = track.subject() else return true
-  cast.get(id) is some(subject) and subject.permission is not (:not_asked | :declined | :withdrawn)
+  cast.get(id) is some(subject)
+    and subject.permission is not (:not_asked | :declined | :withdrawn)
+    and not subject.withheld_shots.has(shot_number)
 }
 
 pub fn stretches_of(cast: Cast, shot: Shot) -> List<Stretch> {
@@ -70,7 +72,7 @@ pub fn stretches_of(cast: Cast, shot: Shot) -> List<Stretch> {
   claim every stretch in result {
     every mark in shot.marks {
       if stretch.is_cleared() and mark.from < stretch.to and stretch.from < mark.to {
-        has_agreed(cast, mark.track)
+        has_agreed(cast, shot.number, mark.track)
       }
     }
   }
@@ -101,7 +103,7 @@ fn piece_at(cast: Cast, shot: Shot, from: Second) -> Stretch {
   to = shot.next_change(from)
   tracks = shot.tracks_at(from)
   starred = if tracks.has(:star) { to - from } else { 0 }
-  blockers = blockers_among(cast, tracks)
+  blockers = blockers_among(cast, shot.number, tracks)
 
   // What's true of the first second is true of the rest, since no mark starts or ends among them.
   prove every id: SubjectId { blockers.has(id) == blocks(cast, shot, id, from) }

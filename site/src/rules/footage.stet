@@ -1,5 +1,5 @@
 // Adds up stretches, and proves that the totals are what a count of the seconds would give.
-import ./cast { Cast, SubjectId, is_permitted }
+import ./cast { Cast, SubjectId, is_permitted, withholds }
 import ./clearance { Stretch, blocks, covers_exactly, is_accurate, is_starred, is_usable }
 import ./shot { Shot }
 
@@ -23,10 +23,12 @@ pub spec fn are_stretches_of(cast: Cast, shot: Shot, stretches: [Stretch]) -> Bo
 }
 
 // This second is blocked now, and would be cleared if this person or music were allowed in full.
+// A shot that they withhold stays withheld.
 pub spec fn is_freed(cast: Cast, shot: Shot, id: SubjectId, second: Int) -> Bool {
   not is_usable(cast, shot, second) and every mark in shot.marks {
     if mark.from <= second < mark.to {
-      mark.track.subject() == id or is_permitted(cast, mark.track)
+      is_permitted(cast, shot.number, mark.track)
+        or (mark.track.subject() == id and not withholds(cast, shot.number, id))
     }
   }
 }
@@ -35,6 +37,10 @@ pub spec fn is_freed(cast: Cast, shot: Shot, id: SubjectId, second: Int) -> Bool
 pub spec fn count_freed(cast: Cast, shot: Shot, id: SubjectId, from: Int, to: Int) -> Int {
   range_list(from, to)
     .count(second => is_starred(shot, second) and is_freed(cast, shot, id, second))
+}
+
+pub fn would_free(cast: Cast, shot_number: Int, stretch: Stretch, id: SubjectId) -> Bool {
+  stretch.waits_only_on(id) and not withholds(cast, shot_number, id)
 }
 
 // How many starred seconds of a shot one signature would free.
@@ -48,7 +54,7 @@ pub fn starred_freed_by(cast: Cast, shot: Shot, stretches: [Stretch], id: Subjec
 
     proof freed_in_stretch(cast, shot, stretch, id)
     proof range_list_join(0, stretch.from, stretch.to)
-    if stretch.waits_only_on(id) { freed += stretch.starred }
+    if would_free(cast, shot.number, stretch, id) { freed += stretch.starred }
   }
 
   freed
@@ -58,9 +64,9 @@ pub fn starred_freed_by(cast: Cast, shot: Shot, stretches: [Stretch], id: Subjec
 proof fn freed_in_stretch(cast: Cast, shot: Shot, stretch: Stretch, id: SubjectId) {
   require is_accurate(cast, shot, stretch)
   claim count_freed(cast, shot, id, stretch.from, stretch.to)
-    == if stretch.waits_only_on(id) { stretch.starred } else { 0 }
+    == if would_free(cast, shot.number, stretch, id) { stretch.starred } else { 0 }
 
   prove every second in stretch.from..stretch.to {
-    is_freed(cast, shot, id, second) == stretch.waits_only_on(id)
+    is_freed(cast, shot, id, second) == would_free(cast, shot.number, stretch, id)
   }
 }

@@ -1,5 +1,5 @@
 // Works out whose permission would free the most starred footage.
-import ./cast { Cast, SubjectId }
+import ./cast { Cast, SubjectId, permission_in }
 import ./clearance { Stretch, stretches_of }
 import ./footage { are_stretches_of, count_freed, footage_where, starred_freed_by }
 import ./shot { Shot }
@@ -17,8 +17,8 @@ pub spec fn starred_gain(cast: Cast, shots: [Shot], id: SubjectId) -> Int {
   shots.sum(shot => count_freed(cast, shot, id, 0, shot.length))
 }
 
-// Everyone who's holding up any footage, apart from those who have said no. A tie goes to the one
-// who shares more starred footage with others, and then to the one who frees more of any kind.
+// Everyone who's holding up footage that asking could free. A tie goes to the one who
+// shares more starred footage with others, and then to the one who frees more of any kind.
 pub fn rank(cast: Cast, shots: [Shot]) -> List<Lead> {
   claim every lead in result { lead.starred == starred_gain(cast, shots, lead.id) }
   claim every i in 1..result.size { result[i - 1].starred >= result[i].starred }
@@ -35,14 +35,14 @@ pub fn rank(cast: Cast, shots: [Shot]) -> List<Lead> {
   }
 
   by_shot = shots.map(shot => stretches_of(cast, shot))
-  stretches = by_shot.flat_map(it => it)
+  stretches = unrefused_stretches(cast, shots, by_shot)
   var leads = List<Lead>()
   for id, subject in cast {
     if subject.permission.is_refusal { continue }
     starred = total_starred_freed(cast, shots, by_shot, id)
     if starred > 0 or stretches.any(it => it.blockers.has(id)) {
       seconds = footage_where(stretches, it => it.waits_only_on(id)).seconds
-      leads.push(Lead { id, starred, seconds, shares: shares_of(cast, stretches, id) })
+      leads.push(Lead { id, starred, seconds, shares: shares_of(stretches, id) })
     }
   }
 
@@ -60,17 +60,28 @@ fn total_starred_freed(cast: Cast, shots: [Shot], by_shot: [List<Stretch>], id: 
   total
 }
 
-// A stretch that's also waiting on someone who has said no is left out, as it won't be freed.
-fn shares_of(cast: Cast, stretches: [Stretch], id: SubjectId) -> List<Share> {
+// Asking can't free a stretch that someone has said no to, so nobody is approached for it.
+fn unrefused_stretches(cast: Cast, shots: [Shot], by_shot: [List<Stretch>]) -> List<Stretch> {
+  var unrefused = List<Stretch>()
+  for i, shot in shots {
+    for stretch in by_shot[i] {
+      is_refused = stretch.blockers.any(id => permission_in(cast, shot.number, id).is_refusal)
+      if not is_refused { unrefused.push(stretch) }
+    }
+  }
+
+  unrefused
+}
+
+fn shares_of(stretches: [Stretch], id: SubjectId) -> List<Share> {
   var starred_by_others = Map<List<SubjectId>, Int>()
   for stretch in stretches {
     if stretch.starred == 0 or not stretch.blockers.has(id) { continue }
     others = stretch.blockers.filter(other => other != id)
-    if others.is_empty() or others.any(other => has_refused(cast, other)) { continue }
-    starred_by_others.get_or_insert(others, 0) += stretch.starred
+    if not others.is_empty() {
+      starred_by_others.get_or_insert(others, 0) += stretch.starred
+    }
   }
 
   starred_by_others.map((others, starred) => Share { others, starred }).sorted_by(it => -it.starred)
 }
-
-fn has_refused(cast: Cast, id: SubjectId) -> Bool { cast.get(id)?.permission.is_refusal else false }

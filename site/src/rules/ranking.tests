@@ -48,6 +48,20 @@ test "a pair who share a starred moment come before someone who frees only plain
   expect rank(cast_of(:not_asked, :not_asked), [shot]).map(lead => lead.id) == [radio, ben, ada]
 }
 
+test "a withheld shot is promised to nobody" {
+  var cast = cast_of(:not_asked, :not_asked, for_radio: :full)
+  cast[ben].withheld_shots.push(counter.number)
+  expect rank(cast, [counter, window]) == [
+    Lead { id: ada, starred: 5, seconds: 75, shares: [] },
+    Lead { id: ben, starred: 2, seconds: 10, shares: [] },
+  ]
+}
+
+test "nobody is sent to someone who only appears beside a refusal" {
+  shot = Shot { number: 1, length: 9, marks: [mark(:seen(ada), 2, 5), mark(:seen(ben), 0, 9)] }
+  expect rank(cast_of(:not_asked, :withdrawn), [shot]).is_empty()
+}
+
 expect rank(cast_of(:not_asked, :not_asked), []).is_empty()
 
 fn cleared(cast: Cast, shot: Shot) -> Footage {
@@ -58,8 +72,11 @@ test "signing frees just what the ranking promised" (
   drawn: List<DrawnMark>,
   for_ada: Permission,
   for_ben: Permission,
+  is_withheld: Bool,
 ) {
-  (cast, shot) = (cast_of(for_ada, for_ben), shot_from(drawn))
+  var cast = cast_of(for_ada, for_ben)
+  shot = shot_from(drawn)
+  if is_withheld { cast[ada].withheld_shots.push(shot.number) }
   for lead in rank(cast, [shot]) {
     var signed = copy cast
     signed[lead.id].permission = :full

@@ -63,6 +63,12 @@ pub fn Shoot.set_permission(edit self, id: SubjectId, permission: Permission) {
   }
 }
 
+pub fn Shoot.set_withheld(edit self, id: SubjectId, shot_number: Int, is_withheld: Bool) {
+  edit subject = @cast.get(id) else return
+  subject.withheld_shots.retain(number => number != shot_number)
+  if is_withheld { subject.withheld_shots.push(shot_number) }
+}
+
 pub fn Shoot.has_logged(self, id: SubjectId) -> Bool {
   @shots.any(shot => shot.features(id)) or @recording.shot().features(id)
 }

@@ -1,10 +1,11 @@
 .ask { display: grid; grid-template-columns: repeat(2, minmax(0, 1fr)); align-items: start; gap: 1rem }
-.leads { display: grid; grid-template-columns: minmax(0, 1fr); gap: 0.375rem; margin: 0; padding: 0; list-style: none; outline: none }
-.lead { display: grid; grid-template-columns: auto minmax(0, 1fr) auto; gap: 0.75rem; margin: 0; padding: 0.75rem; border: 1px solid var(--border); border-radius: 0.75rem; overflow-wrap: anywhere }
+.leads { counter-reset: place; display: grid; grid-template-columns: minmax(0, 1fr); gap: 0.375rem; margin: 0; padding: 0; list-style: none; outline: none }
+.lead { counter-increment: place; display: grid; grid-template-columns: auto minmax(0, 1fr) auto; gap: 0.75rem; margin: 0; padding: 0.75rem; border: 1px solid var(--border); border-radius: 0.75rem; overflow-wrap: anywhere }
 .lead.is-previewed { border-color: var(--freed); background: color-mix(in oklab, var(--freed) 7%, var(--card)) }
 .lead p, .refusals { margin: 0 }
 
 .place { display: grid; place-items: center; width: 1.75rem; height: 1.75rem; border-radius: 50%; background: var(--secondary); font-weight: 700 }
+.place::before { content: counter(place) }
 .is-previewed .place { background: var(--freed); color: var(--card) }
 .about { display: grid; justify-items: start; gap: 0.125rem }
 .about > :global(button) { margin-top: 0.25rem }

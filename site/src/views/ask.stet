@@ -20,9 +20,8 @@ pub view AskScreen() {
       </header>
       if state.leads.is_empty() { <p class="empty">{nobody_to_ask()}</p> }
       <ol class="leads" tabindex="-1">
-        for i, lead in state.leads {
+        for lead in state.leads {
           <LeadCard
-            place={i + 1}
             lead={lead}
             class.is-previewed={lead.id == @previewed?.id}
             on.pointerenter={@pointed_at = lead.id}
@@ -45,11 +44,11 @@ fn nobody_to_ask() -> Str {
   "Nobody is left to ask. What’s still blocked was refused."
 }
 
-view LeadCard(place: Int, lead: Lead, ...li) {
+view LeadCard(lead: Lead, ...li) {
   subject = state.shoot.cast.get(lead.id) else return
 
   <li class="lead" ...>
-    <span class="place" aria-hidden="true">"{place}"</span>
+    <span class="place" aria-hidden="true"></span>
     <div class="about">
       <h3>{subject.name}" "<small>{subject.description}</small></h3>
       <p class="request">"{request(subject)} {gain_text(lead)}"</p>

@@ -56,7 +56,7 @@ view BoardRow(id: SubjectId, subject: Subject) {
 view Toggle(track: Track, label: Str) {
   <button
     class="toggle"
-    class.lacks-permission={not permits(state.shoot.cast, track)}
+    class.lacks-permission={not permits(state.shoot.cast, state.shoot.recording.number, track)}
     aria-label={track_name(state.shoot.cast, track)}
     aria-pressed={state.shoot.recording.is_on(track)}
     on.click={logging.toggle(track)}

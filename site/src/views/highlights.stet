@@ -1,6 +1,7 @@
 // Every starred moment and how much of it can be used, with what one signature would add.
 import ../navigation
 import ../rules/clearance { Stretch }
+import ../rules/footage { would_free }
 import ../rules/highlights { Highlight, highlights_of }
 import ../rules/ranking { Lead }
 import ../rules/timecode { timecode }
@@ -78,7 +79,7 @@ view HighlightRow(highlight: Highlight, lead: Lead?) {
           from={part.from - @star.from}
           to={part.to - @star.from}
           length={highlight.length()}
-          class={tone(part, lead)}
+          class={tone(highlight.shot_number, part, lead)}
           label={verdict(state.shoot.cast, part.blockers)}
         />
       }
@@ -87,9 +88,13 @@ view HighlightRow(highlight: Highlight, lead: Lead?) {
   </button>
 }
 
-fn tone(part: Stretch, lead: Lead?) -> Literal {
+fn tone(shot_number: Int, part: Stretch, lead: Lead?) -> Literal {
   if part.is_cleared() { return "cleared" }
-  if lead is some(asked) and part.waits_only_on(asked.id) { "freed" } else { "blocked" }
+  if lead is some(asked) and would_free(state.shoot.cast, shot_number, part, asked.id) {
+    "freed"
+  } else {
+    "blocked"
+  }
 }
 
 fn standing(highlight: Highlight) -> Text {

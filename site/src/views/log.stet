@@ -14,7 +14,7 @@ pub view LogScreen() {
 
   <div class="log">
     <div class="camera">
-      <Monitor tracks={state.shoot.recording.tracks()} second={state.second}>
+      <Monitor shot_number={@number} tracks={state.shoot.recording.tracks()} second={state.second}>
         if state.is_rolling {
           <span class="tally"></span>"Rolling · Shot {@number}"
         } else {

@@ -8,9 +8,9 @@ import ./scenery { Cafe, Figure }
 import ./timeline { TrackIcon }
 
 // `children` go in the top left corner.
-pub view Monitor(tracks: [Track], second: Int, children: view()) {
+pub view Monitor(shot_number: Int, tracks: [Track], second: Int, children: view()) {
   live cast = state.shoot.cast
-  live blockers = blockers_among(@cast, tracks)
+  live blockers = blockers_among(@cast, shot_number, tracks)
   live seen = @cast.keys().filter(id => tracks.has(:seen(id)))
   live heard = @cast.keys().filter(id => tracks.has(:heard(id)))
 
@@ -25,12 +25,16 @@ pub view Monitor(tracks: [Track], second: Int, children: view()) {
         <span role="timer" class="clock">{timecode(second)}</span>
       </div>
       <ul class="in-picture" aria-label="In picture">
-        for id in @seen { <InPicture id={id}/> }
+        for id in @seen {
+          <InPicture id={id} is_permitted={permits(@cast, shot_number, :seen(id))}/>
+        }
       </ul>
       if @seen.is_empty() { <p class="nobody">"Nobody in picture"</p> }
     </div>
     <ul class="in-sound" aria-label="In sound">
-      for id in @heard { <InSound id={id}/> }
+      for id in @heard {
+        <InSound id={id} is_permitted={permits(@cast, shot_number, :heard(id))}/>
+      }
       if @heard.is_empty() {
         <li class="quiet"><Icon name={icons.mic_off}/>"No voices or music"</li>
       }
@@ -42,17 +46,15 @@ pub view Monitor(tracks: [Track], second: Int, children: view()) {
   </section>
 }
 
-view InPicture(id: SubjectId) {
-  live is_permitted = permits(state.shoot.cast, :seen(id))
-
-  <li class.lacks-permission={not @is_permitted}>
+view InPicture(id: SubjectId, is_permitted: Bool) {
+  <li class.lacks-permission={not is_permitted}>
     <span class="tag">{name_of(state.shoot.cast, id)}</span>
-    <Figure seed={id} is_obscured={not @is_permitted}/>
+    <Figure seed={id} is_obscured={not is_permitted}/>
   </li>
 }
 
-view InSound(id: SubjectId) {
-  <li class.lacks-permission={not permits(state.shoot.cast, :heard(id))}>
+view InSound(id: SubjectId, is_permitted: Bool) {
+  <li class.lacks-permission={not is_permitted}>
     <TrackIcon track={Track.heard(id)}/>
     <span>{name_of(state.shoot.cast, id)}</span>
     <span class="levels" aria-hidden="true"><i></i><i></i><i></i><i></i></span>

@@ -3,10 +3,16 @@ import icons { Icon }
 import widgets/menus
 import ../casting
 import ../rules/cast { Permission, Subject, SubjectId }
-import ../wording { permission_label, permission_meaning }
+import ../state
+import ../wording { permission_label, permission_meaning, shot_name }
 
 pub view PermissionMenu(id: SubjectId, subject: Subject) {
-  live current = permission_label(subject.kind, subject.permission)
+  live shots = state.reviews
+    .map(it => it.shot)
+    .filter(shot => shot.features(id) or subject.withheld_shots.has(shot.number))
+  live withheld =
+    @shots.map(shot => shot.number).filter(number => subject.withheld_shots.has(number))
+  live current = permission_label(subject.kind, subject.permission) + exception_text(@withheld)
 
   <menus.Menu
     class="permission is-{subject.permission.name}"
@@ -29,5 +35,28 @@ pub view PermissionMenu(id: SubjectId, subject: Subject) {
         </span>
       </menus.RadioItem>
     }
+    if not @shots.is_empty() {
+      <hr/>
+      <div role="group" aria-label="Keep out of">
+        <p class="group-title" aria-hidden="true">"Keep out of"</p>
+        for shot in @shots {
+          is_withheld = @withheld.has(shot.number)
+          <menus.CheckboxItem
+            checked={is_withheld}
+            on.click={casting.set_withheld(id, shot.number, not is_withheld)}
+          >
+            <span class="shot-name">{shot_name(shot)}</span>
+          </menus.CheckboxItem>
+        }
+      </div>
+    }
   </menus.Menu>
+}
+
+fn exception_text(withheld: [Int]) -> Text {
+  match withheld {
+    [] => ""
+    [number] => " · not shot {number}"
+    else => " · {withheld.size} shots out"
+  }
 }

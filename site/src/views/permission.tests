@@ -54,3 +54,17 @@ test "someone who's added starts with no permission, and always has a name of th
   tab.click("Ringtone playing")
   expect monitor(tab).ends_with("Blocked by Walter, Person 1, and Ringtone")
 }
+
+test "someone can be kept out of one shot, and a new signature doesn't lift that" {
+  tab = open_tab("/")
+  tab.click("Permission for Marisol: Signed")
+  expect tab.texts(role(:menuitemcheckbox)) == ["Shot 1: Opening up", "Shot 2: The window seat"]
+  tab.click(role(:menuitemcheckbox, "Shot 2: The window seat"))
+  tab.press("escape")
+  record(tab, "Marisol", "Withdrawn")
+  record(tab, "Marisol", "Signed")
+  expect cleared(tab) == ["0:54", "0:00", "0:22"]
+  tab.click("Permission for Marisol: Signed · not shot 2")
+  tab.click(role(:menuitemcheckbox, "Shot 2: The window seat"))
+  expect cleared(tab) == ["0:54", "0:42", "0:22"]
+}

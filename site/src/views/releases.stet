@@ -37,7 +37,7 @@ fn row_for(id: SubjectId, subject: Subject) -> ReleaseRow {
 pub view ReleasesScreen() {
   live rows = state.shoot.cast.map(row_for)
   live columns = [
-    column("name", "Name", cell_class: "wrap", also_shows: ["description"]),
+    column("name", "Name", width: 300, cell_class: "wrap", also_shows: ["description"]),
     column("permission", "Permission", cell_class: "card-top"),
     column("shots", "In shots", sortable: false, cell_class: "wrap", searchable: false),
     column("seen", "Seen", searchable: false),

@@ -13,7 +13,11 @@ pub view ShotDetail(review: Review) {
 
   <article class="panel">
     <header><h2>{shot_name(review.shot)}</h2></header>
-    <Monitor tracks={review.shot.tracks_at(@playhead)} second={@playhead}>
+    <Monitor
+      shot_number={review.number}
+      tracks={review.shot.tracks_at(@playhead)}
+      second={@playhead}
+    >
       "Shot {review.number}"
     </Monitor>
     <Timeline review={review}>

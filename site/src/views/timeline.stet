@@ -3,6 +3,7 @@ import icons { Icon }
 import ../rules/cast { Track, permits }
 import ../rules/lanes { Lane, lanes_of }
 import ../rules/review { Review }
+import ../rules/shot { Shot }
 import ../rules/timecode { ruler_ticks, timecode }
 import ../state
 import ../wording { is_music, name_of, span_text, track_name }
@@ -20,15 +21,15 @@ pub view Timeline(review: Review, children: view()) {
     </div>
     <div class="lane"><strong class="lane-name">"Footage"</strong><Stretches review={review}/></div>
     for lane in lanes_of(state.shoot.cast, review.shot) key lane.track {
-      <LaneRow lane={lane} length={@length}/>
+      <LaneRow lane={lane} shot={review.shot}/>
     }
     <div class="overlay">children()</div>
   </div>
 }
 
-view LaneRow(lane: Lane, length: Int) {
+view LaneRow(lane: Lane, shot: Shot) {
   live cast = state.shoot.cast
-  live is_permitted = permits(@cast, lane.track)
+  live is_permitted = permits(@cast, shot.number, lane.track)
 
   <div class="lane">
     <span class="lane-name">
@@ -42,7 +43,7 @@ view LaneRow(lane: Lane, length: Int) {
         <Span
           from={mark.from}
           to={mark.to}
-          length={length}
+          length={shot.length}
           class={
             if lane.track == :star {
               "star"
