@@ -30,6 +30,8 @@ pub live leads = rank(@shoot.cast, @reviews.map(it => it.shot))
 // The second that's under way in the shot that's rolling.
 pub live second = if @rolling_shot is some(shot) { shot.length - 1 } else { 0 }
 
+pub fn is_finished(shot_number: Int) -> Bool { shot_number < @shoot.recording.number }
+
 // This wakes as each second of the shot begins. Times come from the clock and not from counting,
 // so a reload or a sleeping screen loses nothing.
 task follow_clock {

@@ -13,7 +13,18 @@ pub fn lanes_of(cast: Cast, shot: Shot) -> List<Lane> {
     .sorted_by(lane => place_of(cast, lane.track))
 }
 
-pub fn place_of(cast: Cast, track: Track) -> (Bool, Int, Bool) {
+// Every track that a mark could be on, in the same order.
+pub fn possible_tracks(cast: Cast) -> List<Track> {
+  var tracks: List<Track> = [:star]
+  for id, subject in cast {
+    if subject.kind == :person { tracks.push(:seen(id)) }
+    tracks.push(:heard(id))
+  }
+
+  tracks.sorted_by(track => place_of(cast, track))
+}
+
+fn place_of(cast: Cast, track: Track) -> (Bool, Int, Bool) {
   id = track.subject() else return (false, 0, false)
   (cast.get(id)?.kind == :music, id, track is :heard(_))
 }

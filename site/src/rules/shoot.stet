@@ -136,3 +136,16 @@ pub fn Shoot.add_mark(edit self, number: Int, take mark: Mark) -> Bool {
   @shots[at].marks.push(mark)
   true
 }
+
+// Marks are found by value, so that this can't take the wrong one if the list has changed.
+pub fn Shoot.remove_mark(edit self, number: Int, mark: Mark) {
+  at = @position_of(number) else return
+  if @shots[at].marks.find(mark) is some(index) { _ = @shots[at].marks.remove(index) }
+}
+
+// Returns false, and keeps the old mark, if the new one doesn't belong in the shot.
+pub fn Shoot.replace_mark(edit self, number: Int, wrong: Mark, take right: Mark) -> Bool {
+  is_added = @add_mark(number, right)
+  if is_added { @remove_mark(number, wrong) }
+  is_added
+}

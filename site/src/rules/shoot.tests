@@ -75,3 +75,12 @@ test "a mark can be added afterward, if it's inside the shot and names someone i
   expect shoot.add_mark(2, mark(:heard(radio), 6, 8))
   expect blocked(shoot) == [[], [(6, 8)]]
 }
+
+test "a correction replaces one mark, and a bad one loses nothing" {
+  var shoot = two_shots()
+  expect not shoot.replace_mark(1, mark(:seen(ada), 4, 10), mark(:seen(ben), 4, 11))
+  expect shoot == two_shots()
+  expect shoot.replace_mark(1, mark(:seen(ada), 4, 10), mark(:seen(ben), 2, 10))
+  shoot.remove_mark(1, mark(:star, 5, 10))
+  expect shoot.shots[0].marks == [mark(:seen(ben), 2, 10)]
+}

@@ -21,6 +21,20 @@ pub fn read_timecode(text: Str) -> Second? {
   total
 }
 
+pub type SpanProblem = unreadable_start | unreadable_end | backward | past_the_end
+
+// Reads the two times that were typed for a mark in a shot of this length.
+pub fn read_span(from_text: Str, to_text: Str, length: Second) -> (Second, Second)
+    fails SpanProblem {
+  claim if succeeds { result.0 < result.1 <= length }
+
+  from = read_timecode(from_text) else fail SpanProblem.unreadable_start
+  to = read_timecode(to_text) else fail SpanProblem.unreadable_end
+  if to <= from { fail SpanProblem.backward }
+  if to > length { fail SpanProblem.past_the_end }
+  (from, to)
+}
+
 const ruler_steps = [1, 2, 5, 10, 15, 30, 60, 120, 300, 600, 900, 1800, 3600, 7200, 14_400]
 
 // Round times at which to label a ruler. There are at most six, and none crowds its end.

@@ -1,4 +1,5 @@
 article { --monitor-shape: 3.4 }
+.list-panel { display: grid; grid-template-columns: minmax(0, 1fr); gap: 0.5rem; padding: 0 }
 h2 { overflow-wrap: anywhere }
 
 .scrubber { position: absolute; inset: 0; width: 100%; height: 100%; margin: 0; padding: 0; appearance: none; opacity: 0; cursor: ew-resize; pointer-events: auto; touch-action: pan-y }

@@ -1,8 +1,11 @@
 // One shot in full, with a playhead that shows who was there at any second.
+import widgets/tabs
 import ../navigation
 import ../rules/review { Review }
 import ../rules/timecode { timecode }
+import ../state
 import ../wording { shot_name }
+import ./mark_table { MarkTable }
 import ./monitor { Monitor }
 import ./stretch_table { StretchTable }
 import ./strip { percent }
@@ -24,8 +27,38 @@ pub view ShotDetail(review: Review) {
       <Playhead second={edit @playhead} length={review.shot.length}/>
     </Timeline>
     <small class="muted">"Drag along the timeline to see who was there."</small>
-    <StretchTable review={review}/>
+    <Lists review={review} playhead={@playhead}/>
   </article>
+}
+
+table ListKind | title: Str {
+  stretches    | "Stretches"
+  marks        | "Correct the log"
+}
+
+view Lists(review: Review, playhead: Int) {
+  var showing = ListKind.stretches
+
+  <tabs.Tabs
+    id="lists"
+    aria-label="Lists"
+    items={ListKind.all}
+    selected={@showing}
+    on.select={@showing = value}
+  >
+    view label(kind) { "{kind.title}" }
+  </tabs.Tabs>
+  <tabs.Panel id="lists" class="list-panel">
+    match @showing {
+      :stretches => <StretchTable review={review}/>
+      :marks if state.is_finished(review.number) => <MarkTable
+        shot={review.shot}
+        playhead={playhead}
+        key={review.number}
+      />
+      :marks => <p class="empty">"This shot is still rolling. You can correct it after the cut."</p>
+    }
+  </tabs.Panel>
 }
 
 fn opening_second(review: Review) -> Int {
