@@ -1,4 +1,5 @@
 import icons { Icon }
+import widgets/dialog
 import widgets/tabs
 import widgets/toasts
 import widgets/tooltips
@@ -43,6 +44,7 @@ view Page() {
       </tabs.Panel>
     </main>
     <SubjectDialog/>
+    <dialog.ConfirmDialog/>
     <toasts.ToastList/>
     <tooltips.Tooltips/>
   </div>

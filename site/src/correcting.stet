@@ -1,6 +1,7 @@
 // Putting the log right after a shot has been cut.
+import widgets/dialog
 import widgets/toasts
-import ./rules/shot { Mark }
+import ./rules/shot { Mark, Second }
 import ./state
 
 // `wrong` is the mark that this one replaces, if any.
@@ -19,4 +20,25 @@ pub fn save_mark(shot_number: Int, mark: Mark, wrong: Mark?) {
 
 pub fn remove_mark(shot_number: Int, mark: Mark) {
   state.change(shoot => shoot.remove_mark(shot_number, mark))
+}
+
+pub fn save_shot(shot_number: Int, title: Str, end: Second) {
+  state.change(shoot => {
+    shoot.name_shot(shot_number, title.trim())
+    shoot.shorten_shot(shot_number, end)
+  })
+}
+
+pub action delete_shot(shot_number: Int) {
+  skip if running
+
+  detail = "Its marks and stars go with it."
+  if await dialog.confirm(
+    "Delete shot {shot_number}?",
+    detail: detail,
+    accept: "Delete",
+    is_destructive: true,
+  ) {
+    state.change(shoot => shoot.delete_shot(shot_number))
+  }
 }

@@ -15,3 +15,5 @@ pub fn toggle(track: Track) {
   now = Clock.now()
   state.change(shoot => shoot.toggle(track, now))
 }
+
+pub fn note_star(note: Str) { state.change(shoot => shoot.note_star(note.trim())) }

@@ -15,6 +15,7 @@ pub type Recording {
   pub readonly length: Second = 1,
   closed: List<Mark> = [],
   open: Map<Track, Second> = Map(),
+  open_star_note: Text = "",
 }
   claim @length >= 1
   claim every mark in @closed { mark.to <= @length }
@@ -64,10 +65,24 @@ pub fn Recording.toggle(edit self, track: Track) {
   }
 
   if @open.swap_remove(track) is some(since) {
-    if @is_rolling() { @closed.push(Mark { track, from: since, to: @length }) }
+    if @is_rolling() { @closed.push(@mark_since(track, since)) }
+    if track == :star { @open_star_note = "" }
   } else {
     lead_in = if track == :star { star_lead_in } else { 0 }
     @open[track] = max(0, @length - 1 - lead_in)
+  }
+}
+
+fn Recording.mark_since(self, track: Track, since: Second) -> Mark {
+  Mark { track, from: since, to: @length, note: if track == :star { @open_star_note } else { "" } }
+}
+
+// Describes the latest star, whether or not it has ended.
+pub fn Recording.note_star(edit self, note: Str) {
+  if @is_on(:star) {
+    @open_star_note = note
+  } else if @closed.find_last_where(mark => mark.track == :star) is some(at) {
+    @closed[at].note = note
   }
 }
 
@@ -81,7 +96,7 @@ pub fn Recording.shot(self) -> Shot {
     }
   }
 
-  still_on = @open.map((track, since) => Mark { track, from: since, to: @length })
+  still_on = @open.map((track, since) => @mark_since(track, since))
   Shot { number: @number, length: @length, marks: @closed + still_on }
 }
 

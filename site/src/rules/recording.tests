@@ -58,3 +58,15 @@ test "rolling twice doesn't restart the clock" {
   recording.advance(start + 6.5s)
   expect recording.length == 7
 }
+
+test "a note goes to the latest star, and no other" {
+  var recording = rolling()
+  recording.note_star("Too soon")
+  recording.tap(:star, 5s)
+  recording.note_star("A laugh")
+  for second in [6, 10, 12] { recording.tap(:star, 1s * second) }
+  recording.note_star("A toast")
+  recording.tap(:seen(ada), 13s)
+  recording.tap(:star, 20s)
+  expect recording.shot().marks.map(it => it.note) == ["A laugh", "A toast", "", ""]
+}

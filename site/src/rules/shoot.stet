@@ -3,7 +3,7 @@ import json { Json }
 import ./cast { Cast, Permission, Subject, SubjectId, Track }
 import ./clearance { is_usable }
 import ./recording { Recording }
-import ./shot { Mark, Shot }
+import ./shot { Mark, Second, Shot }
 
 pub type Shoot {
   pub title: Text = "",
@@ -103,6 +103,8 @@ pub fn Shoot.toggle(edit self, track: Track, now: Moment) {
   @recording.toggle(track)
 }
 
+pub fn Shoot.note_star(edit self, note: Str) { @recording.note_star(note) }
+
 pub fn Shoot.cut(edit self, now: Moment) {
   claim not @recording.is_rolling()
   claim @shots.size == old @shots.size + if old @recording.is_rolling() { 1 } else { 0 }
@@ -127,6 +129,16 @@ fn Shoot.position_of(self, number: Int) -> Int? { @shots.find_where(shot => shot
 pub fn Shoot.name_shot(edit self, number: Int, title: Str) {
   at = @position_of(number) else return
   @shots[at].title = title
+}
+
+pub fn Shoot.shorten_shot(edit self, number: Int, end: Second) {
+  at = @position_of(number) else return
+  @shots[at] = @shots[at].ending_at(end)
+}
+
+pub fn Shoot.delete_shot(edit self, number: Int) {
+  at = @position_of(number) else return
+  _ = @shots.remove(at)
 }
 
 // Returns false if the shot has gone, or the mark doesn't belong in it.

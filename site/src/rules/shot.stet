@@ -52,3 +52,19 @@ pub fn Shot.seconds_on(self, track: Track) -> Int {
 
   total
 }
+
+// The shot up to an earlier end, for when the cut was logged late. A shot is never made longer,
+// since seconds that nobody watched would count as cleared.
+pub fn Shot.ending_at(self, end: Second) -> Shot {
+  claim result.number == @number and result.length == min(end, @length)
+  claim every mark in @marks {
+    if mark.from < end { result.marks.has(Mark { ..mark, to: min(mark.to, end) }) }
+  }
+
+  var marks = List<Mark>()
+  for mark in @marks {
+    if mark.from < end { marks.push(Mark { ..mark, to: min(mark.to, end) }) }
+  }
+
+  Shot { number: @number, title: @title, length: min(end, @length), marks }
+}

@@ -1,7 +1,19 @@
-import ./examples { DrawnMark, DrawnTrack, shot_from, track_for }
+import ./examples { DrawnMark, DrawnTrack, Short, shot_from, track_for }
 
 test "time on a track matches a count of its seconds" (marks: List<DrawnMark>, drawn: DrawnTrack) {
   (shot, track) = (shot_from(marks), track_for(drawn))
   seconds = List.filled_by(shot.length, second => shot.tracks_at(second))
   expect shot.seconds_on(track) == seconds.count(tracks => tracks.has(track))
+}
+
+test "shortening a shot changes none of the seconds that remain" (
+  marks: List<DrawnMark>,
+  end: Short,
+) {
+  shot = shot_from(marks)
+  for second in 0..end {
+    expect shot.ending_at(end).tracks_at(second) == shot.tracks_at(second)
+  }
+
+  expect shot.ending_at(shot.length + 1) == shot
 }

@@ -11,6 +11,9 @@
 .starring.is-on { border-color: transparent; background: var(--star); color: #2b1d00 }
 .starring.is-on :global(svg) { fill: currentColor }
 
+.star-note { display: flex; align-items: center; gap: 0.75rem; white-space: nowrap }
+.star-note input { flex: 1; min-width: 0 }
+
 @media (width < 62rem) {
   .log { display: flex; flex-direction: column; align-items: stretch; gap: 0.5rem }
   .camera { display: contents }

@@ -2,6 +2,7 @@
 import icons { Icon }
 import ../logging
 import ../rules/recording { star_lead_in }
+import ../rules/shot { Mark }
 import ../state
 import ./board { Board }
 import ./monitor { Monitor }
@@ -25,6 +26,7 @@ pub view LogScreen() {
       <section class="panel progress">
         if state.rolling_review is some(review) {
           <header><h2>"Shot {review.number} so far"</h2><Legend/></header>
+          <StarNote stars={review.shot.marks.filter(mark => mark.track == :star)}/>
           <Timeline review={review}></Timeline>
         } else {
           <header><h2>"In the can"</h2><Legend/></header>
@@ -60,4 +62,19 @@ view Transport() {
       if @is_starring { "End star" } else { "Star this" }
     </button>
   </div>
+}
+
+view StarNote(stars: [Mark]) {
+  latest = stars.last() else return
+
+  <label class="star-note">
+    "★ What happened?"
+    <input
+      key={stars.size}
+      maxlength="120"
+      autocomplete="off"
+      value={latest.note}
+      on.change={logging.note_star(value)}
+    />
+  </label>
 }

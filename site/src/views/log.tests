@@ -74,3 +74,18 @@ test "two tabs log the same shot together" {
   second.click("Cut")
   expect first.texts(css(".shot-line small")).last() == "0:07 of 0:10 cleared"
 }
+
+test "a note on a star survives the clock, the next star and the cut" {
+  tab = open_tab("/")
+  tab.click("Roll")
+  tab.click("Star this")
+  tab.type("★ What happened?", "A toast")
+  wait(9.5s)
+  tab.click("End star")
+  tab.click("Star this")
+  expect tab.value("★ What happened?") == ""
+  tab.type("★ What happened?", "Tears")
+  tab.click("Cut")
+  expect bars(tab, "[aria-label='Shot 4'] .stars")
+    == ["0+100 0:00–0:10 ★ A toast", "60+40 0:06–0:10 ★ Tears"]
+}

@@ -7,15 +7,22 @@ import ../state
 import ../wording { shot_name }
 import ./mark_table { MarkTable }
 import ./monitor { Monitor }
+import ./shot_tools { ShotTools }
 import ./stretch_table { StretchTable }
 import ./strip { percent }
 import ./timeline { Timeline }
 
 pub view ShotDetail(review: Review) {
-  var playhead = opening_second(review)
+  var dragged_to = opening_second(review)
+
+  // The shot may have been shortened since the playhead was placed.
+  live playhead = min(@dragged_to, review.shot.length - 1)
 
   <article class="panel">
-    <header><h2>{shot_name(review.shot)}</h2></header>
+    <header>
+      <h2>{shot_name(review.shot)}</h2>
+      if state.is_finished(review.number) { <ShotTools shot={review.shot}/> }
+    </header>
     <Monitor
       shot_number={review.number}
       tracks={review.shot.tracks_at(@playhead)}
@@ -24,7 +31,7 @@ pub view ShotDetail(review: Review) {
       "Shot {review.number}"
     </Monitor>
     <Timeline review={review}>
-      <Playhead second={edit @playhead} length={review.shot.length}/>
+      <Playhead second={@playhead} length={review.shot.length} on.move={@dragged_to = value}/>
     </Timeline>
     <small class="muted">"Drag along the timeline to see who was there."</small>
     <Lists review={review} playhead={@playhead}/>
@@ -67,15 +74,16 @@ fn opening_second(review: Review) -> Int {
 }
 
 // An unseen slider covers the timeline, and brings the browser's own dragging and keys.
-view Playhead(edit second: Int, length: Int) {
+view Playhead(second: Int, length: Int, on.move: Int) {
   <input
     type="range"
     class="scrubber"
     aria-label="Playhead"
-    aria-valuetext={timecode(@second)}
+    aria-valuetext={timecode(second)}
     min="0"
     max={length - 1}
-    value={edit @second}
+    value={second}
+    on.input={on.move(value)}
   />
-  <div class="playhead" style.left="{percent(@second * 2 + 1, length * 2)}%"></div>
+  <div class="playhead" style.left="{percent(second * 2 + 1, length * 2)}%"></div>
 }

@@ -1,5 +1,5 @@
 import test_tabs { css }
-import ../helpers { bars, monitor, open_screen, rows }
+import ../helpers { bars, go_to, monitor, open_screen, rows }
 
 with test_tabs
 
@@ -51,4 +51,39 @@ test "the monitor shows who was there at the playhead, right up to a mark's edge
   tab.type("Playhead", "94")
   expect monitor(tab) == "1:34 | Marisol | Café radio | Blocked by Café radio"
   expect tab.texts(css(".in-sound .lacks-permission")) == ["Café radio"]
+}
+
+test "a shot can be renamed and shortened, but not lengthened" {
+  tab = open_screen("Shots")
+  tab.click("Edit shot")
+  tab.type("Title", "Cake")
+  tab.type("Ends at", "2:01")
+  tab.click("Save")
+  expect tab.is_visible("Write a time from 0:01 to 2:00.")
+  tab.type("Ends at", "0:20")
+  tab.click("Save")
+  expect tab.texts(css("article h2")) == ["Shot 3: Cake"]
+  expect rows(tab, ".stretch-table")
+    == ["0:00–0:10 | Cleared |  | 0:10 | ", "0:10–0:20 | Blocked | June | 0:10 | ★ 0:04"]
+}
+
+test "the playhead stays inside a shot that's been shortened" {
+  tab = open_screen("Shots")
+  tab.type("Playhead", "110")
+  tab.click("Edit shot")
+  tab.type("Ends at", "0:12")
+  tab.click("Save")
+  expect monitor(tab) == "0:11 | June |  | Blocked by June"
+}
+
+test "a shot is deleted only after a yes, and its number isn't used again" {
+  tab = open_screen("Shots")
+  tab.click("Delete shot")
+  tab.click("Cancel")
+  expect tab.count(css(".shot")) == 3
+  tab.click("Delete shot")
+  tab.click("Delete")
+  expect tab.texts(css("article h2")) == ["Shot 2: The window seat"]
+  go_to(tab, "Log")
+  expect tab.is_visible("Standby · Shot 4")
 }
