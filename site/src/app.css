@@ -7,7 +7,6 @@ hgroup { position: relative; display: block; padding-left: 3rem }
 .wordmark { margin: 0; color: var(--muted-foreground); font-size: 0.6875rem; font-weight: 650; letter-spacing: 0.1em; text-transform: uppercase }
 .wordmark img { position: absolute; left: 0; top: 50%; width: 2.375rem; translate: 0 -50% }
 h1 { overflow: hidden; margin: 0; font-size: 1.375rem; line-height: 1.2; text-overflow: ellipsis; white-space: nowrap }
-.tools { display: flex; justify-content: end; gap: 0.125rem; font-variant-numeric: tabular-nums }
 
 .screens { display: flex; gap: 0.125rem; padding: 0.25rem; border: 1px solid var(--border); border-radius: 0.875rem; background: var(--card); box-shadow: none }
 .screens :global([role="tab"]) { display: flex; align-items: center; gap: 0.4375rem; height: 2.25rem; margin: 0; padding: 0 0.875rem; border: 0; border-radius: 0.625rem; box-shadow: none; white-space: nowrap }

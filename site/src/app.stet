@@ -4,13 +4,13 @@ import widgets/tabs
 import widgets/toasts
 import widgets/tooltips
 import ./navigation { Screen }
-import ./rules/timecode { timecode }
 import ./state
 import ./views/ask { AskScreen }
 import ./views/log { LogScreen }
 import ./views/releases { ReleasesScreen }
 import ./views/shots { ShotsScreen }
 import ./views/subject_dialog { SubjectDialog }
+import ./views/toolbar { Toolbar }
 
 view Page() {
   <div class="app">
@@ -20,18 +20,7 @@ view Page() {
         <h1>{state.shoot.title}</h1>
       </hgroup>
       <ScreenTabs/>
-      <div class="tools">
-        if state.is_rolling and navigation.screen != :log {
-          <button
-            class="ghost"
-            aria-label="Back to the shot that’s rolling"
-            on.click={navigation.go_to(:log)}
-          >
-            <span class="tally"></span>
-            "{timecode(state.second)}"
-          </button>
-        }
-      </div>
+      <Toolbar/>
     </header>
     <main>
       <tabs.Panel id="screens">

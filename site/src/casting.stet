@@ -7,7 +7,7 @@ import ./state
 import ./wording { effect_text, name_of, permission_label }
 
 pub fn add(name: Str, kind: Kind) {
-  state.change(shoot => shoot.add_subject(Subject {
+  state.change("Add {kind.name}", shoot => shoot.add_subject(Subject {
     name: distinct_name(shoot.cast, name, kind),
     kind,
   }))
@@ -17,7 +17,7 @@ pub fn add(name: Str, kind: Kind) {
 pub fn describe(id: SubjectId, name: Str, description: Str) {
   subject = copy (state.shoot.cast.get(id) else return)
   wanted: Str = if name.is_blank() { subject.name } else { name }
-  state.change(shoot => {
+  state.change("Edit {subject.name}", shoot => {
     shoot.describe(
       id,
       distinct_name(shoot.cast, wanted, subject.kind, renaming: id),
@@ -26,7 +26,9 @@ pub fn describe(id: SubjectId, name: Str, description: Str) {
   })
 }
 
-pub fn remove(id: SubjectId) { state.change(shoot => shoot.remove_subject(id)) }
+pub fn remove(id: SubjectId) {
+  state.change("Remove {name_of(state.shoot.cast, id)}", shoot => shoot.remove_subject(id))
+}
 
 pub fn set_permission(id: SubjectId, permission: Permission) {
   subject = copy (state.shoot.cast.get(id) else return)
@@ -48,6 +50,6 @@ pub fn set_withheld(id: SubjectId, shot_number: Int, is_withheld: Bool) {
 // A permission reaches shots that aren't on the screen, so the page says what became of them.
 fn change_and_report(summary: Str, make_change: pure fn(edit Shoot)) {
   before = copy state.reviews
-  state.change(make_change)
+  state.change(summary, make_change)
   toasts.show("{summary}. {effect_text(before, state.reviews)}", duration: 7s)
 }

@@ -6,7 +6,7 @@ import ./state
 
 // `wrong` is the mark that this one replaces, if any.
 pub fn save_mark(shot_number: Int, mark: Mark, wrong: Mark?) {
-  state.change(shoot => {
+  state.change("Correct shot {shot_number}", shoot => {
     _ = match wrong {
       some(it) => shoot.replace_mark(shot_number, it, mark)
       none => shoot.add_mark(shot_number, mark)
@@ -19,11 +19,14 @@ pub fn save_mark(shot_number: Int, mark: Mark, wrong: Mark?) {
 }
 
 pub fn remove_mark(shot_number: Int, mark: Mark) {
-  state.change(shoot => shoot.remove_mark(shot_number, mark))
+  state.change(
+    "Delete a mark from shot {shot_number}",
+    shoot => shoot.remove_mark(shot_number, mark),
+  )
 }
 
 pub fn save_shot(shot_number: Int, title: Str, end: Second) {
-  state.change(shoot => {
+  state.change("Edit shot {shot_number}", shoot => {
     shoot.name_shot(shot_number, title.trim())
     shoot.shorten_shot(shot_number, end)
   })
@@ -39,6 +42,6 @@ pub action delete_shot(shot_number: Int) {
     accept: "Delete",
     is_destructive: true,
   ) {
-    state.change(shoot => shoot.delete_shot(shot_number))
+    state.change("Delete shot {shot_number}", shoot => shoot.delete_shot(shot_number))
   }
 }

@@ -49,5 +49,5 @@ pub fn cleared(tab: BrowserTab) -> List<Text> {
 
 // The newest toast's words, without its button.
 pub fn last_toast(tab: BrowserTab) -> Text {
-  (tab.texts(css(".toast")).last() else "").replace(" ×", "")
+  (tab.texts(css(".toast")).first() else "").replace(" ×", "")
 }

@@ -1,19 +1,26 @@
 // What the assistant does while the crew films.
 import ./rules/cast { Track }
 import ./state
+import ./wording { track_name }
 
 pub fn roll_or_cut() {
   now = Clock.now()
   if state.is_rolling {
-    state.change(shoot => shoot.cut(now))
+    state.change("Cut", shoot => shoot.cut(now))
   } else {
-    state.change(shoot => shoot.roll(now))
+    state.change("Roll", shoot => shoot.roll(now))
   }
 }
 
 pub fn toggle(track: Track) {
   now = Clock.now()
-  state.change(shoot => shoot.toggle(track, now))
+  direction = if state.shoot.recording.is_on(track) { "out" } else { "in" }
+  state.change(
+    "{track_name(state.shoot.cast, track)}: {direction}",
+    shoot => shoot.toggle(track, now),
+  )
 }
 
-pub fn note_star(note: Str) { state.change(shoot => shoot.note_star(note.trim())) }
+pub fn note_star(note: Str) {
+  state.change("Describe a star", shoot => shoot.note_star(note.trim()))
+}

@@ -1,12 +1,22 @@
 // The shoot that's open, and all that's worked out from it. Every change goes through `change`.
 import storage
+import extra/undo
+import widgets/toasts
 import ./rules/ranking { rank }
 import ./rules/review { grand_totals, review }
 import ./rules/shoot { Shoot }
 import ./sample { sample_shoot }
 
-// The area :unsent outlasts a browser that's killed, as a phone's often is.
-live saved = storage.slot("shoot", sample_shoot(), area: :unsent)
+// The shoot as it once was, and the change that made it so.
+pub data Version { shoot: Shoot, summary: Text }
+
+pub var history = undo.History<Version>.new(max_steps: 100)
+var last_summary = ""
+
+// The area :unsent outlasts a browser that's killed, as a phone's often is. Once another tab has
+// saved, Undo would erase its work, which might be a withdrawal, so the history is dropped.
+live saved =
+  storage.slot("shoot", sample_shoot(), area: :unsent, on.outside_change: @history.clear())
 
 var now = Clock.now()
 
@@ -44,4 +54,30 @@ task follow_clock {
   }
 }
 
-pub fn change(make_change: pure fn(edit Shoot)) { @saved.change(make_change) }
+// `summary` is what Undo will call this change.
+pub fn change(summary: Str, make_change: pure fn(edit Shoot)) {
+  before = Version { shoot: @shoot, summary: @last_summary }
+  @saved.change(make_change)
+  if @shoot == before.shoot { return }
+  @history.record(before)
+  @last_summary = summary
+}
+
+pub fn undo_change() {
+  var version = Version { shoot: @shoot, summary: @last_summary }
+  if not @history.undo(edit version) { return }
+  toasts.show("Undid “{@last_summary}”")
+  restore(version)
+}
+
+pub fn redo_change() {
+  var version = Version { shoot: @shoot, summary: @last_summary }
+  if not @history.redo(edit version) { return }
+  toasts.show("Redid “{version.summary}”")
+  restore(version)
+}
+
+fn restore(version: Version) {
+  @saved.set(version.shoot)
+  @last_summary = version.summary
+}

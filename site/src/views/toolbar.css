@@ -1,0 +1,1 @@
+.tools { display: flex; justify-content: end; gap: 0.125rem; font-variant-numeric: tabular-nums }

@@ -1,0 +1,38 @@
+// The buttons at the top of every screen.
+import icons { Icon }
+import ../navigation
+import ../rules/timecode { timecode }
+import ../state
+
+pub view Toolbar() {
+  <div class="tools">
+    if state.is_rolling and navigation.screen != :log {
+      <button
+        class="ghost"
+        aria-label="Back to the shot that’s rolling"
+        on.click={navigation.go_to(:log)}
+      >
+        <span class="tally"></span>
+        "{timecode(state.second)}"
+      </button>
+    }
+    <button
+      class="ghost icon"
+      aria-label="Undo"
+      data-tip="Undo"
+      disabled={not state.history.can_undo()}
+      on.click={state.undo_change()}
+    >
+      <Icon name={icons.undo_2}/>
+    </button>
+    <button
+      class="ghost icon"
+      aria-label="Redo"
+      data-tip="Redo"
+      disabled={not state.history.can_redo()}
+      on.click={state.redo_change()}
+    >
+      <Icon name={icons.redo_2}/>
+    </button>
+  </div>
+}
