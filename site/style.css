@@ -35,6 +35,13 @@ html, body { background: var(--paper) }
 .panel h2 { margin: 0; font: 700 1.375rem/1.2 var(--font-heading) }
 .panel table { font-variant-numeric: tabular-nums }
 
+/* The key that presses a button, in its corner. */
+.key-hint { position: absolute; top: 0.25rem; right: 0.375rem; opacity: 0.7; font: 0.6875rem/1 var(--font-time); text-transform: uppercase }
+
+@media (pointer: coarse), (width < 40rem) {
+  .key-hint { display: none }
+}
+
 /* The red lamp that shows while the camera rolls. */
 .tally { width: 0.625rem; height: 0.625rem; border-radius: 50%; background: #f0483a; box-shadow: 0 0 0.5rem #f0483a }
 

@@ -3,9 +3,11 @@ import widgets/dialog
 import widgets/tabs
 import widgets/toasts
 import widgets/tooltips
+import ./keys
 import ./navigation { Screen }
 import ./state
 import ./views/ask { AskScreen }
+import ./views/help { HelpDialog }
 import ./views/log { LogScreen }
 import ./views/releases { ReleasesScreen }
 import ./views/shots { ShotsScreen }
@@ -13,7 +15,7 @@ import ./views/subject_dialog { SubjectDialog }
 import ./views/toolbar { Toolbar }
 
 view Page() {
-  <div class="app">
+  <div class="app" on.keydown={keys.press(event)}>
     <header class="top">
       <hgroup>
         <p class="wordmark"><img src="/icon.svg" alt=""/>"Who Is in Shot"</p>
@@ -32,6 +34,7 @@ view Page() {
         }
       </tabs.Panel>
     </main>
+    if keys.is_showing_help { <HelpDialog/> }
     <SubjectDialog/>
     <dialog.ConfirmDialog/>
     <toasts.ToastList/>

@@ -3,6 +3,7 @@
 import avatar { Avatar }
 import icons { Icon }
 import ../casting
+import ../keys
 import ../logging
 import ../rules/cast { Kind, Subject, SubjectId, Track, permits }
 import ../state
@@ -63,6 +64,7 @@ view Toggle(track: Track, label: Str) {
   >
     <TrackIcon track={track}/>
     <span>{label}</span>
+    if keys.key_for(track) is some(key) { <span class="key-hint">{key}</span> }
   </button>
 }
 

@@ -1,8 +1,8 @@
 .log { display: grid; grid-template-columns: minmax(0, 1fr) 31rem; align-items: start; gap: 1rem }
 .camera { --monitor-shape: 2.9; position: sticky; top: 1rem; display: grid; grid-template-columns: minmax(0, 1fr); gap: 0.75rem }
 
-.transport { display: grid; grid-template-columns: 1fr 1fr; gap: 0.75rem }
-.transport button { height: 3.5rem; border-radius: 0.875rem; font-size: 1.125rem; font-weight: 650; touch-action: manipulation }
+.transport { display: grid; grid-template-columns: 1fr 1fr; gap: 0.75rem; outline: none }
+.transport button { position: relative; height: 3.5rem; border-radius: 0.875rem; font-size: 1.125rem; font-weight: 650; touch-action: manipulation }
 .roll { border-color: transparent; background: var(--primary); color: var(--primary-foreground) }
 .roll :global(svg) { fill: #f0483a; stroke: none }
 .roll.is-rolling :global(svg) { fill: currentColor }

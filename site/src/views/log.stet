@@ -41,7 +41,7 @@ pub view LogScreen() {
 view Transport() {
   live is_starring = state.shoot.recording.is_on(:star)
 
-  <div class="transport">
+  <div class="transport" id="transport" tabindex="-1">
     // The second click of a double one would undo the first, and leave a stub of a shot.
     <button
       class="roll"
@@ -50,6 +50,7 @@ view Transport() {
     >
       <Icon name={if state.is_rolling { icons.square } else { icons.circle }}/>
       if state.is_rolling { "Cut" } else { "Roll" }
+      <span class="key-hint" aria-hidden="true">"c"</span>
     </button>
     <button
       class="starring"
@@ -60,10 +61,12 @@ view Transport() {
     >
       <Icon name={icons.star}/>
       if @is_starring { "End star" } else { "Star this" }
+      <span class="key-hint" aria-hidden="true">"s"</span>
     </button>
   </div>
 }
 
+// Enter leaves the field, so that the keys go back to logging.
 view StarNote(stars: [Mark]) {
   latest = stars.last() else return
 
@@ -75,6 +78,7 @@ view StarNote(stars: [Mark]) {
       autocomplete="off"
       value={latest.note}
       on.change={logging.note_star(value)}
+      on.keydown.enter={Window.focus("transport")}
     />
   </label>
 }
