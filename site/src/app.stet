@@ -10,6 +10,7 @@ import ./views/ask { AskScreen }
 import ./views/help { HelpDialog }
 import ./views/log { LogScreen }
 import ./views/releases { ReleasesScreen }
+import ./views/shoot_menu { ShootNotices }
 import ./views/shots { ShotsScreen }
 import ./views/subject_dialog { SubjectDialog }
 import ./views/toolbar { Toolbar }
@@ -25,6 +26,7 @@ view Page() {
       <Toolbar/>
     </header>
     <main>
+      <ShootNotices/>
       <tabs.Panel id="screens">
         match navigation.screen {
           :log => <LogScreen/>

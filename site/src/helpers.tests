@@ -51,3 +51,10 @@ pub fn cleared(tab: BrowserTab) -> List<Text> {
 pub fn last_toast(tab: BrowserTab) -> Text {
   (tab.texts(css(".toast")).first() else "").replace(" ×", "")
 }
+
+pub fn start_shoot(tab: BrowserTab, title: Str) {
+  tab.click("Shoot menu")
+  tab.click("Start a new shoot…")
+  tab.type("Title", title)
+  tab.click("Start")
+}

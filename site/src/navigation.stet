@@ -20,3 +20,5 @@ pub fn open_shot(number: Int, at: Int? = none) {
   @cue = at
   go_to(:shots)
 }
+
+pub fn start_over() { (@screen, @chosen_shot, @cue) = (Screen.log, none, none) }

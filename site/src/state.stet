@@ -21,6 +21,7 @@ live saved =
 var now = Clock.now()
 
 pub live shoot = @saved.value
+pub live is_unreadable = @saved.is_unreadable
 pub live is_rolling = @shoot.recording.is_rolling()
 
 live rolling_shot = @shoot.rolling_shot(@now)

@@ -3,6 +3,7 @@ import icons { Icon }
 import ../navigation
 import ../rules/timecode { timecode }
 import ../state
+import ./shoot_menu { ShootMenu }
 
 pub view Toolbar() {
   <div class="tools">
@@ -34,5 +35,6 @@ pub view Toolbar() {
     >
       <Icon name={icons.redo_2}/>
     </button>
+    <ShootMenu/>
   </div>
 }

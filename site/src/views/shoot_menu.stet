@@ -1,0 +1,92 @@
+// The menu for the shoot as a whole, with its dialogs and notices.
+import icons { Icon }
+import widgets/dialog
+import widgets/menus
+import ../keys
+import ../navigation
+import ../rules/shoot { Shoot }
+import ../state
+
+type Task = renaming | starting
+
+var task_open: Task? = none
+
+fn close() { @task_open = none }
+
+pub view ShootMenu() {
+  <menus.Menu class="ghost icon" aria-label="Shoot menu">
+    view label() { <Icon name={icons.ellipsis}/> }
+    <menus.MenuItem on.click={@task_open = :renaming}>"Rename this shoot…"</menus.MenuItem>
+    <menus.MenuItem on.click={@task_open = :starting}>"Start a new shoot…"</menus.MenuItem>
+    <hr/>
+    <menus.MenuItem on.click={keys.show_help(true)}>"How it works"</menus.MenuItem>
+  </menus.Menu>
+  match @task_open {
+    some(:renaming) => <TitleDialog
+      heading="Rename this shoot"
+      initial={state.shoot.title}
+      accept="Save"
+      on.accept={rename(value)}
+    ></TitleDialog>
+    some(:starting) => <TitleDialog
+      heading="Start a new shoot"
+      initial=""
+      accept="Start"
+      on.accept={start(value)}
+    >
+      <p class="muted">"This replaces “{state.shoot.title}”, with its shots and releases."</p>
+    </TitleDialog>
+    none => {}
+  }
+}
+
+pub view ShootNotices() {
+  if state.is_unreadable {
+    <p class="alert danger" role="alert">
+      "The shoot that was saved in this browser couldn’t be read, so this is the sample."
+    </p>
+  } else if state.shoot.is_sample {
+    <p class="sample">
+      <span>
+        "This is a sample. "
+        <span class="wide-only">
+          "Roll and tap people in, or mark Walter as signed and watch shot 2 clear."
+        </span>
+      </span>
+      <button class="link" on.click={@task_open = :starting}>"Start your own shoot"</button>
+    </p>
+  }
+}
+
+fn rename(title: Str) {
+  state.change("Rename the shoot", shoot => {
+    shoot.title = title
+    shoot.is_sample = false
+  })
+}
+
+fn start(title: Str) {
+  state.change("Start a new shoot", shoot => shoot = Shoot(title))
+  navigation.start_over()
+}
+
+view TitleDialog(heading: Str, initial: Str, accept: Str, children: view(), on.accept: Text) {
+  var title: Text = initial
+
+  fn submit() {
+    on.accept(if @title.is_blank() { "Untitled shoot" } else { @title.trim() })
+    close()
+  }
+
+  <dialog.Dialog aria-label={heading} on.close={close()}>
+    <form on.submit={submit()}>
+      <h2>{heading}</h2>
+      <label>"Title" <input maxlength="80" autocomplete="off" value={edit @title}/></label>
+      children()
+      <footer>
+        <button type="button" on.click={close()}>"Cancel"</button>
+        <button class="primary">{accept}</button>
+      </footer>
+    </form>
+  </dialog.Dialog>
+}
