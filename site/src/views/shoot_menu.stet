@@ -6,8 +6,9 @@ import ../keys
 import ../navigation
 import ../rules/shoot { Shoot }
 import ../state
+import ./files_dialog { BackupButton, FilesDialog }
 
-type Task = renaming | starting
+type Task = renaming | starting | exporting
 
 var task_open: Task? = none
 
@@ -18,6 +19,7 @@ pub view ShootMenu() {
     view label() { <Icon name={icons.ellipsis}/> }
     <menus.MenuItem on.click={@task_open = :renaming}>"Rename this shoot…"</menus.MenuItem>
     <menus.MenuItem on.click={@task_open = :starting}>"Start a new shoot…"</menus.MenuItem>
+    <menus.MenuItem on.click={@task_open = :exporting}>"Export and back up…"</menus.MenuItem>
     <hr/>
     <menus.MenuItem on.click={keys.show_help(true)}>"How it works"</menus.MenuItem>
   </menus.Menu>
@@ -35,7 +37,9 @@ pub view ShootMenu() {
       on.accept={start(value)}
     >
       <p class="muted">"This replaces “{state.shoot.title}”, with its shots and releases."</p>
+      if not state.shoot.is_sample { <div><BackupButton/></div> }
     </TitleDialog>
+    some(:exporting) => <FilesDialog on.close={close()}/>
     none => {}
   }
 }

@@ -1,0 +1,56 @@
+// What the page writes to files, and reads from them.
+import csv
+import json { Json }
+import ./rules/cast { Cast }
+import ./rules/clearance { Stretch }
+import ./rules/review { Review }
+import ./rules/shoot { Shoot }
+import ./rules/shot { Shot }
+import ./wording { names_of }
+
+// Every field of a Shoot has a default, so this required one is what tells a backup from any other
+// JSON.
+data Backup { who_is_in_shot: Shoot }
+Backup is Json { is_saved = true }
+
+// A shot that's rolling is cut in the backup, or it would be hours long when that's opened.
+pub fn backup_text(take shoot: Shoot, now: Moment) -> Text {
+  shoot.cut(now)
+  json.encode(Backup { who_is_in_shot: shoot })
+}
+
+pub fn read_backup(text: Str) -> Shoot? { json.try_decode<Backup>(text)?.who_is_in_shot }
+
+// Every stretch of every shot, for the editor's spreadsheet.
+pub fn stretch_sheet(cast: Cast, reviews: [Review]) -> Text {
+  var sheet = csv.Writer.for_people(',', [:general, :words])
+  sheet.write_row([
+    "Shot", "Title", "From", "To", "Status", "Waiting on", "Starred seconds", "Starred moments",
+  ])
+  for review in reviews {
+    for stretch in review.stretches { sheet.write_row(cells(cast, review.shot, stretch)) }
+  }
+
+  // Excel needs this mark to read accents.
+  "\u{feff}{sheet.take_text()}"
+}
+
+fn cells(cast: Cast, shot: Shot, stretch: Stretch) -> List<Text> {
+  stars =
+    shot.marks.filter(it => it.track == :star and it.from < stretch.to and stretch.from < it.to)
+  [
+    "{shot.number}",
+    shot.title,
+    full_timecode(stretch.from),
+    full_timecode(stretch.to),
+    if stretch.is_cleared() { "Cleared" } else { "Blocked" },
+    names_of(cast, stretch.blockers),
+    "{stretch.starred}",
+    stars.map(it => it.note).filter(note => not note.is_empty()).join("; "),
+  ]
+}
+
+// A spreadsheet would take 1:05 for an hour and five minutes.
+fn full_timecode(seconds: Int) -> Text {
+  [seconds / 3600, seconds / 60 % 60, seconds % 60].map(part => part.zero_pad(2)).join(":")
+}

@@ -1,0 +1,75 @@
+// Downloads for the editor, and backups.
+import browser
+import icons { Icon }
+import uploads
+import widgets/dialog
+import widgets/toasts
+import ../documents { backup_text, read_backup, stretch_sheet }
+import ../navigation
+import ../state
+
+pub view FilesDialog(on.close) {
+  var problem = ""
+
+  action open(file: File) {
+    skip if running
+
+    @problem = ""
+    backup = read_backup(await Files.read_text(file) else "") else {
+      @problem = "That file isn’t a backup from this page, or it’s damaged. Nothing was changed."
+      return
+    }
+
+    detail = "It replaces “{state.shoot.title}”. Any permission that was withdrawn since the backup was made has to be recorded again."
+    if not await dialog.confirm("Open “{backup.title}”?", detail: detail, accept: "Open") { return }
+    state.change("Open a backup", shoot => shoot = copy backup)
+    navigation.start_over()
+    toasts.show("Opened “{backup.title}”.")
+    await on.close()
+  }
+
+  <dialog.Dialog aria-label="Export and back up" on.close={on.close()}>
+    <div class="stack">
+      <h2>"Export and back up"</h2>
+      <section>
+        <h3>"For the editor"</h3>
+        <p class="muted">
+          "Every stretch, as it stands now. Send a new sheet if a permission changes."
+        </p>
+        <button on.click={download_sheet()}>
+          <Icon name={icons.sheet}/>"Download stretches (CSV)"
+        </button>
+      </section>
+      <section>
+        <h3>"Backup"</h3>
+        <p class="muted">
+          "The shoot is kept only in this browser. A backup can be opened on any device."
+        </p>
+        <div class="row">
+          <BackupButton/>
+          <uploads.FileButton
+            accept=".json,application/json"
+            multiple={false}
+            on.files={for file in value { open(file) }}
+          >
+            <Icon name={icons.folder_open}/>"Open a backup"
+          </uploads.FileButton>
+        </div>
+      </section>
+      if not @problem.is_empty() { <p class="alert danger" role="alert">{@problem}</p> }
+      <footer><button on.click={on.close()}>"Close"</button></footer>
+    </div>
+  </dialog.Dialog>
+}
+
+pub view BackupButton() {
+  <button type="button" on.click={download("backup.json", backup_text(state.shoot, Clock.now()))}>
+    <Icon name={icons.download}/>"Download a backup"
+  </button>
+}
+
+fn download_sheet() {
+  download("stretches.csv", stretch_sheet(state.shoot.cast, state.reviews))
+}
+
+fn download(ending: Str, text: Str) { Files.download(File([text], "{state.shoot.title} {ending}")) }

@@ -1,0 +1,80 @@
+import test_tabs { BrowserTab, css, open_tab, wait }
+import ../helpers { cleared, record, start_shoot }
+
+with test_tabs
+
+fn open_files(tab: BrowserTab) {
+  tab.click("Shoot menu")
+  tab.click("Export and back up…")
+}
+
+fn choose(tab: BrowserTab, text: Str) {
+  tab.add_file("chosen.json", "application/json", text.bytes)
+  tab.type(css("input[type=file]"), "chosen.json")
+}
+
+test "the editor's sheet has every stretch, with today's permissions" {
+  tab = open_tab("/")
+  record(tab, "Henrik", "Signed")
+  open_files(tab)
+  tab.click("Download stretches (CSV)")
+  sheet = tab.downloads()[0]
+  expect sheet.name == "Last Day at Café Marisol stretches.csv"
+  lines = sheet.text().replace("\"", "").lines()
+  expect lines[1..] == [
+    "1,Opening up,00:00:00,00:00:38,Cleared,,22,Unlocking for the last time",
+    "1,Opening up,00:00:38,00:00:56,Blocked,Priya,8,The first pour",
+    "1,Opening up,00:00:56,00:01:12,Cleared,,2,The first pour",
+    "1,Opening up,00:01:12,00:01:35,Blocked,Café radio,0,",
+    "2,The window seat,00:00:00,00:00:14,Cleared,,0,",
+    "2,The window seat,00:00:14,00:01:36,Blocked,Walter,52,Walter on meeting his wife here",
+    "2,The window seat,00:01:36,00:01:56,Blocked,Walter and Man with laptop,4,Walter on meeting his wife here",
+    "2,The window seat,00:01:56,00:02:02,Blocked,Walter,0,",
+    "2,The window seat,00:02:02,00:02:30,Cleared,,14,The empty chair",
+    "3,The corner table,00:00:00,00:00:10,Cleared,,0,",
+    "3,The corner table,00:00:10,00:01:24,Blocked,June,38,Sharing the last slice",
+    "3,The corner table,00:01:24,00:01:40,Blocked,June and Café radio,0,",
+    "3,The corner table,00:01:40,00:01:48,Blocked,Café radio,6,“Last orders!”",
+    "3,The corner table,00:01:48,00:02:00,Cleared,,8,“Last orders!”",
+  ]
+}
+
+test "a backup opens on another device, with the rolling shot cut where it had got to" {
+  tab = open_tab("/")
+  record(tab, "Walter", "Signed")
+  tab.click("Roll")
+  wait(6.5s)
+  open_files(tab)
+  tab.click("Download a backup")
+  backup = tab.downloads()[0].text()
+  tab.close()
+  wait(1h)
+
+  phone = open_tab("/", browser: "phone")
+  start_shoot(phone, "Other")
+  open_files(phone)
+  choose(phone, backup)
+  phone.click("Cancel")
+  expect phone.texts(css("h1")) == ["Other"]
+  choose(phone, backup)
+  phone.click("Open")
+  expect cleared(phone) == ["0:54", "2:10", "0:22", "0:07"] and phone.is_visible("Roll")
+  expect phone.count(css("dialog")) == 0
+}
+
+test "a file that isn't a sound backup changes nothing" {
+  tab = open_tab("/")
+  open_files(tab)
+  choose(
+    tab,
+    each(
+      "Dear diary",
+      `{}`,
+      `{"who_is_in_shot":{"shots":[{"number":1,"length":5}]}}`,
+      `{"who_is_in_shot":{"recording":{"number":2},"shots":[{"number":1,"length":5,"marks":[{"track":"star","from":2,"to":9}]}]}}`,
+    ),
+  )
+  expect tab.has_text(css("dialog .alert"), "Nothing was changed.")
+  tab.click("Close")
+  expect tab.is_disabled("Undo")
+}
