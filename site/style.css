@@ -25,7 +25,6 @@ html, body { background: var(--paper) }
   grid-template-columns: minmax(0, 1fr);
   align-content: start;
   gap: 0.875rem;
-  --background: var(--card);
   padding: 1.125rem;
   border: 1px solid var(--border);
   border-radius: 0.875rem;
@@ -33,6 +32,8 @@ html, body { background: var(--paper) }
 }
 .panel > header { display: flex; flex-wrap: wrap; align-items: center; justify-content: space-between; gap: 0.5rem 1rem }
 .panel h2 { margin: 0; font: 700 1.375rem/1.2 var(--font-heading) }
+.panel :is(th, td) { background: transparent }
+.panel tr { --row-background: var(--card) }
 .panel table { font-variant-numeric: tabular-nums }
 
 /* The key that presses a button, in its corner. */

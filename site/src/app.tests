@@ -1,8 +1,78 @@
-import test_tabs { css, open_tab }
+import json
+import test_tabs { BrowserTab, css, open_tab, wait }
+import ./helpers { cleared, go_to }
+import ./rules/cast { Subject }
+import ./rules/examples { mark, start }
+import ./rules/shoot { Shoot }
 
 with test_tabs
 
 test "a first visit opens the sample" {
   tab = open_tab("/")
   expect tab.texts(css("h1")) == ["Last Day at Café Marisol"]
+}
+
+// Thirty people take turns in ten-minute shots, and all but the first have signed. A new turn
+// starts every six seconds and lasts for twenty, so the first is there for 80 seconds of each shot.
+fn long_day(shot_count: Int) -> Shoot {
+  var shoot = Shoot("A very long day in a very busy café, with a title to match")
+  for i in 1..=30 {
+    name = "Guest {i} Featherstonehaugh-Cholmondeley-Wolfeschlegelstein"
+    shoot.add_subject(Subject {
+      name,
+      description: name,
+      permission: if i == 1 { :not_asked } else { :full },
+    })
+  }
+
+  for number in 1..=shot_count {
+    shoot.roll(start)
+    shoot.cut(start + 599s)
+    for turn in 0..96 {
+      expect shoot.add_mark(number, mark(:seen(turn % 30 + 1), turn * 6, turn * 6 + 20))
+    }
+
+    expect shoot.add_mark(number, mark(:star, 10, 40))
+  }
+
+  for id in 1..=9 { shoot.toggle(:seen(id), start) }
+  shoot
+}
+
+fn open_with(shoot: Shoot) -> BrowserTab {
+  tab = open_tab("/")
+  tab.store(:unsent, "shoot", json.encode(shoot))
+  tab.reload()
+  tab
+}
+
+test "a long day's log still adds up" {
+  set_time_limit(120s)
+  tab = open_with(long_day(40))
+  expect cleared(tab) == ["8:40", "8:40", "8:40", "8:40"]
+  tab.click("Roll")
+  wait(4.5s)
+  tab.click(css(".board li:first-child .toggle:first-child"))
+  go_to(tab, "Whom to ask")
+  expect tab.texts(css(".gain strong")) == ["+6:40"]
+  wait(3s)
+  expect tab.texts(css(".request")) == ["Ask for a release. That frees 53:25 in all."]
+}
+
+test "every screen fits a small phone, even with a crowd of long names" {
+  set_time_limit(120s)
+  tab = open_with(long_day(2))
+  tab.resize(340, 700)
+  tab.click("Roll")
+  for screen in ["Shots", "Whom to ask", "Releases", "Log"] {
+    go_to(tab, screen)
+    expect not tab.overflows_horizontally(css("html"))
+  }
+}
+
+test "random taps, typing and reloads never break the page" {
+  set_time_limit(120s)
+  tab = open_tab("/")
+  go_to(tab, each("Log", "Shots", "Whom to ask", "Releases"))
+  tab.run_random_steps(40)
 }

@@ -13,7 +13,10 @@ pub var chosen_shot: Int? = none
 // The second at which the chosen shot opens, if it was chosen by one of its moments.
 pub var cue: Int? = none
 
-pub fn go_to(next: Screen) { @screen = next }
+pub fn go_to(next: Screen) {
+  if next != @screen { Window.scroll("html", 0, 0) }
+  @screen = next
+}
 
 pub fn open_shot(number: Int, at: Int? = none) {
   @chosen_shot = number
@@ -21,4 +24,7 @@ pub fn open_shot(number: Int, at: Int? = none) {
   go_to(:shots)
 }
 
-pub fn start_over() { (@screen, @chosen_shot, @cue) = (Screen.log, none, none) }
+pub fn start_over() {
+  (@chosen_shot, @cue) = (none, none)
+  go_to(:log)
+}

@@ -7,6 +7,8 @@ import ../wording { names_of }
 import ./highlights { Highlights }
 import ./permission { PermissionMenu }
 
+const most_shares = 3
+
 pub view AskScreen() {
   var pointed_at: SubjectId? = none
 
@@ -52,7 +54,9 @@ view LeadCard(lead: Lead, ...li) {
     <div class="about">
       <h3>{subject.name}" "<small>{subject.description}</small></h3>
       <p class="request">"{request(subject)} {gain_text(lead)}"</p>
-      for share in lead.shares key share.others { <p class="share">{share_text(share)}</p> }
+      for share in lead.shares[..min(lead.shares.size, most_shares)] key share.others {
+        <p class="share">{share_text(share)}</p>
+      }
       <PermissionMenu id={lead.id} subject={subject}/>
     </div>
     <p class="gain" class.is-nothing={lead.starred == 0}>

@@ -16,7 +16,7 @@ form { display: grid; grid-template-columns: minmax(0, 1fr) auto auto; gap: 0.37
 
 @media (width < 40rem) {
   li { display: grid; grid-template-columns: minmax(0, 1fr) auto; justify-items: start; gap: 0.125rem 0.5rem }
-  .who { display: flex; align-items: baseline; gap: 0.5rem; max-width: 100% }
+  .who { display: flex; align-items: baseline; justify-content: start; gap: 0.5rem; max-width: 100% }
   .who strong { flex: none; max-width: 100% }
   .toggles { grid-area: 1 / 2 / 3; width: 8.25rem }
 }

@@ -16,13 +16,7 @@ pub view Board() {
   <section class="panel board">
     <header>
       <h2>"Who’s here"</h2>
-      <small class="muted">
-        if state.is_rolling {
-          "Tap them in as they appear, and out as they go."
-        } else {
-          "Tap in whoever is there at the start, then roll."
-        }
-      </small>
+      <small class="muted">"Tap them in and out, before or after you roll."</small>
     </header>
     <ul>
       for id, subject in state.shoot.cast key id { <BoardRow id={id} subject={subject}/> }

@@ -3,6 +3,7 @@
 
 .transport { display: grid; grid-template-columns: 1fr 1fr; gap: 0.75rem; outline: none }
 .transport button { position: relative; height: 3.5rem; border-radius: 0.875rem; font-size: 1.125rem; font-weight: 650; touch-action: manipulation }
+.transport .key-hint { top: 0.5rem; right: 0.625rem }
 .roll { border-color: transparent; background: var(--primary); color: var(--primary-foreground) }
 .roll :global(svg) { fill: #f0483a; stroke: none }
 .roll.is-rolling :global(svg) { fill: currentColor }
@@ -10,6 +11,10 @@
 .starring :global(svg) { fill: var(--star); stroke: none }
 .starring.is-on { border-color: transparent; background: var(--star); color: #2b1d00 }
 .starring.is-on :global(svg) { fill: currentColor }
+
+.side { display: grid; grid-template-columns: minmax(0, 1fr); gap: 0.75rem }
+.next-to-ask { display: flex; align-items: center; justify-content: space-between; gap: 0.75rem; padding: 0.875rem 1.125rem; border: 1px solid var(--freed); border-radius: 0.875rem; background: color-mix(in oklab, var(--freed) 7%, var(--card)); text-align: start; overflow-wrap: anywhere }
+.next-to-ask :global(svg) { flex: none; color: var(--freed) }
 
 .star-note { display: flex; align-items: center; gap: 0.75rem; white-space: nowrap }
 .star-note input { flex: 1; min-width: 0 }

@@ -1,14 +1,19 @@
 // The screen that's used while filming.
 import icons { Icon }
 import ../logging
+import ../navigation
 import ../rules/recording { star_lead_in }
 import ../rules/shot { Mark }
+import ../rules/timecode { timecode }
 import ../state
+import ../wording { name_of }
 import ./board { Board }
 import ./monitor { Monitor }
 import ./shots { ShotList }
 import ./strip { Legend }
 import ./timeline { Timeline }
+
+const latest_count = 4
 
 pub view LogScreen() {
   live number = state.shoot.recording.number
@@ -29,13 +34,31 @@ pub view LogScreen() {
           <StarNote stars={review.shot.marks.filter(mark => mark.track == :star)}/>
           <Timeline review={review}></Timeline>
         } else {
-          <header><h2>"In the can"</h2><Legend/></header>
-          <ShotList/>
+          <header><h2>"Latest shots"</h2><Legend/></header>
+          <ShotList reviews={state.reviews[max(0, state.reviews.size - latest_count)..]}/>
         }
       </section>
     </div>
-    <Board/>
+    <div class="side">
+      <Board/>
+      if not state.is_rolling { <NextToAsk/> }
+    </div>
   </div>
+}
+
+// The top of the ranking, for the pause between shots.
+view NextToAsk() {
+  lead = state.leads.first() else return
+
+  if lead.starred == 0 { return }
+
+  <button class="plain next-to-ask" on.click={navigation.go_to(:ask)}>
+    <span>
+      <strong>"Next to ask: {name_of(state.shoot.cast, lead.id)}."</strong>
+      " A yes would free {timecode(lead.starred)} of starred footage."
+    </span>
+    <Icon name={icons.arrow_right}/>
+  </button>
 }
 
 view Transport() {

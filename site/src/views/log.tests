@@ -1,5 +1,5 @@
 import test_tabs { css, open_tab, wait }
-import ../helpers { bars, monitor }
+import ../helpers { bars, monitor, record }
 
 with test_tabs
 
@@ -88,4 +88,13 @@ test "a note on a star survives the clock, the next star and the cut" {
   tab.click("Cut")
   expect bars(tab, "[aria-label='Shot 4'] .stars")
     == ["0+100 0:00–0:10 ★ A toast", "60+40 0:06–0:10 ★ Tears"]
+}
+
+test "between shots, the page says whom to ask next" {
+  tab = open_tab("/")
+  expect tab.texts(css(".next-to-ask"))
+    == ["Next to ask: Walter. A yes would free 0:52 of starred footage."]
+  record(tab, "Walter", "Signed")
+  tab.click("Next to ask: Priya. A yes would free 0:08 of starred footage.")
+  expect tab.is_visible("Before you leave")
 }

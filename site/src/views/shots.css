@@ -7,8 +7,10 @@
 .shot-line { display: flex; flex-wrap: wrap; align-items: baseline; justify-content: space-between; gap: 0 0.75rem; overflow-wrap: anywhere }
 .shot-line strong { font-weight: 600 }
 .shot-line small { color: var(--muted-foreground); font-variant-numeric: tabular-nums }
+.shots .shot-list { max-height: 70vh; overflow-y: auto }
+.total { margin: 0; padding-top: 0.75rem; border-top: 1px solid var(--border); font-weight: 600; text-align: end }
 
 @media (width < 60rem) {
   .shots { grid-template-columns: minmax(0, 1fr) }
-  .shots .shot-list { max-height: 16rem; overflow-y: auto }
+  .shots .shot-list { max-height: 16rem }
 }

@@ -15,18 +15,23 @@ pub view ShotsScreen() {
   <div class="shots">
     <section class="panel">
       <header><h2>"Shots"</h2><Legend/></header>
-      <ShotList current={@current?.number}/>
+      <ShotList reviews={state.reviews} current={@current?.number}/>
+      if not state.reviews.is_empty() {
+        <p class="total">
+          "{timecode(state.totals.cleared.seconds)} of {timecode(state.totals.all().seconds)} cleared in all"
+        </p>
+      }
     </section>
     if @current is some(review) { <ShotDetail review={review} key={review.number}/> }
   </div>
 }
 
-pub view ShotList(current: Int? = none) {
-  if state.reviews.is_empty() {
+pub view ShotList(reviews: [Review], current: Int? = none) {
+  if reviews.is_empty() {
     <p class="empty">"No shots yet. Each one appears here once you roll."</p>
   }
   <ol class="shot-list">
-    for review in state.reviews {
+    for review in reviews {
       <li>
         <button
           class="plain shot"

@@ -7,6 +7,7 @@ test "each shot says how much of it is cleared" {
   tab = open_screen("Shots")
   expect tab.texts(css(".shot-line small"))
     == ["0:54 of 1:35 cleared", "0:42 of 2:30 cleared", "0:22 of 2:00 cleared"]
+  expect tab.is_visible("1:58 of 6:05 cleared in all")
 }
 
 test "a shot's stretches are listed with whom they're waiting on" {

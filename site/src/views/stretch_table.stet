@@ -28,7 +28,7 @@ pub view StretchTable(review: Review) {
   })
 
   live columns = [
-    column("from", "Stretch", cell_class: "leading"),
+    column("span", "Stretch", has_data: false),
     column("is_cleared", "Status", cell_class: "card-top"),
     column("waiting_on", "Waiting on", cell_class: "wrap"),
     column("length", "Length"),
@@ -39,7 +39,7 @@ pub view StretchTable(review: Review) {
   <data_table.Table table={@table} label="Stretches" class="stretch-table">
     view cell(row, field) {
       match field {
-        "from" => "{span_text(row.from, row.to)}"
+        "span" => "{span_text(row.from, row.to)}"
         "is_cleared" if row.is_cleared => <span class="badge success">"Cleared"</span>
         "is_cleared" => <span class="badge danger">"Blocked"</span>
         "waiting_on" => "{row.waiting_on}"

@@ -10,6 +10,13 @@ pub fn open(id: SubjectId) { @editing = id }
 
 fn close() { @editing = none }
 
+// If another tab removes them, the dialog mustn't come back for whoever next has their id.
+task close_if_gone {
+  run while @editing is some(id) and not state.shoot.cast.has(id)
+
+  close()
+}
+
 pub view SubjectDialog() {
   if @editing is some(id) and state.shoot.cast.get(id) is some(subject) {
     <dialog.Dialog aria-label="Edit details" on.close={close()}>
