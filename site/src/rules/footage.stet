@@ -1,4 +1,4 @@
-// Adds up stretches, and proves that the totals are what a count of the seconds would give.
+// Amounts of footage, and how much of a shot one signature would free.
 import ./cast { Cast, SubjectId, is_permitted, withholds }
 import ./clearance { Stretch, blocks, covers_exactly, is_accurate, is_starred, is_usable }
 import ./shot { Shot }
@@ -25,10 +25,10 @@ pub spec fn are_stretches_of(cast: Cast, shot: Shot, stretches: [Stretch]) -> Bo
 // This second is blocked now, and would be cleared if this person or music were allowed in full.
 // A shot that they withhold stays withheld.
 pub spec fn is_freed(cast: Cast, shot: Shot, id: SubjectId, second: Int) -> Bool {
+  if cast.get(id) is some(subject) and subject.withheld_shots.has(shot.number) { return false }
   not is_usable(cast, shot, second) and every mark in shot.marks {
     if mark.from <= second < mark.to {
-      is_permitted(cast, shot.number, mark.track)
-        or (mark.track.subject() == id and not withholds(cast, shot.number, id))
+      is_permitted(cast, shot.number, mark.track) or mark.track.subject() == id
     }
   }
 }

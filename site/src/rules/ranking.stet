@@ -17,8 +17,8 @@ pub spec fn starred_gain(cast: Cast, shots: [Shot], id: SubjectId) -> Int {
   shots.sum(shot => count_freed(cast, shot, id, 0, shot.length))
 }
 
-// Everyone who's holding up footage that asking could free. A tie goes to the one who
-// shares more starred footage with others, and then to the one who frees more of any kind.
+// Everyone who's holding up footage that asking could free. A tie goes to the one who shares more
+// starred footage with others, and then to the one who frees more of any kind.
 pub fn rank(cast: Cast, shots: [Shot]) -> List<Lead> {
   claim every lead in result { lead.starred == starred_gain(cast, shots, lead.id) }
   claim every i in 1..result.size { result[i - 1].starred >= result[i].starred }

@@ -11,6 +11,9 @@ pub data Totals { cleared: Footage = Footage {}, blocked: Footage = Footage {} }
 pub fn Totals.all(self) -> Footage { @cleared.plus(@blocked) }
 
 pub fn review(cast: Cast, shot: Shot) -> Review {
+  claim result.shot == shot and are_stretches_of(cast, shot, result.stretches)
+  claim counts_up_to(cast, shot, result.totals, shot.length)
+
   stretches = stretches_of(cast, shot)
   Review { number: shot.number, shot, totals: totals_of(cast, shot, stretches), stretches }
 }

@@ -110,6 +110,17 @@ pub fn Shoot.cut(edit self, now: Moment) {
   claim @shots.size == old @shots.size + if old @recording.is_rolling() { 1 } else { 0 }
   claim identical(@shots[..old @shots.size], old @shots[..])
 
+  // Nothing that was logged is missing from the new shot.
+  claim every track: Track {
+    every second in 0..old @recording.length {
+      if old @recording.is_rolling() and (old @recording).has_logged(track, second) {
+        any mark in @shots[@shots.size - 1].marks {
+          mark.track == track and mark.from <= second < mark.to
+        }
+      }
+    }
+  }
+
   if not @recording.is_rolling() { return }
   @recording.advance(now)
   @shots.push(@recording.shot())
