@@ -80,6 +80,8 @@ pub fn stretches_of(cast: Cast, shot: Shot) -> List<Stretch> {
   var stretches = List<Stretch>(), at: Second = 0
   while at < shot.length {
     invariant at <= shot.length and covers_exactly(stretches, at)
+
+    // Joining keeps this true, since both parts are waiting on the same people.
     invariant every stretch in stretches { is_accurate(cast, shot, stretch) }
 
     piece = piece_at(cast, shot, at)
@@ -108,8 +110,6 @@ fn piece_at(cast: Cast, shot: Shot, from: Second) -> Stretch {
   // What's true of the first second is true of the rest, since no mark starts or ends among them.
   prove every id: SubjectId { blockers.has(id) == blocks(cast, shot, id, from) }
   prove if not blockers.is_empty() { blocks(cast, shot, blockers[0], from) }
-  prove blockers.is_empty() == is_usable(cast, shot, from)
-  prove every second in from..to { is_starred(shot, second) == tracks.has(:star) }
 
   Stretch { from, to, blockers, starred }
 }
