@@ -58,3 +58,14 @@ pub fn start_shoot(tab: BrowserTab, title: Str) {
   tab.type("Title", title)
   tab.click("Start")
 }
+
+pub fn keep_out(tab: BrowserTab, name: Str, shot: Str) {
+  tab.click(css("[aria-label^='Permission for {name}:']"))
+  tab.click(role(:menuitemcheckbox, shot))
+  tab.press("escape")
+}
+
+// How far along the timeline something is drawn, in percent.
+pub fn left_of(tab: BrowserTab, selector: Str) -> Text {
+  percent_in(tab.attribute(css(selector), "style") else "", "left:")
+}

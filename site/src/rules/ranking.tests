@@ -1,6 +1,7 @@
 import ./cast { Permission }
 import ./examples { DrawnMark, ada, ben, cast_of, mark, radio, shot_from }
 import ./footage { Footage }
+import ./shot { Mark }
 
 // Ada is in far more footage than Ben, but less of hers is starred.
 const counter = Shot {
@@ -46,6 +47,18 @@ test "a pair who share a starred moment come before someone who frees only plain
   }
 
   expect rank(cast_of(:not_asked, :not_asked), [shot]).map(lead => lead.id) == [radio, ben, ada]
+}
+
+test "the largest share comes first" {
+  marks: List<Mark> = [
+    mark(:star, 0, 10),
+    mark(:seen(ada), 0, 10),
+    mark(:seen(ben), 0, 3),
+    mark(:heard(radio), 3, 10),
+  ]
+  leads = rank(cast_of(:not_asked, :not_asked), [Shot { number: 1, length: 10, marks }])
+  expect leads[0].shares
+    == [Share { others: [radio], starred: 7 }, Share { others: [ben], starred: 3 }]
 }
 
 test "a withheld shot is promised to nobody" {

@@ -1,5 +1,5 @@
 import test_tabs { BrowserTab, css, open_tab, wait }
-import ../helpers { bars, go_to, monitor, open_screen, record }
+import ../helpers { bars, go_to, keep_out, monitor, open_screen, record }
 
 with test_tabs
 
@@ -68,4 +68,14 @@ test "the shot that's rolling already counts" {
   expect ranking(tab)[0] == "Walter +1:02"
   tab.click("Back to the shot that’s rolling")
   expect tab.is_visible("Cut")
+}
+
+test "a shot that someone is kept out of isn't shown as theirs to free" {
+  tab = open_screen("Whom to ask")
+  tab.hover(css(".lead", showing: "Speaker over the bar"))
+  expect tab.count(css(".highlight .freed")) == 1
+  keep_out(tab, "Café radio", "Shot 3: The corner table")
+  tab.hover(css(".lead", showing: "Speaker over the bar"))
+  expect tab.is_visible("With Café radio, it would be 0:46.")
+  expect tab.count(css(".highlight .freed")) == 0
 }

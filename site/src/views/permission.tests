@@ -1,5 +1,5 @@
 import test_tabs { css, open_tab, role, wait }
-import ../helpers { cleared, last_toast, monitor, record }
+import ../helpers { bars, cleared, keep_out, last_toast, monitor, record }
 
 with test_tabs
 
@@ -67,4 +67,17 @@ test "someone can be kept out of one shot, and a new signature doesn't lift that
   tab.click("Permission for Marisol: Signed · not shot 2")
   tab.click(role(:menuitemcheckbox, "Shot 2: The window seat"))
   expect cleared(tab) == ["0:54", "0:42", "0:22"]
+}
+
+test "being kept out of the rolling shot shows on the monitor, the board and the timeline" {
+  tab = open_tab("/")
+  tab.click("Walter seen")
+  tab.click("Roll")
+  wait(4.5s)
+  expect tab.count(css(".lacks-permission[aria-pressed=true]")) == 0
+  keep_out(tab, "Priya", "Shot 4")
+  expect tab.texts(css(".verdict")) == ["Blocked by Priya"]
+  expect tab.texts(css(".in-sound .lacks-permission")) == ["Priya"]
+  expect tab.name_of(css(".lacks-permission[aria-pressed=true]")) == "Priya heard"
+  expect bars(tab, ".marks:has(.blocked)") == ["0+100 0:00–0:05 Priya heard"]
 }

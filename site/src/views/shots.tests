@@ -1,5 +1,5 @@
 import test_tabs { css }
-import ../helpers { bars, go_to, monitor, open_screen, rows }
+import ../helpers { bars, go_to, left_of, monitor, open_screen, rows }
 
 with test_tabs
 
@@ -87,4 +87,16 @@ test "a shot is deleted only after a yes, and its number isn't used again" {
   expect tab.texts(css("article h2")) == ["Shot 2: The window seat"]
   go_to(tab, "Log")
   expect tab.is_visible("Standby · Shot 4")
+}
+
+test "the playhead follows the pointer, against a true ruler" {
+  tab = open_screen("Shots")
+  expect tab.texts(css(".ruler span")) == ["0:00", "0:30", "1:00", "1:30"]
+  expect left_of(tab, ".ruler span:last-child") == "75"
+  box = tab.bounding_box(css(".timeline .stretches"))
+  tab.point_at("Playhead", 10.0, 40.0)
+  tab.pointer_down()
+  tab.point_at("Playhead", box.width * 90.5 / 120.0, 60.0)
+  tab.pointer_up()
+  expect tab.texts(css(".clock")) == ["1:30"] and left_of(tab, ".playhead") == "75"
 }
