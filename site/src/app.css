@@ -12,6 +12,10 @@ h1 { overflow: hidden; margin: 0; font-size: 1.375rem; line-height: 1.2; text-ov
 .screens :global([role="tab"]) { display: flex; align-items: center; gap: 0.4375rem; height: 2.25rem; margin: 0; padding: 0 0.875rem; border: 0; border-radius: 0.625rem; box-shadow: none; white-space: nowrap }
 .screens :global([role="tab"][aria-selected="true"]) { background: var(--primary); color: var(--primary-foreground) }
 
+@media (width < 76rem) {
+  .top { grid-template-columns: minmax(0, 1fr) auto auto }
+}
+
 @media (width < 62rem) {
   .app { padding: 0 0.625rem 5rem }
   .top { grid-template-columns: minmax(0, 1fr) auto; gap: 0.25rem; padding-block: 0.5rem }

@@ -15,13 +15,19 @@ var last_summary = ""
 
 // The area :unsent outlasts a browser that's killed, as a phone's often is. Once another tab has
 // saved, Undo would erase its work, which might be a withdrawal, so the history is dropped.
-live saved =
-  storage.slot("shoot", sample_shoot(), area: :unsent, on.outside_change: @history.clear())
+live saved = storage.slot(
+  "shoot",
+  sample_shoot(),
+  area: :unsent,
+  shows_notice: false,
+  on.outside_change: @history.clear(),
+)
 
 var now = Clock.now()
 
 pub live shoot = @saved.value
 pub live is_unreadable = @saved.is_unreadable
+pub live has_failed_to_save = @saved.has_failed
 pub live is_rolling = @shoot.recording.is_rolling()
 
 live rolling_shot = @shoot.rolling_shot(@now)

@@ -45,7 +45,12 @@ pub view ShootMenu() {
 }
 
 pub view ShootNotices() {
-  if state.is_unreadable {
+  if state.has_failed_to_save {
+    <div class="alert danger row" role="alert">
+      <p>"This browser isn’t saving the log. Download a backup before you close the page."</p>
+      <BackupButton/>
+    </div>
+  } else if state.is_unreadable {
     <p class="alert danger" role="alert">
       "The shoot that was saved in this browser couldn’t be read, so this is the sample."
     </p>

@@ -57,3 +57,14 @@ test "a damaged save is reported, and set aside" {
   tab.click("Roll")
   expect tab.stored(:unsent, "shoot.unread") == damaged
 }
+
+test "if the browser can't save, the log goes on and can be downloaded" {
+  tab = open_tab("/")
+  tab.set_storage_full(true)
+  record(tab, "Marisol", "Withdrawn")
+  record(tab, "Walter", "Signed")
+  expect cleared(tab) == ["0:00", "0:56", "0:22"]
+  expect tab.has_text(css("main .alert"), "This browser isn’t saving the log.")
+  tab.click("Download a backup")
+  expect tab.downloads()[0].text().contains("withdrawn")
+}

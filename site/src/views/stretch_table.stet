@@ -28,11 +28,11 @@ pub view StretchTable(review: Review) {
   })
 
   live columns = [
-    column("span", "Stretch", has_data: false),
-    column("is_cleared", "Status", cell_class: "card-top"),
+    column("span", "Stretch", width: 136, has_data: false),
+    column("is_cleared", "Status", width: 96, cell_class: "card-top"),
     column("waiting_on", "Waiting on", cell_class: "wrap"),
-    column("length", "Length"),
-    column("starred", "Starred"),
+    column("length", "Length", width: 88),
+    column("starred", "Starred", width: 88),
   ]
   live table = data_table.table(@rows, row => "{row.from}", @columns, is_paged: false)
 
