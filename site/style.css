@@ -17,7 +17,11 @@ html, body { background: var(--paper) }
 
 /* Blocked footage is hatched as well as red, so that color isn't the only sign of it. */
 .cleared { background: var(--cleared) }
-.blocked { background: repeating-linear-gradient(135deg, transparent 0 4px, #ffffff42 4px 6px), var(--blocked) }
+
+.blocked {
+  background: repeating-linear-gradient(135deg, transparent 0 4px, #ffffff42 4px 6px), var(--blocked);
+}
+
 .star { background: var(--star) }
 
 .panel {
@@ -30,21 +34,42 @@ html, body { background: var(--paper) }
   border-radius: 0.875rem;
   background: var(--card);
 }
-.panel > header { display: flex; flex-wrap: wrap; align-items: center; justify-content: space-between; gap: 0.5rem 1rem }
+
+.panel > header {
+  display: flex;
+  flex-wrap: wrap;
+  align-items: center;
+  justify-content: space-between;
+  gap: 0.5rem 1rem;
+}
+
 .panel h2 { margin: 0; font: 700 1.375rem/1.2 var(--font-heading) }
 .panel :is(th, td) { background: transparent }
 .panel tr { --row-background: var(--card) }
 .panel table { font-variant-numeric: tabular-nums }
 
 /* The key that presses a button, in its corner. */
-.key-hint { position: absolute; top: 0.25rem; right: 0.375rem; opacity: 0.7; font: 0.6875rem/1 var(--font-time); text-transform: uppercase }
+.key-hint {
+  position: absolute;
+  top: 0.25rem;
+  right: 0.375rem;
+  opacity: 0.7;
+  font: 0.6875rem/1 var(--font-time);
+  text-transform: uppercase;
+}
 
 @media (pointer: coarse), (width < 40rem) {
   .key-hint { display: none }
 }
 
 /* The red lamp that shows while the camera rolls. */
-.tally { width: 0.625rem; height: 0.625rem; border-radius: 50%; background: #f0483a; box-shadow: 0 0 0.5rem #f0483a }
+.tally {
+  width: 0.625rem;
+  height: 0.625rem;
+  border-radius: 50%;
+  background: #f0483a;
+  box-shadow: 0 0 0.5rem #f0483a;
+}
 
 @media (width < 40rem) {
   .panel { padding: 0.875rem }

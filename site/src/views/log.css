@@ -1,8 +1,25 @@
 .log { display: grid; grid-template-columns: minmax(0, 1fr) 31rem; align-items: start; gap: 1rem }
-.camera { --monitor-shape: 2.9; position: sticky; top: 1rem; display: grid; grid-template-columns: minmax(0, 1fr); gap: 0.75rem }
+
+.camera {
+  --monitor-shape: 2.9;
+  position: sticky;
+  top: 1rem;
+  display: grid;
+  grid-template-columns: minmax(0, 1fr);
+  gap: 0.75rem;
+}
 
 .transport { display: grid; grid-template-columns: 1fr 1fr; gap: 0.75rem; outline: none }
-.transport button { position: relative; height: 3.5rem; border-radius: 0.875rem; font-size: 1.125rem; font-weight: 650; touch-action: manipulation }
+
+.transport button {
+  position: relative;
+  height: 3.5rem;
+  border-radius: 0.875rem;
+  font-size: 1.125rem;
+  font-weight: 650;
+  touch-action: manipulation;
+}
+
 .transport .key-hint { top: 0.5rem; right: 0.625rem }
 .roll { border-color: transparent; background: var(--primary); color: var(--primary-foreground) }
 .roll :global(svg) { fill: #f0483a; stroke: none }
@@ -13,7 +30,20 @@
 .starring.is-on :global(svg) { fill: currentColor }
 
 .side { display: grid; grid-template-columns: minmax(0, 1fr); gap: 0.75rem }
-.next-to-ask { display: flex; align-items: center; justify-content: space-between; gap: 0.75rem; padding: 0.875rem 1.125rem; border: 1px solid var(--freed); border-radius: 0.875rem; background: color-mix(in oklab, var(--freed) 7%, var(--card)); text-align: start; overflow-wrap: anywhere }
+
+.next-to-ask {
+  display: flex;
+  align-items: center;
+  justify-content: space-between;
+  gap: 0.75rem;
+  padding: 0.875rem 1.125rem;
+  border: 1px solid var(--freed);
+  border-radius: 0.875rem;
+  background: color-mix(in oklab, var(--freed) 7%, var(--card));
+  text-align: start;
+  overflow-wrap: anywhere;
+}
+
 .next-to-ask :global(svg) { flex: none; color: var(--freed) }
 
 .star-note { display: flex; align-items: center; gap: 0.75rem; white-space: nowrap }
@@ -22,7 +52,15 @@
 @media (width < 62rem) {
   .log { display: flex; flex-direction: column; align-items: stretch; gap: 0.5rem }
   .camera { display: contents }
-  .transport { position: sticky; top: 0; z-index: 2; padding-block: 0.25rem; background: var(--paper) }
+
+  .transport {
+    position: sticky;
+    top: 0;
+    z-index: 2;
+    padding-block: 0.25rem;
+    background: var(--paper);
+  }
+
   .transport button { height: 3.125rem }
   .progress { order: 1 }
 }

@@ -1,4 +1,16 @@
-.permission { flex: none; gap: 0.125rem; height: 1.625rem; min-height: 0; padding: 0 0.375rem 0 0.625rem; border: 1px solid transparent; border-radius: 1rem; box-shadow: none; font-size: 0.75rem; font-weight: 600 }
+.permission {
+  flex: none;
+  gap: 0.125rem;
+  height: 1.625rem;
+  min-height: 0;
+  padding: 0 0.375rem 0 0.625rem;
+  border: 1px solid transparent;
+  border-radius: 1rem;
+  box-shadow: none;
+  font-size: 0.75rem;
+  font-weight: 600;
+}
+
 .is-not_asked { border: 1px dashed var(--input); background: none; color: var(--muted-foreground) }
 .is-full { background: var(--success-soft); color: var(--success) }
 .is-voice_only, .is-picture_only { background: var(--warning-soft); color: var(--warning) }
@@ -6,5 +18,13 @@
 
 .choice { height: auto; padding-block: 0.375rem }
 .choice-words { display: grid; line-height: 1.3; text-align: start }
-.group-title { margin: 0; padding: 0.25rem 0.5rem; color: var(--muted-foreground); font-size: 0.75rem; font-weight: 600 }
+
+.group-title {
+  margin: 0;
+  padding: 0.25rem 0.5rem;
+  color: var(--muted-foreground);
+  font-size: 0.75rem;
+  font-weight: 600;
+}
+
 .shot-name { overflow: hidden; max-width: 15rem; text-overflow: ellipsis; white-space: nowrap }
