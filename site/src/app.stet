@@ -6,6 +6,7 @@ import widgets/tooltips
 import ./keys
 import ./navigation { Screen }
 import ./state
+import ./timing { Device, ThisDevice }
 import ./views/ask { AskScreen }
 import ./views/help { HelpDialog }
 import ./views/log { LogScreen }
@@ -14,6 +15,12 @@ import ./views/shoot_menu { ShootNotices }
 import ./views/shots { ShotsScreen }
 import ./views/subject_dialog { SubjectDialog }
 import ./views/toolbar { Toolbar }
+
+with Device = ThisDevice {}
+
+// Nothing is timed by the device's date alone, since that can be set back.
+claim never uses Device.date except [timing.now]
+claim never uses Clock.now except [timing.now]
 
 view Page() {
   <div class="app" on.keydown={keys.press(event)}>

@@ -1,10 +1,11 @@
 // What the assistant does while the crew films.
 import ./rules/cast { Track }
 import ./state
+import ./timing
 import ./wording { track_name }
 
 pub fn roll_or_cut() {
-  now = Clock.now()
+  now = timing.now()
   if state.is_rolling {
     state.change("Cut", shoot => shoot.cut(now))
   } else {
@@ -13,7 +14,7 @@ pub fn roll_or_cut() {
 }
 
 pub fn toggle(track: Track) {
-  now = Clock.now()
+  now = timing.now()
   direction = if state.shoot.recording.is_on(track) { "out" } else { "in" }
   state.change(
     "{track_name(state.shoot.cast, track)}: {direction}",

@@ -6,6 +6,7 @@ import ./rules/ranking { rank }
 import ./rules/review { grand_totals, review }
 import ./rules/shoot { Shoot }
 import ./sample { sample_shoot }
+import ./timing
 
 // The shoot as it once was, and the change that made it so.
 pub data Version { shoot: Shoot, summary: Text }
@@ -23,14 +24,12 @@ live saved = storage.slot(
   on.outside_change: @history.clear(),
 )
 
-var now = Clock.now()
-
 pub live shoot = @saved.value
 pub live is_unreadable = @saved.is_unreadable
 pub live has_failed_to_save = @saved.has_failed
 pub live is_rolling = @shoot.recording.is_rolling()
 
-live rolling_shot = @shoot.rolling_shot(@now)
+live rolling_shot = @shoot.rolling_shot(timing.latest)
 live finished_reviews = @shoot.shots.map(shot => review(@shoot.cast, shot))
 
 pub live rolling_review = @rolling_shot.map(shot => review(@shoot.cast, shot))
@@ -56,8 +55,8 @@ task follow_clock {
 
   started = copy (@shoot.recording.started else return)
   loop {
-    @now = Clock.now()
-    await sleep(Duration.from_ms(1000 - (@now - started).ms().floor_mod(1000)))
+    now = timing.now()
+    await sleep(Duration.from_ms(1000 - (now - started).ms().floor_mod(1000)))
   }
 }
 

@@ -40,9 +40,15 @@ pub fn Recording.roll(edit self, now: Moment) {
   if @started is none { @started = now }
 }
 
-// Catches up with the clock. If that's been set back, the shot waits for it and doesn't shrink.
+// How long the shot is at this time, counting the second that's under way.
+pub spec fn Recording.length_at(self, now: Moment) -> Int {
+  started = @started else return @length
+  max(@length, min((now.micros() - started.micros()).floor_div(1_000_000) + 1, 86_400))
+}
+
+// Catches up with the time. An earlier time than the last one changes nothing.
 pub fn Recording.advance(edit self, now: Moment) {
-  claim @length >= old @length
+  claim @length >= old @length and @length == (old self).length_at(now)
   claim identical(self, Recording { ..old self, length: @length })
 
   started = @started else return

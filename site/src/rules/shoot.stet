@@ -110,6 +110,16 @@ pub fn Shoot.cut(edit self, now: Moment) {
   claim @shots.size == old @shots.size + if old @recording.is_rolling() { 1 } else { 0 }
   claim identical(@shots[..old @shots.size], old @shots[..])
 
+  // The new shot runs up to now, so it's no shorter than it was shown to be at any earlier time.
+  claim if old @recording.is_rolling() {
+    spec shot = @shots[@shots.size - 1]
+    shot.number == old @recording.number
+      and shot.length == (old @recording).length_at(now)
+      and every earlier: Moment {
+        if earlier <= now { shot.length >= (old @recording).length_at(earlier) }
+      }
+  }
+
   // Nothing that was logged is missing from the new shot.
   claim every track: Track {
     every second in 0..old @recording.length {
@@ -129,6 +139,11 @@ pub fn Shoot.cut(edit self, now: Moment) {
 
 // The shot that's rolling, as far as it has got.
 pub fn Shoot.rolling_shot(self, now: Moment) -> Shot? {
+  claim (result is not none) == @recording.is_rolling()
+  claim if result is some(shot) {
+    shot.number == @recording.number and shot.length == @recording.length_at(now)
+  }
+
   if not @recording.is_rolling() { return none }
   var recording = copy @recording
   recording.advance(now)

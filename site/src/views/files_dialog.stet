@@ -7,6 +7,7 @@ import widgets/toasts
 import ../documents { backup_text, read_backup, stretch_sheet }
 import ../navigation
 import ../state
+import ../timing
 
 pub view FilesDialog(on.close) {
   var problem = ""
@@ -63,7 +64,7 @@ pub view FilesDialog(on.close) {
 }
 
 pub view BackupButton() {
-  <button type="button" on.click={download("backup.json", backup_text(state.shoot, Clock.now()))}>
+  <button type="button" on.click={download("backup.json", backup_text(state.shoot, timing.now()))}>
     <Icon name={icons.download}/>"Download a backup"
   </button>
 }

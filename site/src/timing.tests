@@ -1,0 +1,86 @@
+import test_tabs { BrowserTab, css, open_tab, wait }
+import ./helpers { bars }
+
+shared type FakeDevice { error: Duration = 0s }
+
+FakeDevice is Device {
+  fn date(self) -> Moment { Clock.now() + @error }
+}
+
+with test_tabs, Device = FakeDevice {}
+
+// During one `wait`, the fake's date lags a whole timer behind the page, which would look like a
+// clock that's being set back. Short waits keep the two together.
+fn pass(time: Duration) {
+  for _ in 0..time / 100ms { wait(100ms) }
+}
+
+// June comes in at 0:05, and nothing is tapped after that.
+fn rolled_for_a_minute() -> BrowserTab {
+  tab = open_tab("/")
+  tab.click("Walter seen")
+  tab.click("Roll")
+  pass(5.5s)
+  tab.click("June seen")
+  pass(55s)
+  tab
+}
+
+fn newest_shot(tab: BrowserTab) -> Text? { tab.texts(css(".shot-line small")).last() }
+
+test "a clock that's set back just before the cut takes nothing off the shot" {
+  tab = rolled_for_a_minute()
+  Device.error = each(-50s, -24h)
+  tab.click("Cut")
+  expect newest_shot(tab) == "0:05 of 1:01 cleared"
+}
+
+test "after the clock is set back, taps are still logged at the camera's time" {
+  tab = rolled_for_a_minute()
+  tab.set_storage_full(each(false, true))
+  Device.error = -50s
+  pass(10s)
+  tab.click("June seen")
+  pass(9s)
+  expect tab.texts(css(".clock")) == ["1:19"]
+  tab.click("Cut")
+  expect bars(tab, "[aria-label='Shot 4'] .stretches")
+    == ["0+6 0:00–0:05 Cleared", "6+83 0:05–1:11 Blocked by June", "89+11 1:11–1:20 Cleared"]
+}
+
+test "a clock that's set back while the page is closed takes off nothing that was shown" {
+  rolled_for_a_minute().close()
+  Device.error = -50s
+  tab = open_tab("/")
+  expect tab.texts(css(".clock")) == ["1:00"]
+  pass(10.5s)
+  tab.click("Cut")
+  expect newest_shot(tab) == "0:05 of 1:11 cleared"
+}
+
+test "two tabs make up for the clock once between them, and keep their Undo" {
+  first = rolled_for_a_minute()
+  second = open_tab("/")
+  Device.error = -50s
+  pass(10s)
+  expect first.texts(css(".clock")) == ["1:10"] and second.texts(css(".clock")) == ["1:10"]
+  first.click("Undo")
+  second.click("Cut")
+  expect newest_shot(first) == "1:11 of 1:11 cleared"
+}
+
+test "a backup has all of the rolling shot, though the clock was set back" {
+  tab = rolled_for_a_minute()
+  Device.error = -50s
+  tab.click("Shoot menu")
+  tab.click("Export and back up…")
+  tab.click("Download a backup")
+  expect tab.downloads()[0].text().contains(`"from":5,"to":61`)
+}
+
+test "a shot goes on while the device sleeps, when only the date moves" {
+  tab = rolled_for_a_minute()
+  Device.error = 2m
+  tab.click("Cut")
+  expect newest_shot(tab) == "0:05 of 3:01 cleared"
+}
