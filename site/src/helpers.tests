@@ -47,6 +47,8 @@ pub fn cleared(tab: BrowserTab) -> List<Text> {
   tab.texts(css(".shot-line small")).map(text => text.cut(' ').0)
 }
 
+pub fn newest_shot(tab: BrowserTab) -> Text? { tab.texts(css(".shot-line small")).last() }
+
 // The newest toast's words, without its button.
 pub fn last_toast(tab: BrowserTab) -> Text {
   (tab.texts(css(".toast")).first() else "").replace(" ×", "")

@@ -7,16 +7,17 @@ import ./wording { track_name }
 pub fn roll_or_cut() {
   now = timing.now()
   if state.is_rolling {
-    state.change("Cut", shoot => shoot.cut(now))
+    state.change_at(now, "Cut", shoot => shoot.cut(now))
   } else {
-    state.change("Roll", shoot => shoot.roll(now))
+    state.change_at(now, "Roll", shoot => shoot.roll(now))
   }
 }
 
 pub fn toggle(track: Track) {
   now = timing.now()
   direction = if state.shoot.recording.is_on(track) { "out" } else { "in" }
-  state.change(
+  state.change_at(
+    now,
     "{track_name(state.shoot.cast, track)}: {direction}",
     shoot => shoot.toggle(track, now),
   )

@@ -5,6 +5,7 @@ import widgets/toasts
 import ./rules/ranking { rank }
 import ./rules/review { grand_totals, review }
 import ./rules/shoot { Shoot }
+import ./rules/watch { Watch, longest_gap }
 import ./sample { sample_shoot }
 import ./timing
 
@@ -13,6 +14,7 @@ pub data Version { shoot: Shoot, summary: Text }
 
 pub var history = undo.History<Version>.new(max_steps: 100)
 var last_summary = ""
+var watch = Watch()
 
 // The area :unsent outlasts a browser that's killed, as a phone's often is. Once another tab has
 // saved, Undo would erase its work, which might be a withdrawal, so the history is dropped.
@@ -62,7 +64,13 @@ task follow_clock {
 
 // `summary` is what Undo will call this change.
 pub fn change(summary: Str, make_change: pure fn(edit Shoot)) {
+  change_at(timing.now(), summary, make_change)
+}
+
+// For a change that uses the time itself, so that Undo knows it by the same reading.
+pub fn change_at(now: Moment, summary: Str, make_change: pure fn(edit Shoot)) {
   before = Version { shoot: @shoot, summary: @last_summary }
+  @watch.note(@shoot, now)
   @saved.change(make_change)
   if @shoot == before.shoot { return }
   @history.record(before)
@@ -71,19 +79,25 @@ pub fn change(summary: Str, make_change: pure fn(edit Shoot)) {
 
 pub fn undo_change() {
   var version = Version { shoot: @shoot, summary: @last_summary }
-  if not @history.undo(edit version) { return }
-  toasts.show("Undid “{@last_summary}”")
-  restore(version)
+  if @history.undo(edit version) { restore(version, "Undid “{@last_summary}”") }
 }
 
 pub fn redo_change() {
   var version = Version { shoot: @shoot, summary: @last_summary }
-  if not @history.redo(edit version) { return }
-  toasts.show("Redid “{version.summary}”")
-  restore(version)
+  if @history.redo(edit version) { restore(version, "Redid “{version.summary}”") }
 }
 
-fn restore(version: Version) {
-  @saved.set(version.shoot)
+fn restore(version: Version, report: Str) {
+  now = timing.now()
+  @watch.note(@shoot, now)
+  restored = @watch.restored(version.shoot, now)
+  if restored == version.shoot {
+    toasts.show(report)
+  } else {
+    reason = "Shot {version.shoot.recording.number} stopped over {longest_gap.seconds()} seconds ago, so it stays cut."
+    toasts.show(if restored == @shoot { reason } else { "{report}. {reason}" }, duration: 7s)
+  }
+
+  @saved.set(restored)
   @last_summary = version.summary
 }

@@ -1,5 +1,5 @@
 import test_tabs { BrowserTab, css, open_tab, wait }
-import ./helpers { bars }
+import ./helpers { bars, newest_shot }
 
 shared type FakeDevice { error: Duration = 0s }
 
@@ -25,8 +25,6 @@ fn rolled_for_a_minute() -> BrowserTab {
   pass(55s)
   tab
 }
-
-fn newest_shot(tab: BrowserTab) -> Text? { tab.texts(css(".shot-line small")).last() }
 
 test "a clock that's set back just before the cut takes nothing off the shot" {
   tab = rolled_for_a_minute()
@@ -83,4 +81,13 @@ test "a shot goes on while the device sleeps, when only the date moves" {
   Device.error = 2m
   tab.click("Cut")
   expect newest_shot(tab) == "0:05 of 3:01 cleared"
+}
+
+test "setting the clock back doesn't make an old cut recent" {
+  tab = rolled_for_a_minute()
+  tab.click("Cut")
+  pass(30s)
+  Device.error = -29s
+  tab.click("Undo")
+  expect tab.is_visible("Roll") and newest_shot(tab) == "0:05 of 1:01 cleared"
 }

@@ -137,6 +137,12 @@ pub fn Shoot.cut(edit self, now: Moment) {
   @recording = @recording.next()
 }
 
+pub fn Shoot.after_cut(self, now: Moment) -> Shoot {
+  var shoot = copy self
+  shoot.cut(now)
+  shoot
+}
+
 // The shot that's rolling, as far as it has got.
 pub fn Shoot.rolling_shot(self, now: Moment) -> Shot? {
   claim (result is not none) == @recording.is_rolling()
