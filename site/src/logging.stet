@@ -15,11 +15,14 @@ pub fn roll_or_cut() {
 
 pub fn toggle(track: Track) {
   now = timing.now()
-  direction = if state.shoot.recording.is_on(track) { "out" } else { "in" }
+  was_on = state.shoot.recording.is_on(track)
+  direction = if was_on { "out" } else { "in" }
+
+  // If another tab has made the same tap, this one mustn't reverse it.
   state.change_at(
     now,
     "{track_name(state.shoot.cast, track)}: {direction}",
-    shoot => shoot.toggle(track, now),
+    shoot => if shoot.recording.is_on(track) == was_on { shoot.toggle(track, now) },
   )
 }
 

@@ -69,6 +69,7 @@ pub fn change(summary: Str, make_change: pure fn(edit Shoot)) {
 
 // For a change that uses the time itself, so that Undo knows it by the same reading.
 pub fn change_at(now: Moment, summary: Str, make_change: pure fn(edit Shoot)) {
+  catch_up()
   before = Version { shoot: @shoot, summary: @last_summary }
   @watch.note(@shoot, now)
   @saved.change(make_change)
@@ -78,14 +79,19 @@ pub fn change_at(now: Moment, summary: Str, make_change: pure fn(edit Shoot)) {
 }
 
 pub fn undo_change() {
+  catch_up()
   var version = Version { shoot: @shoot, summary: @last_summary }
   if @history.undo(edit version) { restore(version, "Undid “{@last_summary}”") }
 }
 
 pub fn redo_change() {
+  catch_up()
   var version = Version { shoot: @shoot, summary: @last_summary }
   if @history.redo(edit version) { restore(version, "Redid “{version.summary}”") }
 }
+
+// A tab that was frozen may not have heard another one save, and Undo would write over that.
+fn catch_up() { @saved.read_again() }
 
 fn restore(version: Version, report: Str) {
   now = timing.now()

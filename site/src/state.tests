@@ -1,5 +1,5 @@
 import test_tabs { BrowserTab, css, open_tab, role, wait }
-import ./helpers { last_toast, newest_shot, record, start_shoot }
+import ./helpers { cleared, last_toast, newest_shot, record, start_shoot }
 import ./rules/timecode { read_timecode }
 
 with test_tabs
@@ -78,6 +78,53 @@ test "a shoot that was replaced in mid-shot comes back with that shot cut" {
   wait(10m)
   tab.click("Undo")
   expect tab.is_visible("Roll") and newest_shot(tab) == "0:20 of 0:20 cleared"
+}
+
+// A tab that's frozen in the background misses what another one saves.
+fn save_unheard(tab: BrowserTab, steps: fn(BrowserTab)) {
+  other = open_tab("/", browser: "other")
+  other.store(:unsent, "shoot", tab.stored(:unsent, "shoot"))
+  steps(other)
+  tab.store(:unsent, "shoot", other.stored(:unsent, "shoot"), is_heard: false)
+}
+
+test "undo and redo can't erase a withdrawal that this tab hadn't heard of" {
+  tab = open_tab("/")
+  record(tab, "June", "Signed")
+  record(tab, "Henrik", "Signed")
+  tab.click("Undo")
+  save_unheard(tab, other => record(other, "Marisol", "Withdrawn"))
+  tab.click(each("Undo", "Redo"))
+  tab.reload()
+  expect cleared(tab) == ["0:00", "0:00", "0:34"]
+}
+
+test "undoing a change keeps a withdrawal that came unheard before it" {
+  tab = open_tab("/")
+  save_unheard(tab, other => record(other, "Marisol", "Withdrawn"))
+  record(tab, "Walter", "Signed")
+  expect cleared(tab) == ["0:00", "0:56", "0:22"]
+  tab.click("Undo")
+  expect cleared(tab) == ["0:00", "0:00", "0:22"] and tab.is_disabled("Undo")
+}
+
+test "tapping someone in doesn't tap them out, if another tab has just tapped them in" {
+  tab = open_tab("/")
+  save_unheard(tab, other => other.click("June seen"))
+  tab.click("June seen")
+  expect tab.texts(css(".verdict")) == ["Blocked by Walter and June"]
+}
+
+test "undo and redo work on what the browser couldn't save" {
+  tab = open_tab("/")
+  record(tab, "June", "Signed")
+  tab.set_storage_full(true)
+  record(tab, "Marisol", "Withdrawn")
+  record(tab, "Walter", "Signed")
+  tab.click("Undo")
+  expect cleared(tab) == ["0:00", "0:00", "0:34"]
+  tab.click("Redo")
+  expect cleared(tab) == ["0:00", "0:56", "0:34"]
 }
 
 type Step = roll_or_cut | tap | undo | redo | short_wait | long_wait
