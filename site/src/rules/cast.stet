@@ -33,6 +33,9 @@ pub type Cast = Map<SubjectId, Subject>
 pub type Track = seen(SubjectId) | heard(SubjectId) | star
 
 pub fn Track.subject(self) -> SubjectId? {
+  // The rules and their claims both lean on this, so a slip here would fool both.
+  claim every id: SubjectId { (result == id) == (self == :seen(id) or self == :heard(id)) }
+
   match self {
     :seen(id) | :heard(id) => id
     :star => none

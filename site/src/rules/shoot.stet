@@ -18,6 +18,28 @@ pub type Shoot {
   claim every shot in @shots { shot.number < @recording.number }
   claim every i in 1..@shots.size { @shots[i - 1].number < @shots[i].number }
 
+  // These bind every method, even one that's added later. Those that are let off say in their own
+  // claims just what they change.
+  claim every method except [set_permission] {
+    every id, was in old @cast {
+      if @cast.get(id) is some(it) { it.kind == was.kind and it.permission == was.permission }
+    }
+  }
+
+  claim every method except [set_withheld] {
+    every id, was in old @cast {
+      if @cast.get(id) is some(it) { it.withheld_shots == was.withheld_shots }
+    }
+  }
+
+  claim every method except [add_subject] {
+    every id, _ in @cast { (old @cast).has(id) }
+  }
+
+  claim every method except [remove_subject] {
+    every id, _ in old @cast { @cast.has(id) }
+  }
+
 pub Shoot is Json
 
 pub fn Shoot.new(title: Str = "") -> Shoot { Shoot { title } }
@@ -33,6 +55,10 @@ pub fn Shoot.add_subject(edit self, take subject: Subject) -> ignorable SubjectI
 }
 
 pub fn Shoot.describe(edit self, id: SubjectId, name: Str, description: Str) {
+  claim every other, was in old @cast {
+    @cast.get(other) == if other == id { Subject { ..was, name, description } } else { was }
+  }
+
   if edit @cast.get(id) is some(subject) {
     subject.name = name
     subject.description = description
@@ -40,8 +66,9 @@ pub fn Shoot.describe(edit self, id: SubjectId, name: Str, description: Str) {
 }
 
 pub fn Shoot.set_permission(edit self, id: SubjectId, permission: Permission) {
-  claim if (old @cast).get(id) is some(subject) and subject.kind.can_have(permission) {
-    @cast.get(id) == Subject { ..subject, permission }
+  claim if (old @cast).get(id) is some(subject) {
+    @cast.get(id)
+      == if subject.kind.can_have(permission) { Subject { ..subject, permission } } else { subject }
   }
 
   claim every other, subject in old @cast { other == id or @cast.get(other) == subject }
@@ -64,12 +91,36 @@ pub fn Shoot.set_permission(edit self, id: SubjectId, permission: Permission) {
 }
 
 pub fn Shoot.set_withheld(edit self, id: SubjectId, shot_number: Int, is_withheld: Bool) {
+  // Only this one person's choice about this one shot changes.
+  claim every other, subject in @cast {
+    every number: Int {
+      subject.withheld_shots.has(number)
+        == if other == id and number == shot_number {
+          is_withheld
+        } else {
+          (old @cast)[other].withheld_shots.has(number)
+        }
+    }
+  }
+
   edit subject = @cast.get(id) else return
   subject.withheld_shots.retain(number => number != shot_number)
   if is_withheld { subject.withheld_shots.push(shot_number) }
 }
 
+// They're in a finished shot or the one that's rolling, or are tapped in for the next.
+spec fn Shoot.shows(self, id: SubjectId) -> Bool {
+  (any shot in @shots {
+    any mark in shot.marks { mark.track == :seen(id) or mark.track == :heard(id) }
+  })
+    or any second in 0..@recording.length {
+      @recording.has_logged(:seen(id), second) or @recording.has_logged(:heard(id), second)
+    }
+}
+
 pub fn Shoot.has_logged(self, id: SubjectId) -> Bool {
+  claim result == @shows(id)
+
   @shots.any(shot => shot.features(id)) or @recording.shot().features(id)
 }
 
@@ -77,11 +128,7 @@ pub fn Shoot.has_logged(self, id: SubjectId) -> Bool {
 pub fn Shoot.remove_subject(edit self, id: SubjectId) {
   claim identical(self, Shoot { ..old self, cast: @cast })
   claim every other, subject in old @cast {
-    if other == id and not old @has_logged(id) {
-      not @cast.has(id)
-    } else {
-      @cast.get(other) == subject
-    }
+    if other == id and not old @shows(id) { not @cast.has(id) } else { @cast.get(other) == subject }
   }
 
   if not @has_logged(id) { @cast.retain((other, _) => other != id) }

@@ -48,6 +48,30 @@ test "only someone who was never logged can be removed" {
   expect shoot.add_subject(Subject { name: "Cy" }) == 4
 }
 
+test "someone who's only in the rolling shot, or is tapped in for the next, can't be removed" {
+  var shoot = two_shots()
+  is_rolling = each(false, true)
+  if is_rolling { shoot.roll(start + 100s) }
+  shoot.toggle(:heard(radio), start + 101s)
+  if is_rolling { shoot.toggle(:heard(radio), start + 102s) }
+  shoot.remove_subject(radio)
+  expect shoot.cast.has(radio)
+}
+
+test "letting someone back into one shot keeps them out of the other" {
+  var shoot = two_shots()
+  for number in [1, 2] { shoot.set_withheld(ada, number, true) }
+  shoot.set_withheld(ada, 1, false)
+  expect blocked(shoot) == [[], [(0, 3)]]
+}
+
+test "a new name doesn't change what someone allows" {
+  var shoot = two_shots()
+  shoot.set_withheld(ada, 1, true)
+  shoot.describe(ada, "Ada King", "By the door")
+  expect blocked(shoot) == [[(4, 10)], []]
+}
+
 test "changes that make no sense are ignored" {
   var shoot = two_shots()
   shoot.cut(start + 70s)
