@@ -40,6 +40,25 @@ pub type Shoot {
     every id, _ in old @cast { @cast.has(id) }
   }
 
+  claim every method except [
+    cut,
+    name_shot,
+    shorten_shot,
+    delete_shot,
+    add_mark,
+    remove_mark,
+    replace_mark,
+  ] { identical(@shots, old @shots) }
+
+  // The harm: a finished shot grows, and the seconds that nobody watched count as cleared.
+  claim every method {
+    every shot in @shots {
+      if shot.number < old @recording.number {
+        any was in old @shots { was.number == shot.number and was.length >= shot.length }
+      }
+    }
+  }
+
 pub Shoot is Json
 
 pub fn Shoot.new(title: Str = "") -> Shoot { Shoot { title } }
@@ -134,6 +153,12 @@ pub fn Shoot.remove_subject(edit self, id: SubjectId) {
   if not @has_logged(id) { @cast.retain((other, _) => other != id) }
 }
 
+// Anyone in the cast can be heard, but only a person can be seen.
+spec fn is_loggable(cast: Cast, track: Track) -> Bool {
+  id = track.subject() else return true
+  cast.get(id) is some(subject) and not (subject.kind == :music and track is :seen(_))
+}
+
 fn Shoot.can_log(self, track: Track) -> Bool {
   match track {
     :seen(id) => @cast.get(id)?.kind == :person
@@ -203,25 +228,67 @@ pub fn Shoot.rolling_shot(self, now: Moment) -> Shot? {
   recording.shot()
 }
 
-fn Shoot.position_of(self, number: Int) -> Int? { @shots.find_where(shot => shot.number == number) }
+fn Shoot.position_of(self, number: Int) -> Int? {
+  claim if result is some(at) { 0 <= at < @shots.size }
+  claim every i, shot in @shots { (shot.number == number) == (result == i) }
+
+  @shots.find_where(shot => shot.number == number)
+}
 
 pub fn Shoot.name_shot(edit self, number: Int, title: Str) {
+  claim @shots.size == old @shots.size
+  claim every i, was in old @shots {
+    @shots[i] == if was.number == number { Shot { ..was, title } } else { was }
+  }
+
   at = @position_of(number) else return
   @shots[at].title = title
 }
 
 pub fn Shoot.shorten_shot(edit self, number: Int, end: Second) {
+  claim @shots.size == old @shots.size
+  claim every i, was in old @shots {
+    @shots[i] == if was.number == number { was.ending_at(end) } else { was }
+  }
+
   at = @position_of(number) else return
   @shots[at] = @shots[at].ending_at(end)
 }
 
 pub fn Shoot.delete_shot(edit self, number: Int) {
+  claim every shot: Shot {
+    @shots.has(shot) == ((old @shots).has(shot) and shot.number != number)
+  }
+
   at = @position_of(number) else return
   _ = @shots.remove(at)
 }
 
+// The two lists are alike in everything but the marks of the shot with this number.
+spec fn differ_only_in_marks(before: [Shot], after: [Shot], number: Int) -> Bool {
+  after.size == before.size and every i, was in before {
+    after[i].number == was.number
+      and after[i].title == was.title
+      and after[i].length == was.length
+      and (was.number == number or after[i].marks == was.marks)
+  }
+}
+
+// `after` has all the marks of `before`, less one copy of this one if it was there.
+spec fn lacks_only(before: [Mark], after: [Mark], mark: Mark) -> Bool {
+  if before.has(mark) { is_permutation(after + [mark], before) } else { after == before }
+}
+
 // Returns false if the shot has gone, or the mark doesn't belong in it.
 pub fn Shoot.add_mark(edit self, number: Int, take mark: Mark) -> Bool {
+  claim result
+    == (is_loggable(@cast, mark.track)
+      and any shot in old @shots { shot.number == number and mark.to <= shot.length })
+  claim differ_only_in_marks(old @shots, @shots, number)
+  claim every i, was in old @shots {
+    @shots[i].marks == if result and was.number == number { was.marks + [mark] } else { was.marks }
+  }
+
   at = @position_of(number) else return false
   if mark.to > @shots[at].length or not @can_log(mark.track) { return false }
   @shots[at].marks.push(mark)
@@ -230,12 +297,29 @@ pub fn Shoot.add_mark(edit self, number: Int, take mark: Mark) -> Bool {
 
 // Marks are found by value, so that this can't take the wrong one if the list has changed.
 pub fn Shoot.remove_mark(edit self, number: Int, mark: Mark) {
+  claim differ_only_in_marks(old @shots, @shots, number)
+  claim every i, was in old @shots {
+    if was.number == number { lacks_only(was.marks, @shots[i].marks, mark) }
+  }
+
   at = @position_of(number) else return
   if @shots[at].marks.find(mark) is some(index) { _ = @shots[at].marks.remove(index) }
 }
 
 // Returns false, and keeps the old mark, if the new one doesn't belong in the shot.
 pub fn Shoot.replace_mark(edit self, number: Int, wrong: Mark, take right: Mark) -> Bool {
+  claim result
+    == (is_loggable(@cast, right.track)
+      and any shot in old @shots { shot.number == number and right.to <= shot.length })
+  claim differ_only_in_marks(old @shots, @shots, number)
+  claim every i, was in old @shots {
+    if result and was.number == number {
+      lacks_only(was.marks + [right], @shots[i].marks, wrong)
+    } else {
+      @shots[i].marks == was.marks
+    }
+  }
+
   is_added = @add_mark(number, right)
   if is_added { @remove_mark(number, wrong) }
   is_added

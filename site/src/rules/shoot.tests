@@ -79,6 +79,12 @@ test "changes that make no sense are ignored" {
   shoot.toggle(:seen(radio), start + 70s)
   shoot.toggle(:heard(99), start + 70s)
   shoot.set_permission(radio, :voice_only)
+  shoot.set_withheld(99, 1, true)
+  shoot.name_shot(9, "Gone")
+  shoot.shorten_shot(9, 1)
+  shoot.delete_shot(9)
+  shoot.remove_mark(9, mark(:seen(ada), 4, 10))
+  shoot.remove_mark(1, mark(:seen(ada), 4, 9))
   expect shoot == two_shots()
 }
 
@@ -107,4 +113,16 @@ test "a correction replaces one mark, and a bad one loses nothing" {
   expect shoot.replace_mark(1, mark(:seen(ada), 4, 10), mark(:seen(ben), 2, 10))
   shoot.remove_mark(1, mark(:star, 5, 10))
   expect shoot.shots[0].marks == [mark(:seen(ben), 2, 10)]
+}
+
+test "of someone's several marks, only the chosen one is deleted or replaced" {
+  var shoot = two_shots()
+  for it in [mark(:seen(ada), 4, 5), mark(:seen(ada), 4, 5), mark(:seen(ada), 6, 8)] {
+    expect shoot.add_mark(2, it)
+  }
+
+  shoot.remove_mark(2, mark(:seen(ada), 4, 5))
+  expect shoot.replace_mark(2, mark(:seen(ada), 6, 8), mark(:seen(ada), 7, 8))
+  expect shoot.shots[1].marks.filter(it => it.track == :seen(ada))
+    == [mark(:seen(ada), 0, 3), mark(:seen(ada), 4, 5), mark(:seen(ada), 7, 8)]
 }

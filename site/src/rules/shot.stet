@@ -14,11 +14,12 @@ pub fn Mark.covers(self, second: Int) -> Bool { @from <= second < @to }
 pub data Shot { key number: Int, title: Text = "", length: Second, marks: List<Mark> = [] }
   where marks.all(mark => mark.to <= length)
 
+pub spec fn Shot.has_on(self, track: Track, second: Int) -> Bool {
+  any mark in @marks { mark.track == track and mark.from <= second < mark.to }
+}
+
 pub fn Shot.tracks_at(self, second: Int) -> List<Track> {
-  claim every track: Track {
-    result.has(track)
-      == any mark in @marks { mark.track == track and mark.from <= second < mark.to }
-  }
+  claim every track: Track { result.has(track) == @has_on(track, second) }
 
   @marks.filter(mark => mark.covers(second)).map(mark => mark.track)
 }
@@ -61,8 +62,19 @@ pub fn Shot.ending_at(self, end: Second) -> Shot {
     if mark.from < end { result.marks.has(Mark { ..mark, to: min(mark.to, end) }) }
   }
 
+  // Every second that remains has just what it had.
+  claim result.title == @title and every track: Track {
+    every second in 0..result.length { result.has_on(track, second) == @has_on(track, second) }
+  }
+
   var marks = List<Mark>()
   for mark in @marks {
+    invariant every kept in marks {
+      any was in @marks {
+        kept.track == was.track and kept.from == was.from and kept.to <= was.to
+      }
+    }
+
     if mark.from < end { marks.push(Mark { ..mark, to: min(mark.to, end) }) }
   }
 

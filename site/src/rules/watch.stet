@@ -1,5 +1,6 @@
 // Undo and Redo can bring back a shot that was rolling. It's timed from its Roll, so it would take
-// in all the time since it stopped, and those seconds, which nobody watched, would count as cleared.
+// in all the time since it stopped, and those seconds, which nobody watched, would count as
+// cleared.
 import ./shoot { Shoot }
 
 // A Cut that was tapped early can be taken back for this long.
@@ -12,7 +13,7 @@ pub fn Watch.new() -> Watch { Watch {} }
 
 // A shot that was never noted counts as watched only at its Roll.
 pub fn Watch.watched_until(self, shoot: Shoot) -> Moment? {
-  claim (result is some(_)) == shoot.recording.is_rolling()
+  claim (result is not none) == shoot.recording.is_rolling()
 
   started = try shoot.recording.started
   @last_rolling.get((shoot.recording.number, started)) else started
@@ -21,13 +22,14 @@ pub fn Watch.watched_until(self, shoot: Shoot) -> Moment? {
 // Call this with the shoot that's on the page, before it's changed or replaced.
 pub fn Watch.note(edit self, shoot: Shoot, now: Moment) {
   claim every other: Shoot {
-    @watched_until(other) == if shoot.recording.is_rolling()
-      and other.recording.number == shoot.recording.number
-      and other.recording.started == shoot.recording.started {
-      some(now)
-    } else {
-      (old self).watched_until(other)
-    }
+    @watched_until(other)
+      == if shoot.recording.is_rolling()
+          and other.recording.number == shoot.recording.number
+          and other.recording.started == shoot.recording.started {
+            some(now)
+          } else {
+            (old self).watched_until(other)
+          }
   }
 
   started = shoot.recording.started else return
