@@ -36,7 +36,22 @@ pub spec fn Recording.has_logged(self, track: Track, second: Int) -> Bool {
     or (@open.get(track) is some(since) and since <= second < @length)
 }
 
+// Whatever is on stays on through the seconds that are still to come.
+pub spec fn Recording.will_have_logged(self, track: Track, second: Int) -> Bool {
+  if second < @length { @has_logged(track, second) } else { @open.has(track) }
+}
+
+// The two differ in nothing but their notes, and whether they're rolling.
+pub spec fn Recording.has_same_log(self, other: Recording) -> Bool {
+  @number == other.number and @length == other.length and every track: Track {
+    @is_on(track) == other.is_on(track)
+      and every second in 0..@length { @has_logged(track, second) == other.has_logged(track, second) }
+  }
+}
+
 pub fn Recording.roll(edit self, now: Moment) {
+  claim identical(self, Recording { ..old self, started: (old @started) else now })
+
   if @started is none { @started = now }
 }
 
@@ -44,6 +59,13 @@ pub fn Recording.roll(edit self, now: Moment) {
 pub spec fn Recording.length_at(self, now: Moment) -> Int {
   started = @started else return @length
   max(@length, min((now.micros() - started.micros()).floor_div(1_000_000) + 1, 86_400))
+}
+
+// The shot runs up to this time, and has all that was logged and nothing else.
+pub spec fn Recording.comes_to(self, shot: Shot, now: Moment) -> Bool {
+  shot.number == @number and shot.length == @length_at(now) and every track: Track {
+    every second in 0..shot.length { shot.has_on(track, second) == @will_have_logged(track, second) }
+  }
 }
 
 // Catches up with the time. An earlier time than the last one changes nothing.
@@ -85,6 +107,8 @@ fn Recording.mark_since(self, track: Track, since: Second) -> Mark {
 
 // Describes the latest star, whether or not it has ended.
 pub fn Recording.note_star(edit self, note: Str) {
+  claim @has_same_log(old self) and @started == old @started
+
   if @is_on(:star) {
     @open_star_note = note
   } else if @closed.find_last_where(mark => mark.track == :star) is some(at) {
@@ -97,8 +121,7 @@ pub fn Recording.shot(self) -> Shot {
   claim result.number == @number and result.length == @length
   claim every track: Track {
     every second in 0..@length {
-      @has_logged(track, second)
-        == any mark in result.marks { mark.track == track and mark.from <= second < mark.to }
+      @has_logged(track, second) == result.has_on(track, second)
     }
   }
 
@@ -110,6 +133,8 @@ pub fn Recording.shot(self) -> Shot {
 pub fn Recording.next(self) -> Recording {
   claim result.number == @number + 1 and not result.is_rolling()
   claim every track: Track { result.is_on(track) == (@is_on(track) and track != :star) }
+  claim result.length == 1
+  claim every track: Track { result.has_logged(track, 0) == result.is_on(track) }
 
   staying = @tracks().filter(track => track != :star)
   Recording { number: @number + 1, open: Map.of(staying, track => (track, Second(0))) }

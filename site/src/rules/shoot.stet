@@ -50,6 +50,8 @@ pub type Shoot {
     replace_mark,
   ] { identical(@shots, old @shots) }
 
+  claim every method except [roll, toggle, note_star, cut] { identical(@recording, old @recording) }
+
   // The harm: a finished shot grows, and the seconds that nobody watched count as cleared.
   claim every method {
     every shot in @shots {
@@ -167,29 +169,69 @@ fn Shoot.can_log(self, track: Track) -> Bool {
   }
 }
 
-pub fn Shoot.roll(edit self, now: Moment) { @recording.roll(now) }
+pub fn Shoot.roll(edit self, now: Moment) {
+  claim @recording.started == ((old @recording.started) else now)
+  claim @recording.has_same_log(old @recording)
+
+  @recording.roll(now)
+}
 
 pub fn Shoot.toggle(edit self, track: Track, now: Moment) {
+  spec was = old @recording
+  spec is_accepted = is_loggable(old @cast, track) and (track != :star or was.is_rolling())
+  claim is_accepted or identical(self, old self)
+  claim @recording.number == was.number and @recording.started == was.started
+  claim if is_accepted { @recording.length == was.length_at(now) }
+  claim every other: Track {
+    @recording.is_on(other) == (was.is_on(other) != (is_accepted and other == track))
+  }
+
+  // The log gains the second of the tap, with three more before a new star, and loses nothing.
+  spec lead_in = if track == :star and not was.is_on(track) { 3 } else { 0 }
+  claim if is_accepted and was.is_rolling() {
+    every other: Track {
+      every second in 0..@recording.length {
+        @recording.has_logged(other, second)
+          == (was.will_have_logged(other, second)
+            or (other == track and second >= @recording.length - 1 - lead_in))
+      }
+    }
+  }
+
   if not @can_log(track) or (track == :star and not @recording.is_rolling()) { return }
   @recording.advance(now)
   @recording.toggle(track)
 }
 
-pub fn Shoot.note_star(edit self, note: Str) { @recording.note_star(note) }
+pub fn Shoot.note_star(edit self, note: Str) {
+  claim @recording.has_same_log(old @recording) and @recording.started == old @recording.started
+
+  @recording.note_star(note)
+}
 
 pub fn Shoot.cut(edit self, now: Moment) {
   claim not @recording.is_rolling()
   claim @shots.size == old @shots.size + if old @recording.is_rolling() { 1 } else { 0 }
   claim identical(@shots[..old @shots.size], old @shots[..])
 
-  // The new shot runs up to now, so it's no shorter than it was shown to be at any earlier time.
+  claim old @recording.is_rolling() or identical(self, old self)
+  claim if old @recording.is_rolling() { (old @recording).comes_to(@shots[@shots.size - 1], now) }
+
+  // Whoever is tapped in is in the next shot from its first second.
   claim if old @recording.is_rolling() {
-    spec shot = @shots[@shots.size - 1]
-    shot.number == old @recording.number
-      and shot.length == (old @recording).length_at(now)
-      and every earlier: Moment {
-        if earlier <= now { shot.length >= (old @recording).length_at(earlier) }
+    @recording.number == old @recording.number + 1
+      and @recording.length == 1
+      and every track: Track {
+        @recording.is_on(track) == ((old @recording).is_on(track) and track != :star)
+          and @recording.has_logged(track, 0) == @recording.is_on(track)
       }
+  }
+
+  // The new shot is no shorter than it was shown to be at any earlier time.
+  claim every earlier: Moment {
+    if old @recording.is_rolling() and earlier <= now {
+      @shots[@shots.size - 1].length >= (old @recording).length_at(earlier)
+    }
   }
 
   // Nothing that was logged is missing from the new shot.
@@ -218,9 +260,7 @@ pub fn Shoot.after_cut(self, now: Moment) -> Shoot {
 // The shot that's rolling, as far as it has got.
 pub fn Shoot.rolling_shot(self, now: Moment) -> Shot? {
   claim (result is not none) == @recording.is_rolling()
-  claim if result is some(shot) {
-    shot.number == @recording.number and shot.length == @recording.length_at(now)
-  }
+  claim if result is some(shot) { @recording.comes_to(shot, now) }
 
   if not @recording.is_rolling() { return none }
   var recording = copy @recording
