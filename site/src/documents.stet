@@ -14,9 +14,10 @@ data Backup { who_is_in_shot: Shoot }
 Backup is Json { is_saved = true }
 
 // A shot that's rolling is cut in the backup, or it would be hours long when that's opened.
-pub fn backup_text(take shoot: Shoot, now: Moment) -> Text {
-  shoot.cut(now)
-  json.encode(Backup { who_is_in_shot: shoot })
+pub fn backup_text(shoot: Shoot, now: Moment) -> Text {
+  claim read_backup(result) == shoot.after_cut(now)
+
+  json.encode(Backup { who_is_in_shot: shoot.after_cut(now) })
 }
 
 pub fn read_backup(text: Str) -> Shoot? { json.try_decode<Backup>(text)?.who_is_in_shot }

@@ -44,8 +44,9 @@ pub spec fn Recording.will_have_logged(self, track: Track, second: Int) -> Bool 
 // The two differ in nothing but their notes, and whether they're rolling.
 pub spec fn Recording.has_same_log(self, other: Recording) -> Bool {
   @number == other.number and @length == other.length and every track: Track {
-    @is_on(track) == other.is_on(track)
-      and every second in 0..@length { @has_logged(track, second) == other.has_logged(track, second) }
+    @is_on(track) == other.is_on(track) and every second in 0..@length {
+      @has_logged(track, second) == other.has_logged(track, second)
+    }
   }
 }
 
@@ -64,7 +65,9 @@ pub spec fn Recording.length_at(self, now: Moment) -> Int {
 // The shot runs up to this time, and has all that was logged and nothing else.
 pub spec fn Recording.comes_to(self, shot: Shot, now: Moment) -> Bool {
   shot.number == @number and shot.length == @length_at(now) and every track: Track {
-    every second in 0..shot.length { shot.has_on(track, second) == @will_have_logged(track, second) }
+    every second in 0..shot.length {
+      shot.has_on(track, second) == @will_have_logged(track, second)
+    }
   }
 }
 
@@ -120,9 +123,7 @@ pub fn Recording.note_star(edit self, note: Str) {
 pub fn Recording.shot(self) -> Shot {
   claim result.number == @number and result.length == @length
   claim every track: Track {
-    every second in 0..@length {
-      @has_logged(track, second) == result.has_on(track, second)
-    }
+    every second in 0..@length { @has_logged(track, second) == result.has_on(track, second) }
   }
 
   still_on = @open.map((track, since) => @mark_since(track, since))

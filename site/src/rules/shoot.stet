@@ -252,6 +252,16 @@ pub fn Shoot.cut(edit self, now: Moment) {
 }
 
 pub fn Shoot.after_cut(self, now: Moment) -> Shoot {
+  claim identical(result.cast, @cast) and result.title == @title
+  claim not result.recording.is_rolling()
+  claim if @recording.is_rolling() {
+    result.shots.size == @shots.size + 1
+      and identical(result.shots[..@shots.size], @shots[..])
+      and @recording.comes_to(result.shots[@shots.size], now)
+  } else {
+    identical(result, self)
+  }
+
   var shoot = copy self
   shoot.cut(now)
   shoot

@@ -1,5 +1,5 @@
 import test_tabs { BrowserTab, css, open_tab, wait }
-import ../helpers { cleared, record, start_shoot }
+import ../helpers { cleared, keep_out, record, start_shoot }
 
 with test_tabs
 
@@ -60,6 +60,24 @@ test "a backup opens on another device, with the rolling shot cut where it had g
   phone.click("Open")
   expect cleared(phone) == ["0:54", "2:10", "0:22", "0:07"] and phone.is_visible("Roll")
   expect phone.count(css("dialog")) == 0
+}
+
+test "the sheet and a backup both keep someone out of a shot" {
+  tab = open_tab("/")
+  keep_out(tab, "Marisol", "Shot 2: The window seat")
+  tab.reload()
+  board = tab.texts(css(".board li"))
+  open_files(tab)
+  tab.click("Download stretches (CSV)")
+  tab.click("Download a backup")
+  lines = tab.downloads()[0].text().replace("\"", "").lines()
+  expect lines.has("2,The window seat,00:02:02,00:02:30,Blocked,Marisol,14,The empty chair")
+
+  phone = open_tab("/", browser: "phone")
+  open_files(phone)
+  choose(phone, tab.downloads()[1].text())
+  phone.click("Open")
+  expect cleared(phone) == ["0:54", "0:00", "0:22"] and phone.texts(css(".board li")) == board
 }
 
 test "a file that isn't a sound backup changes nothing" {
