@@ -1,4 +1,4 @@
-import ./cast { Permission }
+import ./cast { Permission, permits }
 import ./examples { DrawnMark, ada, ben, cast_of, mark, radio, shot_from }
 import ./footage { Footage }
 import ./shot { Mark }
@@ -96,4 +96,43 @@ test "signing frees just what the ranking promised" (
     promised = Footage { seconds: lead.seconds, starred: lead.starred }
     expect cleared(signed, shot) == cleared(cast, shot).plus(promised)
   }
+}
+
+// Whose permission is missing in one second, worked out without the stretches.
+fn missing_at(cast: Cast, shot: Shot, second: Int) -> List<Int> {
+  [ada, ben, radio].filter(id => shot.marks.any(it => {
+    it.from <= second < it.to
+      and it.track.subject() == id
+      and not permits(cast, shot.number, it.track)
+  }))
+}
+
+test "the list, its shares and its ties agree with a count of the seconds" (
+  drawn: List<DrawnMark>,
+  for_ada: Permission,
+  for_ben: Permission,
+  is_withheld: Bool,
+) {
+  var cast = cast_of(for_ada, for_ben)
+  shot = shot_from(drawn)
+  if is_withheld { cast[ada].withheld_shots.push(shot.number) }
+  var listed = Set<Int>(), shared = Map<(Int, List<Int>), Int>()
+  for second in 0..shot.length {
+    missing = missing_at(cast, shot, second)
+    if is_withheld and missing.has(ada) { continue }
+    if missing.any(id => cast[id].permission is :declined | :withdrawn) { continue }
+    for id in missing {
+      listed.add(id)
+      if missing.size > 1 and shot.tracks_at(second).has(:star) {
+        shared.get_or_insert((id, missing.filter(other => other != id)), 0) += 1
+      }
+    }
+  }
+
+  leads = rank(cast, [shot])
+  expect leads.map(lead => lead.id).sorted() == [ada, ben, radio].filter(id => listed.has(id))
+  shares = leads.flat_map(lead => lead.shares.map(it => ((lead.id, it.others), it.starred)))
+  expect shares.sorted() == shared.map((who, starred) => (who, starred)).sorted()
+  figures = leads.map(lead => (lead.starred, lead.shares.sum(it => it.starred), lead.seconds))
+  expect figures == figures.sorted().reversed()
 }

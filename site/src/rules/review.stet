@@ -11,7 +11,8 @@ pub data Totals { cleared: Footage = Footage {}, blocked: Footage = Footage {} }
 pub fn Totals.all(self) -> Footage { @cleared.plus(@blocked) }
 
 pub fn review(cast: Cast, shot: Shot) -> Review {
-  claim result.shot == shot and are_stretches_of(cast, shot, result.stretches)
+  claim result.number == shot.number and result.shot == shot
+  claim are_stretches_of(cast, shot, result.stretches)
   claim counts_up_to(cast, shot, result.totals, shot.length)
 
   stretches = stretches_of(cast, shot)
@@ -19,6 +20,11 @@ pub fn review(cast: Cast, shot: Shot) -> Review {
 }
 
 pub fn grand_totals(reviews: [Review]) -> Totals {
+  claim result.cleared.seconds == reviews.sum(it => it.totals.cleared.seconds)
+  claim result.cleared.starred == reviews.sum(it => it.totals.cleared.starred)
+  claim result.blocked.seconds == reviews.sum(it => it.totals.blocked.seconds)
+  claim result.blocked.starred == reviews.sum(it => it.totals.blocked.starred)
+
   var sum = Totals {}
   for it in reviews {
     sum.cleared = sum.cleared.plus(it.totals.cleared)
