@@ -39,3 +39,16 @@ test "keys log nothing from a field, a menu, a dialog or another screen" {
   tab.press("c")
   expect tab.is_disabled("Undo")
 }
+
+test "the keys undo and redo, as far back as a hundred changes" {
+  set_time_limit(120s)
+  tab = open_tab("/")
+  tab.press("4")
+  for _ in 0..100 { tab.press("2") }
+  for _ in 0..99 { tab.press("ctrl+z") }
+  expect tab.texts(css(".verdict")) == ["Blocked by June"]
+  for _ in 0..2 { tab.press("ctrl+z") }
+  expect tab.texts(css(".verdict")) == ["Blocked by Walter and June"] and tab.is_disabled("Undo")
+  tab.press("ctrl+shift+z")
+  expect tab.texts(css(".verdict")) == ["Blocked by June"]
+}

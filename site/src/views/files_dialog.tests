@@ -39,6 +39,18 @@ test "the editor's sheet has every stretch, with today's permissions" {
   ]
 }
 
+test "the sheet has the shot that's rolling, with its hours" {
+  tab = open_tab("/")
+  tab.click("Roll")
+  tab.close()
+  wait(3724.5s)
+  later = open_tab("/")
+  open_files(later)
+  later.click("Download stretches (CSV)")
+  expect later.downloads()[0].text().replace("\"", "").lines().last()
+    == "4,,00:00:00,01:02:05,Blocked,Walter,0,"
+}
+
 test "a backup opens on another device, with the rolling shot cut where it had got to" {
   tab = open_tab("/")
   record(tab, "Walter", "Signed")

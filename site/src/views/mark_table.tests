@@ -29,6 +29,32 @@ test "a late tap can be moved, and a wrong one deleted" {
   ]
 }
 
+test "of two marks on a track, the one that's chosen is the one that's changed" {
+  tab = correcting_first_shot()
+  tab.click("Edit Starred, 0:48–0:58")
+  tab.type("To", "1:00")
+  tab.click("Save")
+  expect rows(tab, ".mark-table").filter(row => row.starts_with("Starred")) == [
+    "Starred | 0:12–0:34 | Unlocking for the last time | ",
+    "Starred | 0:48–1:00 | The first pour | ",
+  ]
+  tab.click("Shot 2: The window seat")
+  tab.click("Correct the log")
+  tab.click("Edit Marisol seen, 1:50–2:30")
+  tab.click("Delete")
+  expect rows(tab, ".mark-table").filter(row => row.starts_with("Marisol seen"))
+    == ["Marisol seen | 0:00–0:40 |  | "]
+}
+
+test "a tap on the wrong person can be given to the right one" {
+  tab = correcting_first_shot()
+  tab.click("Edit Marisol heard, 0:08–1:00")
+  tab.type("What happened", "June heard")
+  tab.click("Save")
+  expect rows(tab, ".mark-table")[1] == "June heard | 0:08–1:00 |  | "
+  expect cleared(tab) == ["0:20", "0:42", "0:22"]
+}
+
 test "a missed mark starts at the playhead, and blocks what it should" {
   tab = correcting_first_shot()
   tab.type("Playhead", "2")

@@ -1,5 +1,5 @@
 import test_tabs { css, open_tab, role, wait }
-import ../helpers { bars, cleared, keep_out, last_toast, monitor, record }
+import ../helpers { bars, cleared, go_to, keep_out, last_toast, monitor, open_screen, record, rows }
 
 with test_tabs
 
@@ -80,4 +80,42 @@ test "being kept out of the rolling shot shows on the monitor, the board and the
   expect tab.texts(css(".in-sound .lacks-permission")) == ["Priya"]
   expect tab.name_of(css(".lacks-permission[aria-pressed=true]")) == "Priya heard"
   expect bars(tab, ".marks:has(.blocked)") == ["0+100 0:00–0:05 Priya heard"]
+}
+
+test "being kept out of a shot survives a new name, and being let back into another" {
+  tab = open_tab("/")
+  (first, second) = ("Shot 1: Opening up", "Shot 2: The window seat")
+  for shot in [first, second] { keep_out(tab, "Marisol", shot) }
+  tab.click("Edit Marisol")
+  tab.type("Name", "Mari")
+  tab.click("Save")
+  expect cleared(tab) == ["0:00", "0:00", "0:22"]
+  (unticked, amounts) = each((first, "0:54 0:00 0:22"), (second, "0:00 0:42 0:22"))
+  keep_out(tab, "Mari", unticked)
+  expect cleared(tab).join(" ") == amounts
+}
+
+test "a finished shot that someone is kept out of is blocked wherever it's drawn" {
+  tab = open_screen("Releases")
+  keep_out(tab, "Marisol", "Shot 2: The window seat")
+  go_to(tab, "Shots")
+  tab.click("Shot 2: The window seat")
+  tab.type("Playhead", "2")
+  expect monitor(tab) == "0:02 | Marisol |  | Blocked by Marisol"
+  expect rows(tab, ".stretch-table")[0] == "0:00–0:14 | Blocked | Marisol | 0:14 | "
+  expect tab.count(css(".timeline .stretches .blocked")) == 7
+  expect tab.count(css(".timeline .stretches .cleared")) == 0
+}
+
+test "a shot that someone is kept out of stays in their menu after their last mark goes" {
+  tab = open_screen("Releases")
+  keep_out(tab, "Accordion", "Shot 2: The window seat")
+  go_to(tab, "Shots")
+  tab.click("Shot 2: The window seat")
+  tab.click("Correct the log")
+  tab.click("Edit Accordion playing, 2:00–2:30")
+  tab.click("Delete")
+  go_to(tab, "Releases")
+  tab.click("Permission for Accordion: Approved · not shot 2")
+  expect tab.texts(role(:menuitemcheckbox)) == ["Shot 2: The window seat"]
 }

@@ -48,3 +48,12 @@ test "someone can be removed only if they aren't in the log" {
   tab.click("Remove")
   expect not tab.is_visible("Person 1")
 }
+
+test "someone who's only in the rolling shot can't be removed" {
+  tab = open_tab("/")
+  tab.click("Add person")
+  tab.click("Roll")
+  for _ in 0..2 { tab.click("Person 1 heard") }
+  tab.click("Edit Person 1")
+  expect tab.is_disabled("Remove")
+}

@@ -46,6 +46,27 @@ test "a renamed shoot is kept, and starting over by mistake can be undone" {
   expect tab.texts(css("h1")) == ["Day two"] and cleared(tab) == ["0:54", "0:42", "0:22"]
 }
 
+test "renaming the shoot leaves a shot rolling" {
+  tab = open_tab("/")
+  tab.click("Roll")
+  wait(4.5s)
+  tab.click("Shoot menu")
+  tab.click("Rename this shoot…")
+  tab.click("Save")
+  expect tab.texts(css(".monitor .caption")) == ["Rolling · Shot 4"]
+}
+
+test "it isn't a wrap while anything is blocked, starred or not" {
+  tab = open_tab("/")
+  start_shoot(tab, "Bakery")
+  tab.click("Add person")
+  tab.click("Person 1 seen")
+  tab.click("Roll")
+  record(tab, "Person 1", "Declined")
+  go_to(tab, "Whom to ask")
+  expect tab.is_visible("Nobody is left to ask. What’s still blocked was refused.")
+}
+
 test "a damaged save is reported, and set aside" {
   tab = open_tab("/")
   damaged = `{"shots":[{"number":1,"length":-5}]}`

@@ -68,6 +68,19 @@ test "a shot can be renamed and shortened, but not lengthened" {
     == ["0:00–0:10 | Cleared |  | 0:10 | ", "0:10–0:20 | Blocked | June | 0:10 | ★ 0:04"]
 }
 
+test "renaming or deleting an earlier shot changes nothing else" {
+  tab = open_screen("Shots")
+  tab.click("Shot 1: Opening up")
+  tab.click("Edit shot")
+  tab.type("Title", "Dawn")
+  tab.click("Save")
+  tab.click("Shot 2: The window seat")
+  tab.click("Delete shot")
+  tab.click("Delete")
+  expect tab.texts(css(".shot-line strong")) == ["Shot 1: Dawn", "Shot 3: The corner table"]
+  expect tab.texts(css(".shot-line small")) == ["0:54 of 1:35 cleared", "0:22 of 2:00 cleared"]
+}
+
 test "the playhead stays inside a shot that's been shortened" {
   tab = open_screen("Shots")
   tab.type("Playhead", "110")
