@@ -102,6 +102,8 @@ test "a file that isn't a sound backup changes nothing" {
       `{}`,
       `{"who_is_in_shot":{"shots":[{"number":1,"length":5}]}}`,
       `{"who_is_in_shot":{"recording":{"number":2},"shots":[{"number":1,"length":5,"marks":[{"track":"star","from":2,"to":9}]}]}}`,
+      `{"who_is_in_shot":{"recording":{"number":3},"shots":[{"number":2,"length":5},{"number":1,"length":5}]}}`,
+      `{"who_is_in_shot":{"next_id":2,"cast":[[1,{"name":"Radio","kind":"music","permission":"voice_only"}]]}}`,
     ),
   )
   expect tab.has_text(css("dialog .alert"), "Nothing was changed.")
