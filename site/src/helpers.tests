@@ -71,3 +71,11 @@ pub fn keep_out(tab: BrowserTab, name: Str, shot: Str) {
 pub fn left_of(tab: BrowserTab, selector: Str) -> Text {
   percent_in(tab.attribute(css(selector), "style") else "", "left:")
 }
+
+// A tab that's frozen in the background misses what another one saves.
+pub fn save_unheard(tab: BrowserTab, steps: fn(BrowserTab)) {
+  other = open_tab("/", browser: "other")
+  other.store(:unsent, "shoot", tab.stored(:unsent, "shoot"))
+  steps(other)
+  tab.store(:unsent, "shoot", other.stored(:unsent, "shoot"), is_heard: false)
+}

@@ -1,5 +1,5 @@
 import test_tabs { BrowserTab, css, open_tab, role, wait }
-import ./helpers { cleared, last_toast, newest_shot, record, start_shoot }
+import ./helpers { cleared, last_toast, newest_shot, record, save_unheard, start_shoot }
 import ./rules/timecode { read_timecode }
 
 with test_tabs
@@ -78,14 +78,6 @@ test "a shoot that was replaced in mid-shot comes back with that shot cut" {
   wait(10m)
   tab.click("Undo")
   expect tab.is_visible("Roll") and newest_shot(tab) == "0:20 of 0:20 cleared"
-}
-
-// A tab that's frozen in the background misses what another one saves.
-fn save_unheard(tab: BrowserTab, steps: fn(BrowserTab)) {
-  other = open_tab("/", browser: "other")
-  other.store(:unsent, "shoot", tab.stored(:unsent, "shoot"))
-  steps(other)
-  tab.store(:unsent, "shoot", other.stored(:unsent, "shoot"), is_heard: false)
 }
 
 test "undo and redo can't erase a withdrawal that this tab hadn't heard of" {
