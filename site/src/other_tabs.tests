@@ -1,6 +1,13 @@
 // Changes that are chosen in one tab, and made after another tab has saved.
-import test_tabs { BrowserTab, css, open_tab }
-import ./helpers { cleared, go_to, open_screen, record, rows, save_unheard, start_shoot }
+import json
+import test_tabs { BrowserTab, css, open_tab, role }
+import ./helpers {
+  cleared, go_to, last_toast, open_screen, record, rows, save_unheard, start_shoot,
+}
+import ./documents { backup_text }
+import ./rules/cast { Subject }
+import ./rules/examples { mark, start }
+import ./rules/shoot { Shoot }
 
 with test_tabs
 
@@ -56,4 +63,120 @@ test "a mark that two tabs correct doesn't become two marks" {
 
   expect rows(second, ".mark-table").filter(row => row.starts_with("June seen"))
     == ["June seen | 0:05–1:40 |  | "]
+}
+
+// Any two of these use the same ids and shot numbers, for different people and footage.
+fn shoot_at(place: Str, rolled: Moment) -> Shoot {
+  var shoot = Shoot(place)
+  for job in ["cook", "guest"] { shoot.add_subject(Subject { name: "{place} {job}" }) }
+  shoot.roll(rolled - 1m)
+  shoot.toggle(:seen(1), rolled - 50s)
+  shoot.cut(rolled - 30s)
+  shoot.name_shot(1, place)
+  shoot.roll(rolled)
+  shoot.toggle(:star, rolled)
+  shoot
+}
+
+// Every change to something that's already there. A dialog can stay open while another tab saves.
+table Change    | is_in_dialog: Bool {
+  sign          | false
+  keep_out      | false
+  tap           | false
+  end_star      | false
+  note_star     | false
+  cut           | false
+  start_shoot   | false
+  rename_shoot  | true
+  open_backup   | true
+  rename_person | true
+  remove_person | true
+  shorten_shot  | true
+  delete_shot   | true
+  add_mark      | true
+  move_mark     | true
+  delete_mark   | true
+}
+
+// Takes every step of a change in the café's shoot. `meanwhile` runs before the one that makes it.
+fn make(change: Change, tab: BrowserTab, meanwhile: fn()) {
+  if change == :note_star {
+    meanwhile()
+    tab.type("★ What happened?", "!")
+    tab.press("enter")
+  } else {
+    last_click = lead_up_to(change, tab)
+    meanwhile()
+    tab.click(last_click)
+  }
+}
+
+fn lead_up_to(change: Change, tab: BrowserTab) -> Text {
+  if change is :shorten_shot | :delete_shot | :add_mark | :move_mark | :delete_mark {
+    go_to(tab, "Shots")
+    tab.click("Shot 1: Café")
+    tab.click("Correct the log")
+  }
+
+  (clicks, typing, last_click) = steps_of(change)
+  for target in clicks { tab.click(target) }
+  if typing is some((field, text)) { tab.type(field, text) }
+  last_click
+}
+
+fn steps_of(change: Change) -> (List<Text>, (Text, Text)?, Text) {
+  (badge, edit_mark) = ("Permission for Café cook: No release", "Edit Café cook seen, 0:10–0:31")
+  match change {
+    :sign => ([badge], none, "Signed")
+    :keep_out => ([badge], none, role(:menuitemcheckbox, "Shot 1: Café"))
+    :tap => ([], none, "Café cook seen")
+    :end_star => ([], none, "End star")
+    :note_star => panic("a note is typed, and has no last click")
+    :cut => ([], none, "Cut")
+    :start_shoot => (["Shoot menu", "Start a new shoot…"], none, "Start")
+    :rename_shoot => (["Shoot menu", "Rename this shoot…"], ("Title", "Day two"), "Save")
+    :open_backup =>
+      (["Shoot menu", "Export and back up…"], (css("input[type=file]"), "old.json"), "Open")
+    :rename_person => (["Edit Café cook"], ("Name", "Ann"), "Save")
+    :remove_person => (["Edit Café guest"], none, "Remove")
+    :shorten_shot => (["Edit shot"], ("Ends at", "0:20"), "Save")
+    :delete_shot => (["Delete shot"], none, "Delete")
+    :add_mark => (["Add a missed mark"], none, "Save")
+    :move_mark => ([edit_mark], ("From", "0:05"), "Save")
+    :delete_mark => ([edit_mark], none, "Delete")
+  }
+}
+
+fn open_with(shoot: Shoot) -> BrowserTab {
+  tab = open_tab("/")
+  tab.store(:unsent, "shoot", json.encode(shoot))
+  tab.add_file("old.json", "application/json", backup_text(Shoot("Old"), start).bytes)
+  tab.reload()
+  tab
+}
+
+fn saved_in(tab: BrowserTab) -> Shoot { json.decode<Shoot>(tab.stored(:unsent, "shoot") else "") }
+
+test "a change that was chosen in one shoot is never made to another, and the page says so" {
+  set_time_limit(120s)
+  change = each(Change.all)
+  is_heard = change.is_in_dialog and each(true, false)
+  tab = open_with(shoot_at("Café", Clock.now() - 9s))
+  bakery = shoot_at("Bakery", Clock.now() - 5s)
+  make(change, tab, () => tab.store(:unsent, "shoot", json.encode(bakery), is_heard: is_heard))
+  expect saved_in(tab) == bakery
+  expect last_toast(tab).starts_with("That wasn’t saved")
+}
+
+test "a change is still made after another tab has changed something else" {
+  set_time_limit(120s)
+  change = each(Change.all)
+  var shoot = shoot_at("Café", Clock.now() - 9s)
+  tab = open_with(shoot)
+  shoot.set_permission(2, :withdrawn)
+  make(change, tab, () => tab.store(:unsent, "shoot", json.encode(shoot), is_heard: false))
+  expect saved_in(tab) != shoot
+  tab.press("escape")
+  tab.click("Undo")
+  expect saved_in(tab) == shoot
 }
