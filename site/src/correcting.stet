@@ -1,47 +1,55 @@
-// Putting the log right after a shot has been cut.
+// Putting the log right after a shot has been cut. Each function takes the shot as it was when its
+// dialog opened.
 import widgets/dialog
-import widgets/toasts
-import ./rules/shot { Mark, Second }
+import ./rules/cast { Cast }
+import ./rules/seen { Seen, subjects_on }
+import ./rules/shot { Mark, Second, Shot }
 import ./state
 
-// `wrong` is the mark that this one replaces, if any.
-pub fn save_mark(shot_number: Int, mark: Mark, wrong: Mark?) {
-  state.change("Correct shot {shot_number}", shoot => {
-    _ = match wrong {
-      some(it) => shoot.replace_mark(shot_number, it, mark)
-      none => shoot.add_mark(shot_number, mark)
+// `wrong` is the mark that this one replaces, if any. Its subject was chosen from `cast`.
+pub fn save_mark(shot: Shot, cast: Cast, mark: Mark, wrong: Mark?) {
+  about = subjects_on(mark.track, cast) + [Seen.shot(shot)]
+  state.change("Correct shot {shot.number}", about, shoot => {
+    is_saved = match wrong {
+      some(it) => shoot.replace_mark(shot.number, it, mark)
+      none => shoot.add_mark(shot.number, mark)
+    }
+
+    if not is_saved {
+      panic("the dialog offers only marks that fit this shot and cast")
     }
   })
-
-  if not state.shoot.shots.any(shot => shot.number == shot_number and shot.marks.has(mark)) {
-    toasts.show("That mark wasn’t saved, as another tab has changed the shoot.", kind: :error)
-  }
 }
 
-pub fn remove_mark(shot_number: Int, mark: Mark) {
+pub fn remove_mark(shot: Shot, mark: Mark) {
   state.change(
-    "Delete a mark from shot {shot_number}",
-    shoot => shoot.remove_mark(shot_number, mark),
+    "Delete a mark from shot {shot.number}",
+    [:shot(shot)],
+    shoot => shoot.remove_mark(shot.number, mark),
   )
 }
 
-pub fn save_shot(shot_number: Int, title: Str, end: Second) {
-  state.change("Edit shot {shot_number}", shoot => {
-    shoot.name_shot(shot_number, title.trim())
-    shoot.shorten_shot(shot_number, end)
+pub fn save_shot(shot: Shot, title: Str, end: Second) {
+  state.change("Edit shot {shot.number}", [:shot(shot)], shoot => {
+    shoot.name_shot(shot.number, title.trim())
+    shoot.shorten_shot(shot.number, end)
   })
 }
 
-pub action delete_shot(shot_number: Int) {
+pub action delete_shot(shot: Shot) {
   skip if running
 
   detail = "Its marks and stars go with it."
   if await dialog.confirm(
-    "Delete shot {shot_number}?",
+    "Delete shot {shot.number}?",
     detail: detail,
     accept: "Delete",
     is_destructive: true,
   ) {
-    state.change("Delete shot {shot_number}", shoot => shoot.delete_shot(shot_number))
+    state.change(
+      "Delete shot {shot.number}",
+      [:shot(shot)],
+      shoot => shoot.delete_shot(shot.number),
+    )
   }
 }

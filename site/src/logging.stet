@@ -1,15 +1,17 @@
 // What the assistant does while the crew films.
 import ./rules/cast { Track }
+import ./rules/seen { camera_of, subjects_on }
 import ./state
 import ./timing
 import ./wording { track_name }
 
 pub fn roll_or_cut() {
   now = timing.now()
+  camera = camera_of(state.shoot)
   if state.is_rolling {
-    state.change_at(now, "Cut", shoot => shoot.cut(now))
+    state.change_at(now, "Cut", [camera], shoot => shoot.cut(now))
   } else {
-    state.change_at(now, "Roll", shoot => shoot.roll(now))
+    state.change_at(now, "Roll", [camera], shoot => shoot.roll(now))
   }
 }
 
@@ -22,10 +24,11 @@ pub fn toggle(track: Track) {
   state.change_at(
     now,
     "{track_name(state.shoot.cast, track)}: {direction}",
+    if track == :star { [camera_of(state.shoot)] } else { subjects_on(track, state.shoot.cast) },
     shoot => if shoot.recording.is_on(track) == was_on { shoot.toggle(track, now) },
   )
 }
 
 pub fn note_star(note: Str) {
-  state.change("Describe a star", shoot => shoot.note_star(note.trim()))
+  state.change("Describe a star", [camera_of(state.shoot)], shoot => shoot.note_star(note.trim()))
 }

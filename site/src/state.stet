@@ -4,6 +4,7 @@ import extra/undo
 import widgets/toasts
 import ./rules/ranking { rank }
 import ./rules/review { grand_totals, review }
+import ./rules/seen { Seen }
 import ./rules/shoot { Shoot }
 import ./rules/watch { Watch, longest_gap }
 import ./sample { sample_shoot }
@@ -62,20 +63,40 @@ task follow_clock {
   }
 }
 
-// `summary` is what Undo will call this change.
-pub fn change(summary: Str, make_change: pure fn(edit Shoot)) {
-  change_at(timing.now(), summary, make_change)
+// `summary` is what Undo will call this change. If another tab has changed what it's `about`, this
+// says so, changes nothing and returns false.
+pub fn change(summary: Str, about: [Seen], make_change: pure fn(edit Shoot)) -> ignorable Bool {
+  change_at(timing.now(), summary, about, make_change)
 }
 
 // For a change that uses the time itself, so that Undo knows it by the same reading.
-pub fn change_at(now: Moment, summary: Str, make_change: pure fn(edit Shoot)) {
+pub fn change_at(
+  now: Moment,
+  summary: Str,
+  about: [Seen],
+  make_change: pure fn(edit Shoot),
+) -> ignorable Bool {
   catch_up()
   before = Version { shoot: @shoot, summary: @last_summary }
   @watch.note(@shoot, now)
-  @saved.change(make_change)
-  if @shoot == before.shoot { return }
-  @history.record(before)
-  @last_summary = summary
+  is_accepted = @saved.change(newest => {
+    if not about.all(seen => seen.is_still_in(newest)) { return false }
+    make_change(edit newest)
+    true
+  })
+
+  if not is_accepted {
+    toasts.show(
+      "That wasn’t saved, as another tab has changed the shoot. Check it, and try again.",
+      kind: :error,
+      duration: 10s,
+    )
+  } else if @shoot != before.shoot {
+    @history.record(before)
+    @last_summary = summary
+  }
+
+  is_accepted
 }
 
 pub fn undo_change() {
@@ -91,7 +112,7 @@ pub fn redo_change() {
 }
 
 // A tab that was frozen may not have heard another one save, and Undo would write over that.
-fn catch_up() { @saved.read_again() }
+pub fn catch_up() { @saved.read_again() }
 
 fn restore(version: Version, report: Str) {
   now = timing.now()

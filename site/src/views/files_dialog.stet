@@ -21,9 +21,13 @@ pub view FilesDialog(on.close) {
       return
     }
 
-    detail = "It replaces “{state.shoot.title}”. Any permission that was withdrawn since the backup was made has to be recorded again."
+    replaced = copy state.shoot.title
+    detail = "It replaces “{replaced}”. Any permission that was withdrawn since the backup was made has to be recorded again."
     if not await dialog.confirm("Open “{backup.title}”?", detail: detail, accept: "Open") { return }
-    state.change("Open a backup", shoot => shoot = copy backup)
+    if not state.change("Open a backup", [:title(replaced)], shoot => shoot = copy backup) {
+      return
+    }
+
     navigation.start_over()
     toasts.show("Opened “{backup.title}”.")
     await on.close()

@@ -10,7 +10,9 @@ import ../wording { track_name }
 const usual_length = 5
 
 pub view MarkDialog(shot: Shot, original: Mark?, playhead: Int, on.close) {
-  var tracks = possible_tracks(state.shoot.cast)
+  var as_opened = shot
+  var cast = state.shoot.cast
+  var tracks = possible_tracks(@cast)
   var choice: Int = @tracks.find(original?.track else :star) else 0
   var from = timecode(original?.from else playhead)
   var to = timecode(original?.to else min(playhead + usual_length, shot.length))
@@ -18,18 +20,18 @@ pub view MarkDialog(shot: Shot, original: Mark?, playhead: Int, on.close) {
   var problem: SpanProblem? = none
 
   fn save() {
-    (start, end) = read_span(@from, @to, shot.length) catch e {
+    (start, end) = read_span(@from, @to, @as_opened.length) catch e {
       @problem = e
       return
     }
 
     mark = Mark { track: @tracks[@choice], from: start, to: end, note: @note.trim() }
-    correcting.save_mark(shot.number, mark, original)
+    correcting.save_mark(@as_opened, @cast, mark, original)
     on.close()
   }
 
   fn remove(mark: Mark) {
-    correcting.remove_mark(shot.number, mark)
+    correcting.remove_mark(@as_opened, mark)
     on.close()
   }
 
@@ -42,7 +44,7 @@ pub view MarkDialog(shot: Shot, original: Mark?, playhead: Int, on.close) {
         "What happened"
         <select value={edit @choice}>
           for i, track in @tracks key i {
-            <option value="{i}">{track_name(state.shoot.cast, track)}</option>
+            <option value="{i}">{track_name(@cast, track)}</option>
           }
         </select>
       </label>
@@ -52,7 +54,7 @@ pub view MarkDialog(shot: Shot, original: Mark?, playhead: Int, on.close) {
       </div>
       <label>"Add a note" <input maxlength="120" autocomplete="off" value={edit @note}/></label>
       if @problem is some(problem) {
-        <p class="alert danger" role="alert">{explain(problem, shot.length)}</p>
+        <p class="alert danger" role="alert">{explain(problem, @as_opened.length)}</p>
       }
       <footer>
         if original is some(mark) {

@@ -27,7 +27,7 @@ pub view PermissionMenu(id: SubjectId, subject: Subject) {
         class="choice"
         aria-label={permission_label(subject.kind, choice)}
         checked={choice == subject.permission}
-        on.click={casting.set_permission(id, choice)}
+        on.click={casting.set_permission(id, subject, choice)}
       >
         <span class="choice-words">
           {permission_label(subject.kind, choice)}
@@ -43,7 +43,7 @@ pub view PermissionMenu(id: SubjectId, subject: Subject) {
           is_withheld = @withheld.has(shot.number)
           <menus.CheckboxItem
             checked={is_withheld}
-            on.click={casting.set_withheld(id, shot.number, not is_withheld)}
+            on.click={casting.set_withheld(id, subject, shot.number, not is_withheld)}
           >
             <span class="shot-name">{shot_name(shot)}</span>
           </menus.CheckboxItem>

@@ -8,7 +8,7 @@ import ../rules/shoot { Shoot }
 import ../state
 import ./files_dialog { BackupButton, FilesDialog }
 
-type Task = renaming | starting | exporting
+type Task = renaming(title: Text) | starting | exporting
 
 var task_open: Task? = none
 
@@ -17,18 +17,20 @@ fn close() { @task_open = none }
 pub view ShootMenu() {
   <menus.Menu class="ghost icon" aria-label="Shoot menu">
     view label() { <Icon name={icons.ellipsis}/> }
-    <menus.MenuItem on.click={@task_open = :renaming}>"Rename this shoot…"</menus.MenuItem>
+    <menus.MenuItem on.click={@task_open = :renaming(state.shoot.title)}>
+      "Rename this shoot…"
+    </menus.MenuItem>
     <menus.MenuItem on.click={@task_open = :starting}>"Start a new shoot…"</menus.MenuItem>
     <menus.MenuItem on.click={@task_open = :exporting}>"Export and back up…"</menus.MenuItem>
     <hr/>
     <menus.MenuItem on.click={keys.show_help(true)}>"How it works"</menus.MenuItem>
   </menus.Menu>
   match @task_open {
-    some(:renaming) => <TitleDialog
+    some(:renaming(title)) => <TitleDialog
       heading="Rename this shoot"
-      initial={state.shoot.title}
+      initial={title}
       accept="Save"
-      on.accept={rename(value)}
+      on.accept={rename(title, value)}
     ></TitleDialog>
     some(:starting) => <TitleDialog
       heading="Start a new shoot"
@@ -67,16 +69,17 @@ pub view ShootNotices() {
   }
 }
 
-fn rename(title: Str) {
-  state.change("Rename the shoot", shoot => {
+fn rename(old_title: Str, title: Str) {
+  state.change("Rename the shoot", [:title(old_title)], shoot => {
     shoot.title = title
     shoot.is_sample = false
   })
 }
 
 fn start(title: Str) {
-  state.change("Start a new shoot", shoot => shoot = Shoot(title))
-  navigation.start_over()
+  if state.change("Start a new shoot", [:title(state.shoot.title)], shoot => shoot = Shoot(title)) {
+    navigation.start_over()
+  }
 }
 
 view TitleDialog(heading: Str, initial: Str, accept: Str, children: view(), on.accept: Text) {

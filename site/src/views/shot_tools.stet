@@ -21,7 +21,7 @@ pub view ShotTools(shot: Shot) {
       class="ghost icon"
       aria-label="Delete shot"
       data-tip="Delete shot"
-      on.click={correcting.delete_shot(shot.number)}
+      on.click={correcting.delete_shot(shot)}
     >
       <Icon name={icons.trash_2}/>
     </button>
@@ -32,6 +32,7 @@ pub view ShotTools(shot: Shot) {
 }
 
 view ShotDialog(shot: Shot, on.close) {
+  var as_opened = shot
   var title: Text = shot.title
   var end = timecode(shot.length)
   var is_refused = false
@@ -42,7 +43,7 @@ view ShotDialog(shot: Shot, on.close) {
       return
     }
 
-    correcting.save_shot(shot.number, @title, length)
+    correcting.save_shot(@as_opened, @title, length)
     on.close()
   }
 

@@ -26,18 +26,19 @@ pub view SubjectDialog() {
 }
 
 view SubjectForm(id: SubjectId, subject: Subject) {
+  var as_opened = subject
   var name: Text = subject.name
   var description: Text = subject.description
 
   live is_logged = state.shoot.has_logged(id)
 
   fn save() {
-    casting.describe(id, @name, @description)
+    casting.describe(id, @as_opened, @name, @description)
     close()
   }
 
   fn remove() {
-    casting.remove(id)
+    casting.remove(id, @as_opened)
     close()
   }
 
