@@ -1,5 +1,5 @@
 import test_tabs { BrowserTab, css, open_tab, wait }
-import ../helpers { cleared, keep_out, record, start_shoot }
+import ../helpers { cleared, keep_out, record, save_unheard, start_shoot }
 
 with test_tabs
 
@@ -37,6 +37,18 @@ test "the editor's sheet has every stretch, with today's permissions" {
     "3,The corner table,00:01:40,00:01:48,Blocked,Café radio,6,“Last orders!”",
     "3,The corner table,00:01:48,00:02:00,Cleared,,8,“Last orders!”",
   ]
+}
+
+test "the sheet and a backup have a withdrawal that this tab hadn't heard of" {
+  tab = open_tab("/")
+  open_files(tab)
+  save_unheard(tab, other => record(other, "Marisol", "Withdrawn"))
+  (button, words) = each(
+    ("Download stretches (CSV)", "1,Opening up,00:00:00,00:00:38,Blocked,Marisol"),
+    ("Download a backup", "permission:withdrawn"),
+  )
+  tab.click(button)
+  expect tab.downloads()[0].text().replace("\"", "").contains(words)
 }
 
 test "the sheet has the shot that's rolling, with its hours" {
