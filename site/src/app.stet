@@ -22,6 +22,9 @@ with Device = ThisDevice {}
 claim never uses Device.date except [timing.now]
 claim never uses Clock.now except [timing.now]
 
+// A file that leaves the page mustn't lack a withdrawal that another tab has saved.
+claim before Files.download(_) { state.catch_up called }
+
 view Page() {
   <div class="app" on.keydown={keys.press(event)}>
     <header class="top">
