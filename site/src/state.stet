@@ -111,7 +111,8 @@ pub fn redo_change() {
   if @history.redo(edit version) { restore(version, "Redid “{version.summary}”") }
 }
 
-// A tab that was frozen may not have heard another one save, and Undo would write over that.
+// A tab that was frozen may not have heard another one save. Undo would write over that save, and
+// a download would lack it.
 pub fn catch_up() { @saved.read_again() }
 
 fn restore(version: Version, report: Str) {

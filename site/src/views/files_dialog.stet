@@ -9,6 +9,8 @@ import ../navigation
 import ../state
 import ../timing
 
+type Document = sheet | backup
+
 pub view FilesDialog(on.close) {
   var problem = ""
 
@@ -41,7 +43,7 @@ pub view FilesDialog(on.close) {
         <p class="muted">
           "Every stretch, as it stands now. Send a new sheet if a permission changes."
         </p>
-        <button on.click={download_sheet()}>
+        <button on.click={download(:sheet)}>
           <Icon name={icons.sheet}/>"Download stretches (CSV)"
         </button>
       </section>
@@ -68,13 +70,17 @@ pub view FilesDialog(on.close) {
 }
 
 pub view BackupButton() {
-  <button type="button" on.click={download("backup.json", backup_text(state.shoot, timing.now()))}>
+  <button type="button" on.click={download(:backup)}>
     <Icon name={icons.download}/>"Download a backup"
   </button>
 }
 
-fn download_sheet() {
-  download("stretches.csv", stretch_sheet(state.shoot.cast, state.reviews))
-}
+fn download(document: Document) {
+  state.catch_up()
+  (ending, text) = match document {
+    :sheet => ("stretches.csv", stretch_sheet(state.shoot.cast, state.reviews))
+    :backup => ("backup.json", backup_text(state.shoot, timing.now()))
+  }
 
-fn download(ending: Str, text: Str) { Files.download(File([text], "{state.shoot.title} {ending}")) }
+  Files.download(File([text], "{state.shoot.title} {ending}"))
+}
