@@ -90,6 +90,16 @@ test "a note on a star survives the clock, the next star and the cut" {
     == ["0+100 0:00–0:10 ★ A toast", "60+40 0:06–0:10 ★ Tears"]
 }
 
+test "a note on a star survives a reload, though Enter wasn't pressed" {
+  tab = open_tab("/")
+  tab.click("Roll")
+  tab.click("Star this")
+  tab.type("★ What happened?", "A toast")
+  wait(20s)
+  tab.reload()
+  expect tab.value("★ What happened?") == "A toast"
+}
+
 test "between shots, the page says whom to ask next" {
   tab = open_tab("/")
   expect tab.texts(css(".next-to-ask"))
