@@ -1,5 +1,5 @@
-import test_tabs { css, open_tab, wait }
-import ../helpers { bars, monitor, record }
+import test_tabs { css, open_tab, role, wait }
+import ../helpers { bars, go_to, monitor, record }
 
 with test_tabs
 
@@ -98,6 +98,50 @@ test "a note on a star survives a reload, though Enter wasn't pressed" {
   wait(20s)
   tab.reload()
   expect tab.value("★ What happened?") == "A toast"
+}
+
+type Interruption = reload | close | cut_elsewhere | star_elsewhere | cut_in_focus | leave_in_focus
+
+// In some browsers, a tap on a button leaves the focus in the field.
+test "what's typed about a star is kept, whatever takes its field away" {
+  (tab, other) = (open_tab("/"), open_tab("/"))
+  for button in ["Roll", "Star this"] { tab.click(button) }
+  if each(false, true) { tab.click("End star") }
+  tab.type("★ What happened?", "A long toast")
+  match each(Interruption.all) {
+    :reload => tab.reload()
+    :close => tab.close()
+    :cut_elsewhere => other.click("Cut")
+    :star_elsewhere => for _ in 0..2 { other.press("s") }
+    :cut_in_focus => tab.fire_event("Cut", "click")
+    :leave_in_focus => tab.fire_event(role(:tab, "Whom to ask"), "click")
+  }
+
+  go_to(other, "Whom to ask")
+  expect other.texts(css(".highlight strong"))[6] == "A long toast"
+}
+
+test "a note is trimmed, and is one step of Undo each time that it's written" {
+  tab = open_tab("/")
+  for button in ["Roll", "Star this"] { tab.click(button) }
+  for note in [" A toast ", "Tears"] {
+    tab.type("★ What happened?", note)
+    tab.press("enter")
+    tab.click("June seen")
+  }
+
+  for note in ["Tears", "A toast", "A toast"] {
+    tab.click("Undo")
+    expect tab.value("★ What happened?") == note
+  }
+
+  tab.type("★ What happened?", "Cake")
+  tab.press("enter")
+  expect tab.is_disabled("Redo")
+  for note in ["A toast", ""] {
+    tab.click("Undo")
+    expect tab.value("★ What happened?") == note
+  }
 }
 
 test "between shots, the page says whom to ask next" {
