@@ -30,5 +30,10 @@ pub fn toggle(track: Track) {
 }
 
 pub fn note_star(note: Str) {
-  state.change("Describe a star", [camera_of(state.shoot)], shoot => shoot.note_star(note.trim()))
+  state.change_at(timing.now(), "Describe a star", [camera_of(state.shoot)], shoot => shoot.note_star(note), is_typing: true)
+}
+
+pub fn finish_note(note: Str) {
+  note_star(note.trim())
+  state.end_typing()
 }

@@ -17,6 +17,9 @@ pub var history = undo.History<Version>.new(max_steps: 100)
 var last_summary = ""
 var watch = Watch()
 
+// Whether the latest step of Undo is typing, which the next key will add to.
+var was_typing = false
+
 // The area :unsent outlasts a browser that's killed, as a phone's often is. Once another tab has
 // saved, Undo would erase its work, which might be a withdrawal, so the history is dropped.
 live saved = storage.slot(
@@ -24,7 +27,7 @@ live saved = storage.slot(
   sample_shoot(),
   area: :unsent,
   shows_notice: false,
-  on.outside_change: @history.clear(),
+  on.outside_change: forget_history(),
 )
 
 pub live shoot = @saved.value
@@ -69,12 +72,14 @@ pub fn change(summary: Str, about: [Seen], make_change: pure fn(edit Shoot)) -> 
   change_at(timing.now(), summary, about, make_change)
 }
 
-// For a change that uses the time itself, so that Undo knows it by the same reading.
+// For a change that uses the time itself, so that Undo knows it by the same reading. Changes
+// in a row with `is_typing` make one step of Undo, until `end_typing`.
 pub fn change_at(
   now: Moment,
   summary: Str,
   about: [Seen],
   make_change: pure fn(edit Shoot),
+  is_typing: Bool = false,
 ) -> ignorable Bool {
   catch_up()
   before = Version { shoot: @shoot, summary: @last_summary }
@@ -92,12 +97,15 @@ pub fn change_at(
       duration: 10s,
     )
   } else if @shoot != before.shoot {
-    @history.record(before)
+    if not (is_typing and @was_typing) { @history.record(before) }
+    @was_typing = is_typing
     @last_summary = summary
   }
 
   is_accepted
 }
+
+pub fn end_typing() { @was_typing = false }
 
 pub fn undo_change() {
   catch_up()
@@ -115,6 +123,11 @@ pub fn redo_change() {
 // a download would lack it.
 pub fn catch_up() { @saved.read_again() }
 
+fn forget_history() {
+  @history.clear()
+  end_typing()
+}
+
 fn restore(version: Version, report: Str) {
   now = timing.now()
   @watch.note(@shoot, now)
@@ -127,5 +140,6 @@ fn restore(version: Version, report: Str) {
   }
 
   @saved.set(restored)
+  end_typing()
   @last_summary = version.summary
 }

@@ -89,7 +89,8 @@ view Transport() {
   </div>
 }
 
-// Enter leaves the field, so that the keys go back to logging.
+// Each key is saved, since the field can go without losing the focus first. Enter leaves it, so
+// that the keys go back to logging.
 view StarNote(stars: [Mark]) {
   latest = stars.last() else return
 
@@ -100,7 +101,8 @@ view StarNote(stars: [Mark]) {
       maxlength="120"
       autocomplete="off"
       value={latest.note}
-      on.change={logging.note_star(value)}
+      on.input={logging.note_star(value)}
+      on.change={logging.finish_note(value)}
       on.keydown.enter={Window.focus("transport")}
     />
   </label>

@@ -135,10 +135,13 @@ test "a note is trimmed, and is one step of Undo each time that it's written" {
     expect tab.value("★ What happened?") == note
   }
 
-  tab.type("★ What happened?", "Cake")
-  tab.press("enter")
+  for note in ["Cake", "Candles"] {
+    tab.type("★ What happened?", note)
+    tab.press("enter")
+  }
+
   expect tab.is_disabled("Redo")
-  for note in ["A toast", ""] {
+  for note in ["Cake", "A toast", ""] {
     tab.click("Undo")
     expect tab.value("★ What happened?") == note
   }
