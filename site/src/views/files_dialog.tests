@@ -51,6 +51,19 @@ test "the sheet and a backup have a withdrawal that this tab hadn't heard of" {
   expect tab.downloads()[0].text().replace("\"", "").contains(words)
 }
 
+test "a spreadsheet won't take a name or a note for a number or a date" {
+  tab = open_tab("/")
+  tab.click("Edit Walter")
+  tab.type("Name", "007")
+  tab.click("Save")
+  for button in ["Roll", "Star this"] { tab.click(button) }
+  tab.type("★ What happened?", "9-11")
+  open_files(tab)
+  tab.click("Download stretches (CSV)")
+  expect tab.downloads()[0].text().replace("\"", "").lines().last()
+    == "4,,00:00:00,00:00:01,Blocked,'007,1,'9-11"
+}
+
 test "the sheet has the shot that's rolling, with its hours" {
   tab = open_tab("/")
   tab.click("Roll")
