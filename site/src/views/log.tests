@@ -147,6 +147,14 @@ test "a note is trimmed, and is one step of Undo each time that it's written" {
   }
 }
 
+test "on a phone, a toast doesn't cover the buttons that tap people in" {
+  tab = open_tab("/")
+  tab.resize(390, 800)
+  record(tab, "Walter", "Signed")
+  toast = tab.bounding_box(css(".toast"))
+  expect not tab.bounding_boxes(css(".toggle")).any(button => button.overlaps(toast))
+}
+
 test "between shots, the page says whom to ask next" {
   tab = open_tab("/")
   expect tab.texts(css(".next-to-ask"))
