@@ -147,12 +147,16 @@ test "a note is trimmed, and is one step of Undo each time that it's written" {
   }
 }
 
-test "on a phone, a toast doesn't cover the buttons that tap people in" {
+test "on any screen, toasts keep left of the buttons that tap people in, however far it's scrolled" {
+  set_time_limit(120s)
   tab = open_tab("/")
-  tab.resize(390, 800)
-  record(tab, "Walter", "Signed")
-  toast = tab.bounding_box(css(".toast"))
-  expect not tab.bounding_boxes(css(".toggle")).any(button => button.overlaps(toast))
+  tab.resize(each(320, 390, 560, 640, 992, 1280), 800)
+  record(tab, "Marisol", "Withdrawn")
+  tab.click("Undo")
+  buttons = tab.bounding_boxes(css(".toggle"))
+  for toast in tab.bounding_boxes(css(".toast")) {
+    expect buttons.all(button => toast.x + toast.width <= button.x)
+  }
 }
 
 test "between shots, the page says whom to ask next" {
