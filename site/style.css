@@ -79,7 +79,7 @@ html, body { background: var(--paper) }
 .toasts { --toasts-inset: auto auto 1rem 1rem }
 
 @media (width < 62rem) {
-  .toasts { --toasts-inset: auto auto 4.25rem 0.625rem }
+  .toasts { --toasts-inset: auto auto 4.25rem 0.625rem; max-width: calc(100vw - 11.5rem) }
 }
 
 dialog h2 { overflow-wrap: anywhere; font: 700 1.375rem/1.2 var(--font-heading) }
