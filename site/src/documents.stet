@@ -24,7 +24,9 @@ pub fn read_backup(text: Str) -> Shoot? { json.try_decode<Backup>(text)?.who_is_
 
 // Every stretch of every shot, for the editor's spreadsheet.
 pub fn stretch_sheet(cast: Cast, reviews: [Review]) -> Text {
-  var sheet = csv.Writer.for_people(',', [:general, :words, :general, :general, :general, :words, :general, :words])
+  var sheet = csv.Writer.for_people(',', [
+    :general, :words, :general, :general, :general, :words, :general, :words,
+  ])
   sheet.write_row([
     "Shot", "Title", "From", "To", "Status", "Waiting on", "Starred seconds", "Starred moments",
   ])

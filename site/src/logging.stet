@@ -30,7 +30,13 @@ pub fn toggle(track: Track) {
 }
 
 pub fn note_star(note: Str) {
-  state.change_at(timing.now(), "Describe a star", [camera_of(state.shoot)], shoot => shoot.note_star(note), is_typing: true)
+  state.change_at(
+    timing.now(),
+    "Describe a star",
+    [camera_of(state.shoot)],
+    shoot => shoot.note_star(note),
+    is_typing: true,
+  )
 }
 
 pub fn finish_note(note: Str) {
