@@ -65,6 +65,18 @@ test "a mark that two tabs correct doesn't become two marks" {
     == ["June seen | 0:05–1:40 |  | "]
 }
 
+test "in a tab that couldn't save, Undo and Redo don't erase another tab's withdrawal" {
+  (tab, other) = (open_tab("/"), open_tab("/"))
+  tab.set_storage_full(true)
+  for button in ["June seen", "June heard", "Undo"] { tab.click(button) }
+  tab.set_storage_full(false)
+  record(other, "Marisol", "Withdrawn")
+  tab.click(each("Undo", "Redo"))
+  other.reload()
+  expect cleared(other) == ["0:00", "0:00", "0:22"]
+  expect tab.has_text(css("main .alert"), "This browser isn’t saving the log.")
+}
+
 // Any two of these use the same ids and shot numbers, for different people and footage.
 fn shoot_at(place: Str, rolled: Moment) -> Shoot {
   var shoot = Shoot(place)
