@@ -139,7 +139,8 @@ fn restore(version: Version, report: Str) {
     toasts.show(if restored == @shoot { reason } else { "{report}. {reason}" }, duration: 7s)
   }
 
-  @saved.set(restored)
+  // After a failed save, `set` would write over what other tabs have saved since.
+  @saved.change(shoot => shoot = copy restored)
   end_typing()
   @last_summary = version.summary
 }
