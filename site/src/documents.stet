@@ -6,7 +6,7 @@ import ./rules/clearance { Stretch }
 import ./rules/review { Review }
 import ./rules/shoot { Shoot }
 import ./rules/shot { Shot }
-import ./wording { names_of }
+import ./wording { reasons }
 
 // Every field of a Shoot has a default, so this required one is what tells a backup from any other
 // JSON.
@@ -47,7 +47,7 @@ fn cells(cast: Cast, shot: Shot, stretch: Stretch) -> List<Text> {
     full_timecode(stretch.from),
     full_timecode(stretch.to),
     if stretch.is_cleared() { "Cleared" } else { "Blocked" },
-    names_of(cast, stretch.blockers),
+    reasons(cast, stretch.blockers, stretch.is_unwatched),
     "{stretch.starred}",
     stars.map(it => it.note).filter(note => not note.is_empty()).join("; "),
   ]

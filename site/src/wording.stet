@@ -11,8 +11,18 @@ pub fn names_of(cast: Cast, ids: [SubjectId]) -> Text {
   locale.list(ids.map(id => name_of(cast, id)))
 }
 
-pub fn verdict(cast: Cast, blockers: [SubjectId]) -> Text {
-  if blockers.is_empty() { "Cleared" } else { "Blocked by {names_of(cast, blockers)}" }
+pub const not_watched = "Not watched"
+
+// Why footage is blocked. If it isn't, this is empty.
+pub fn reasons(cast: Cast, blockers: [SubjectId], is_unwatched: Bool) -> Text {
+  names = names_of(cast, blockers)
+  if not is_unwatched { return names }
+  if blockers.is_empty() { not_watched } else { "{names}; {not_watched}" }
+}
+
+pub fn verdict(cast: Cast, blockers: [SubjectId], is_unwatched: Bool) -> Text {
+  if not blockers.is_empty() { return "Blocked by {reasons(cast, blockers, is_unwatched)}" }
+  if is_unwatched { "Blocked: {not_watched}" } else { "Cleared" }
 }
 
 pub fn shot_name(shot: Shot) -> Text {

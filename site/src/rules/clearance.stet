@@ -3,21 +3,28 @@
 import ./cast { Cast, SubjectId, Track, blockers_among, is_permitted }
 import ./shot { Second, Shot }
 
-// A run of seconds that's waiting on the same people and music. `starred` counts its seconds that
-// are under a star.
-pub data Stretch { key from: Second, to: Second, blockers: List<SubjectId>, starred: Int }
+// A run of seconds that's waiting on the same people and music, and is either all unwatched or not
+// at all. `starred` counts its seconds that are under a star.
+pub data Stretch {
+  key from: Second,
+  to: Second,
+  blockers: List<SubjectId>,
+  is_unwatched: Bool,
+  starred: Int,
+}
 
-pub fn Stretch.is_cleared(self) -> Bool { @blockers.is_empty() }
+pub fn Stretch.is_cleared(self) -> Bool { @blockers.is_empty() and not @is_unwatched }
 
 pub fn Stretch.length(self) -> Int { @to - @from }
 
 pub fn Stretch.waits_only_on(self, id: SubjectId) -> Bool {
-  @blockers.has(id) and @blockers.all(other => other == id)
+  @blockers.has(id) and @blockers.all(other => other == id) and not @is_unwatched
 }
 
-// Everyone who's seen or heard in this second has given the matching permission.
+// This second was watched or confirmed, and everyone who's seen or heard in it has given the
+// matching permission.
 pub spec fn is_usable(cast: Cast, shot: Shot, second: Int) -> Bool {
-  every mark in shot.marks {
+  not shot.is_unwatched(second) and every mark in shot.marks {
     if mark.from <= second < mark.to { is_permitted(cast, shot.number, mark.track) }
   }
 }
@@ -53,6 +60,9 @@ pub spec fn is_accurate(cast: Cast, shot: Shot, stretch: Stretch) -> Bool {
     and (every second in stretch.from..stretch.to {
       every id: SubjectId { stretch.blockers.has(id) == blocks(cast, shot, id, second) }
     })
+    and (every second in stretch.from..stretch.to {
+      stretch.is_unwatched == shot.is_unwatched(second)
+    })
     and stretch.starred
       == range_list(stretch.from, stretch.to).count(second => is_starred(shot, second))
 }
@@ -77,16 +87,25 @@ pub fn stretches_of(cast: Cast, shot: Shot) -> List<Stretch> {
     }
   }
 
+  // The harm: a second that nobody watched, and that she hasn't confirmed, is called cleared.
+  claim every stretch in result {
+    every span in shot.unwatched {
+      if stretch.is_cleared() { stretch.to <= span.from or span.to <= stretch.from }
+    }
+  }
+
   var stretches = List<Stretch>(), at: Second = 0
   while at < shot.length {
     invariant at <= shot.length and covers_exactly(stretches, at)
 
-    // Joining keeps this true, since both parts are waiting on the same people.
+    // Joining keeps this true, since both parts are blocked for the same reasons.
     invariant every stretch in stretches { is_accurate(cast, shot, stretch) }
 
     piece = piece_at(cast, shot, at)
     at = piece.to
-    if stretches.last() is some(last) and last.blockers == piece.blockers {
+    if stretches.last() is some(last)
+        and last.blockers == piece.blockers
+        and last.is_unwatched == piece.is_unwatched {
       stretches[stretches.size - 1] = joined(last, piece)
     } else {
       stretches.push(piece)
@@ -107,11 +126,11 @@ fn piece_at(cast: Cast, shot: Shot, from: Second) -> Stretch {
   starred = if tracks.has(:star) { to - from } else { 0 }
   blockers = blockers_among(cast, shot.number, tracks)
 
-  // What's true of the first second is true of the rest, since no mark starts or ends among them.
+  // What's true of the first second is true of the rest, since nothing starts or ends among them.
   prove every id: SubjectId { blockers.has(id) == blocks(cast, shot, id, from) }
   prove if not blockers.is_empty() { blocks(cast, shot, blockers[0], from) }
 
-  Stretch { from, to, blockers, starred }
+  Stretch { from, to, blockers, is_unwatched: shot.is_unwatched(from), starred }
 }
 
 fn joined(first: Stretch, second: Stretch) -> Stretch {

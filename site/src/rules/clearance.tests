@@ -1,5 +1,6 @@
 import ./cast { Permission }
 import ./examples { DrawnMark, ada, ben, cast_of, mark, radio, shot_from }
+import ./shot { UnwatchedSpan }
 
 fn outline(cast: Cast, shot: Shot) -> List<(Int, Int, List<Int>)> {
   stretches_of(cast, shot).map(it => (Int(it.from), Int(it.to), it.blockers))
@@ -30,6 +31,22 @@ test "a picture-only release clears picture, but not speech" {
 test "a star is shared between the stretches that it spans, and overlapping stars count once" {
   shot = Shot { ..chat, marks: chat.marks + [mark(:star, 18, 27)] }
   expect stretches_of(cast_of(:full, :voice_only), shot).map(it => it.starred) == [5, 7, 0, 0]
+}
+
+test "an unwatched span is blocked, and still names whoever lacks permission" {
+  unwatched: List<UnwatchedSpan> = [
+    UnwatchedSpan { from: 5, to: 18 },
+    UnwatchedSpan { from: 17, to: 40 },
+  ]
+  stretches =
+    stretches_of(cast_of(:full, :voice_only, for_radio: :full), Shot { ..chat, unwatched })
+  expect stretches.map(it => (Int(it.to), it.blockers, it.is_unwatched, it.is_cleared())) == [
+    (5, [], false, true),
+    (20, [], true, false),
+    (40, [ben], true, false),
+    (55, [ben], false, false),
+    (60, [], false, true),
+  ]
 }
 
 test "an empty room is cleared, and a shot of no length has no stretches" {

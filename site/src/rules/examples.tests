@@ -1,6 +1,6 @@
 // Small casts and shots that the rules' tests share.
 import ./cast { Cast, Permission, Subject, Track }
-import ./shot { Mark, Second, Shot }
+import ./shot { Mark, Second, Shot, UnwatchedSpan }
 
 pub const ada = 1
 pub const ben = 2
@@ -34,9 +34,13 @@ pub table track_for(drawn: DrawnTrack) -> Track {
   :star        => :star
 }
 
-pub fn shot_from(drawn: [DrawnMark]) -> Shot {
+pub data DrawnSpan { from: Short, extra: Short }
+pub type DrawnSpans = List<DrawnSpan> where it.size <= 2
+
+pub fn shot_from(drawn: [DrawnMark], spans: [DrawnSpan] = []) -> Shot {
   marks = drawn.map(it => mark(track_for(it.track), it.from, it.from + it.extra + 1))
-  Shot { number: 1, length: 25, marks }
+  unwatched = spans.map(it => UnwatchedSpan { from: it.from, to: it.from + it.extra + 1 })
+  Shot { number: 1, length: 25, marks, unwatched }
 }
 
 pub const start = Moment.checked_from_ms(1_800_000_000_000) else panic("that's a time in 2027")

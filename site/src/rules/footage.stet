@@ -23,9 +23,10 @@ pub spec fn are_stretches_of(cast: Cast, shot: Shot, stretches: [Stretch]) -> Bo
 }
 
 // This second is blocked now, and would be cleared if this person or music were allowed in full.
-// A shot that they withhold stays withheld.
+// A shot that they withhold stays withheld, and an unwatched second stays unwatched.
 pub spec fn is_freed(cast: Cast, shot: Shot, id: SubjectId, second: Int) -> Bool {
   if cast.get(id) is some(subject) and subject.withheld_shots.has(shot.number) { return false }
+  if shot.is_unwatched(second) { return false }
   not is_usable(cast, shot, second) and every mark in shot.marks {
     if mark.from <= second < mark.to {
       is_permitted(cast, shot.number, mark.track) or mark.track.subject() == id

@@ -20,6 +20,8 @@ pub fn Highlight.blockers(self) -> List<Int> {
   blockers
 }
 
+pub fn Highlight.has_unwatched(self) -> Bool { @parts.any(part => part.is_unwatched) }
+
 pub fn highlights_of(review: Review) -> List<Highlight> {
   stars = review.shot.marks.filter(mark => mark.track == :star).sorted_by(star => star.from)
   stars.map(star => Highlight {

@@ -76,7 +76,7 @@ fn unrefused_stretches(cast: Cast, shots: [Shot], by_shot: [List<Stretch>]) -> L
 fn shares_of(stretches: [Stretch], id: SubjectId) -> List<Share> {
   var starred_by_others = Map<List<SubjectId>, Int>()
   for stretch in stretches {
-    if stretch.starred == 0 or not stretch.blockers.has(id) { continue }
+    if stretch.starred == 0 or stretch.is_unwatched or not stretch.blockers.has(id) { continue }
     others = stretch.blockers.filter(other => other != id)
     if not others.is_empty() {
       starred_by_others.get_or_insert(others, 0) += stretch.starred

@@ -1,5 +1,5 @@
 import ./cast { Permission, permits }
-import ./examples { DrawnMark, ada, ben, cast_of, mark, radio, shot_from }
+import ./examples { DrawnMark, DrawnSpans, ada, ben, cast_of, mark, radio, shot_from }
 import ./footage { Footage }
 import ./shot { Mark }
 
@@ -83,12 +83,13 @@ fn cleared(cast: Cast, shot: Shot) -> Footage {
 
 test "signing frees just what the ranking promised" (
   drawn: List<DrawnMark>,
+  spans: DrawnSpans,
   for_ada: Permission,
   for_ben: Permission,
   is_withheld: Bool,
 ) {
   var cast = cast_of(for_ada, for_ben)
-  shot = shot_from(drawn)
+  shot = shot_from(drawn, spans: spans)
   if is_withheld { cast[ada].withheld_shots.push(shot.number) }
   for lead in rank(cast, [shot]) {
     var signed = copy cast
@@ -109,12 +110,13 @@ fn missing_at(cast: Cast, shot: Shot, second: Int) -> List<Int> {
 
 test "the list, its shares and its ties agree with a count of the seconds" (
   drawn: List<DrawnMark>,
+  spans: DrawnSpans,
   for_ada: Permission,
   for_ben: Permission,
   is_withheld: Bool,
 ) {
   var cast = cast_of(for_ada, for_ben)
-  shot = shot_from(drawn)
+  shot = shot_from(drawn, spans: spans)
   if is_withheld { cast[ada].withheld_shots.push(shot.number) }
   var listed = Set<Int>(), shared = Map<(Int, List<Int>), Int>()
   for second in 0..shot.length {
@@ -123,7 +125,7 @@ test "the list, its shares and its ties agree with a count of the seconds" (
     if missing.any(id => cast[id].permission is :declined | :withdrawn) { continue }
     for id in missing {
       listed.add(id)
-      if missing.size > 1 and shot.tracks_at(second).has(:star) {
+      if missing.size > 1 and shot.tracks_at(second).has(:star) and not shot.is_unwatched(second) {
         shared.get_or_insert((id, missing.filter(other => other != id)), 0) += 1
       }
     }

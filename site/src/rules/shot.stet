@@ -11,8 +11,24 @@ pub data Mark { track: Track, from: Second, to: Second, note: Text = "" } where 
 
 pub fn Mark.covers(self, second: Int) -> Bool { @from <= second < @to }
 
-pub data Shot { key number: Int, title: Text = "", length: Second, marks: List<Mark> = [] }
-  where marks.all(mark => mark.to <= length)
+// Seconds in which the page wasn't on screen, so that anyone could have walked in.
+pub data UnwatchedSpan { from: Second, to: Second } where from < to
+
+// A span leaves `unwatched` once it's confirmed as rightly logged.
+pub data Shot {
+  key number: Int,
+  title: Text = "",
+  length: Second,
+  marks: List<Mark> = [],
+  unwatched: List<UnwatchedSpan> = [],
+} where marks.all(mark => mark.to <= length) and unwatched.all(span => span.to <= length)
+
+pub fn Shot.is_unwatched(self, second: Int) -> Bool {
+  // The rules and their claims both lean on this, so a slip here would fool both.
+  claim result == any span in @unwatched { span.from <= second and second < span.to }
+
+  @unwatched.any(span => span.from <= second < span.to)
+}
 
 pub spec fn Shot.has_on(self, track: Track, second: Int) -> Bool {
   any mark in @marks { mark.track == track and mark.from <= second < mark.to }
@@ -24,7 +40,7 @@ pub fn Shot.tracks_at(self, second: Int) -> List<Track> {
   @marks.filter(mark => mark.covers(second)).map(mark => mark.track)
 }
 
-// The first second after this one at which a mark starts or ends, or else the shot's end.
+// The first second after this one at which a mark or a span starts or ends, or else the shot's end.
 pub fn Shot.next_change(self, after: Second) -> Second {
   require after < @length
   claim after < result <= @length
@@ -32,10 +48,19 @@ pub fn Shot.next_change(self, after: Second) -> Second {
     not (after < mark.from < result) and not (after < mark.to < result)
   }
 
+  claim every span in @unwatched {
+    not (after < span.from < result) and not (after < span.to < result)
+  }
+
   var next = @length
   for mark in @marks {
     if after < mark.from < next { next = mark.from }
     if after < mark.to < next { next = mark.to }
+  }
+
+  for span in @unwatched {
+    if after < span.from < next { next = span.from }
+    if after < span.to < next { next = span.to }
   }
 
   next
@@ -67,6 +92,8 @@ pub fn Shot.ending_at(self, end: Second) -> Shot {
     every second in 0..result.length { result.has_on(track, second) == @has_on(track, second) }
   }
 
+  claim every second in 0..result.length { result.is_unwatched(second) == @is_unwatched(second) }
+
   var marks = List<Mark>()
   for mark in @marks {
     invariant every kept in marks {
@@ -78,5 +105,7 @@ pub fn Shot.ending_at(self, end: Second) -> Shot {
     if mark.from < end { marks.push(Mark { ..mark, to: min(mark.to, end) }) }
   }
 
-  Shot { number: @number, title: @title, length: min(end, @length), marks }
+  unwatched =
+    @unwatched.filter(it => it.from < end).map(it => UnwatchedSpan { ..it, to: min(it.to, end) })
+  Shot { number: @number, title: @title, length: min(end, @length), marks, unwatched }
 }

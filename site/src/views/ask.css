@@ -33,7 +33,7 @@
   background: color-mix(in oklab, var(--freed) 7%, var(--card));
 }
 
-.lead p, .refusals { margin: 0 }
+.lead p, .refusals, .unconfirmed { margin: 0 }
 
 .place {
   display: grid;

@@ -3,11 +3,14 @@ import ../rules/cast { Subject, SubjectId }
 import ../rules/ranking { Lead, Share }
 import ../rules/timecode { timecode }
 import ../state
-import ../wording { names_of }
+import ../wording { names_of, shots_text }
 import ./highlights { Highlights }
 import ./permission { PermissionMenu }
 
 const most_shares = 3
+
+live unconfirmed_shots =
+  state.reviews.filter(it => not it.shot.unwatched.is_empty()).map(it => it.number)
 
 pub view AskScreen() {
   var pointed_at: SubjectId? = none
@@ -20,6 +23,11 @@ pub view AskScreen() {
         <h2>"Before you leave"</h2>
         <small class="muted">"Ranked by the starred footage that each would free"</small>
       </header>
+      if not @unconfirmed_shots.is_empty() {
+        <p class="alert warning unconfirmed">
+          "There’s unconfirmed time in {shots_text(@unconfirmed_shots)}. It wasn’t watched, so no signature frees it until you confirm it on Shots."
+        </p>
+      }
       if state.leads.is_empty() { <p class="empty">{nobody_to_ask()}</p> }
       <ol class="leads" tabindex="-1">
         for lead in state.leads {
@@ -43,6 +51,7 @@ fn nobody_to_ask() -> Str {
   }
 
   if state.totals.blocked.seconds == 0 { return "Every second is cleared. That’s a wrap." }
+  if not @unconfirmed_shots.is_empty() { return "Nobody is left to ask." }
   "Nobody is left to ask. What’s still blocked was refused."
 }
 

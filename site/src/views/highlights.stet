@@ -6,7 +6,7 @@ import ../rules/highlights { Highlight, highlights_of }
 import ../rules/ranking { Lead }
 import ../rules/timecode { timecode }
 import ../state
-import ../wording { name_of, names_of, span_text, verdict }
+import ../wording { name_of, span_text, verdict }
 import ./strip { Span }
 
 pub view Highlights(lead: Lead?) {
@@ -80,7 +80,7 @@ view HighlightRow(highlight: Highlight, lead: Lead?) {
           to={part.to - @star.from}
           length={highlight.length()}
           class={tone(highlight.shot_number, part, lead)}
-          label={verdict(state.shoot.cast, part.blockers)}
+          label={verdict(state.shoot.cast, part.blockers, part.is_unwatched)}
         />
       }
     </div>
@@ -98,7 +98,8 @@ fn tone(shot_number: Int, part: Stretch, lead: Lead?) -> Literal {
 }
 
 fn standing(highlight: Highlight) -> Text {
-  blockers = highlight.blockers()
-  if blockers.is_empty() { return "All {timecode(highlight.length())} cleared" }
-  "{timecode(highlight.cleared())} of {timecode(highlight.length())} cleared. Blocked by {names_of(state.shoot.cast, blockers)}"
+  (cleared, length) = (highlight.cleared(), highlight.length())
+  if cleared == length { return "All {timecode(length)} cleared" }
+  why = verdict(state.shoot.cast, highlight.blockers(), highlight.has_unwatched())
+  "{timecode(cleared)} of {timecode(length)} cleared. {why}"
 }

@@ -17,10 +17,16 @@ const latest_count = 4
 
 pub view LogScreen() {
   live number = state.shoot.recording.number
+  live is_unwatched = state.rolling_review is some(it) and it.shot.is_unwatched(state.second)
 
   <div class="log">
     <div class="camera">
-      <Monitor shot_number={@number} tracks={state.shoot.recording.tracks()} second={state.second}>
+      <Monitor
+        shot_number={@number}
+        tracks={state.shoot.recording.tracks()}
+        second={state.second}
+        is_unwatched={@is_unwatched}
+      >
         if state.is_rolling {
           <span class="tally"></span>"Rolling · Shot {@number}"
         } else {

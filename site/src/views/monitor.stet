@@ -8,13 +8,20 @@ import ./scenery { Cafe, Figure }
 import ./timeline { TrackIcon }
 
 // `children` go in the top left corner.
-pub view Monitor(shot_number: Int, tracks: [Track], second: Int, children: view()) {
+pub view Monitor(
+  shot_number: Int,
+  tracks: [Track],
+  second: Int,
+  is_unwatched: Bool,
+  children: view(),
+) {
   live cast = state.shoot.cast
   live blockers = blockers_among(@cast, shot_number, tracks)
+  live is_cleared = @blockers.is_empty() and not is_unwatched
   live seen = @cast.keys().filter(id => tracks.has(:seen(id)))
   live heard = @cast.keys().filter(id => tracks.has(:heard(id)))
 
-  <section class="monitor" class.is-blocked={not @blockers.is_empty()} aria-label="Monitor">
+  <section class="monitor" class.is-blocked={not @is_cleared} aria-label="Monitor">
     <div class="picture" class.is-starred={tracks.has(:star)}>
       <Cafe/>
       <div class="readout">
@@ -40,8 +47,8 @@ pub view Monitor(shot_number: Int, tracks: [Track], second: Int, children: view(
       }
     </ul>
     <p class="verdict" role="status">
-      <Icon name={if @blockers.is_empty() { icons.circle_check } else { icons.ban }}/>
-      <span>{verdict(@cast, @blockers)}</span>
+      <Icon name={if @is_cleared { icons.circle_check } else { icons.ban }}/>
+      <span>{verdict(@cast, @blockers, is_unwatched)}</span>
     </p>
   </section>
 }

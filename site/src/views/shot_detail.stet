@@ -27,6 +27,7 @@ pub view ShotDetail(review: Review) {
       shot_number={review.number}
       tracks={review.shot.tracks_at(@playhead)}
       second={@playhead}
+      is_unwatched={review.shot.is_unwatched(@playhead)}
     >
       "Shot {review.number}"
     </Monitor>

@@ -4,7 +4,7 @@ import extra/data_table { column }
 import ../rules/review { Review }
 import ../rules/timecode { timecode }
 import ../state
-import ../wording { names_of, span_text }
+import ../wording { reasons, span_text }
 
 data StretchRow {
   from: Int,
@@ -23,7 +23,7 @@ pub view StretchTable(review: Review) {
     to: stretch.to,
     length: stretch.length(),
     is_cleared: stretch.is_cleared(),
-    waiting_on: names_of(state.shoot.cast, stretch.blockers),
+    waiting_on: reasons(state.shoot.cast, stretch.blockers, stretch.is_unwatched),
     starred: stretch.starred,
   })
 

@@ -28,7 +28,7 @@ pub view Stretches(review: Review) {
         to={stretch.to}
         length={review.shot.length}
         class={if stretch.is_cleared() { "cleared" } else { "blocked" }}
-        label="{span_text(stretch.from, stretch.to)} {verdict(state.shoot.cast, stretch.blockers)}"
+        label="{span_text(stretch.from, stretch.to)} {verdict(state.shoot.cast, stretch.blockers, stretch.is_unwatched)}"
       />
     }
   </div>

@@ -6,7 +6,7 @@ import ../rules/review { Review }
 import ../rules/shot { Shot }
 import ../rules/timecode { ruler_ticks, timecode }
 import ../state
-import ../wording { is_music, name_of, span_text, track_name }
+import ../wording { is_music, name_of, not_watched, span_text, track_name }
 import ./strip { Span, Stretches, percent }
 
 // `children` are laid over the rows, and line up with them.
@@ -20,10 +20,28 @@ pub view Timeline(review: Review, children: view()) {
       }
     </div>
     <div class="lane"><strong class="lane-name">"Footage"</strong><Stretches review={review}/></div>
+    if not review.shot.unwatched.is_empty() { <UnwatchedRow shot={review.shot}/> }
     for lane in lanes_of(state.shoot.cast, review.shot) key lane.track {
       <LaneRow lane={lane} shot={review.shot}/>
     }
     <div class="overlay">children()</div>
+  </div>
+}
+
+view UnwatchedRow(shot: Shot) {
+  <div class="lane">
+    <span class="lane-name"><Icon name={icons.eye_off}/><span>{not_watched}</span></span>
+    <div class="marks unwatched">
+      for i, span in shot.unwatched key i {
+        <Span
+          from={span.from}
+          to={span.to}
+          length={shot.length}
+          class="blocked"
+          label="{span_text(span.from, span.to)} {not_watched}"
+        />
+      }
+    </div>
   </div>
 }
 
