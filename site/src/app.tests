@@ -2,7 +2,7 @@ import json
 import test_tabs { BrowserTab, css, open_tab, wait }
 import ./helpers { cleared, go_to }
 import ./rules/cast { Subject }
-import ./rules/examples { mark, start }
+import ./rules/examples { mark, start, watched }
 import ./rules/shoot { Shoot }
 
 with test_tabs
@@ -27,7 +27,7 @@ fn long_day(shot_count: Int) -> Shoot {
 
   for number in 1..=shot_count {
     shoot.roll(start)
-    shoot.cut(start + 599s)
+    shoot.cut(start + 599s, watched)
     for turn in 0..96 {
       expect shoot.add_mark(number, mark(:seen(turn % 30 + 1), turn * 6, turn * 6 + 20))
     }

@@ -3,6 +3,7 @@ import csv
 import json { Json }
 import ./rules/cast { Cast }
 import ./rules/clearance { Stretch }
+import ./rules/presence { Presence }
 import ./rules/review { Review }
 import ./rules/shoot { Shoot }
 import ./rules/shot { Shot }
@@ -14,10 +15,10 @@ data Backup { who_is_in_shot: Shoot }
 Backup is Json { is_saved = true }
 
 // A shot that's rolling is cut in the backup, or it would be hours long when that's opened.
-pub fn backup_text(shoot: Shoot, now: Moment) -> Text {
-  claim read_backup(result) == shoot.after_cut(now)
+pub fn backup_text(shoot: Shoot, now: Moment, presence: Presence) -> Text {
+  claim read_backup(result) == shoot.after_cut(now, presence)
 
-  json.encode(Backup { who_is_in_shot: shoot.after_cut(now) })
+  json.encode(Backup { who_is_in_shot: shoot.after_cut(now, presence) })
 }
 
 pub fn read_backup(text: Str) -> Shoot? { json.try_decode<Backup>(text)?.who_is_in_shot }

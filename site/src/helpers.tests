@@ -79,3 +79,32 @@ pub fn save_unheard(tab: BrowserTab, steps: fn(BrowserTab)) {
   steps(other)
   tab.store(:unsent, "shoot", other.stored(:unsent, "shoot"), is_heard: false)
 }
+
+pub fn open_files(tab: BrowserTab) {
+  tab.click("Shoot menu")
+  tab.click("Export and back up…")
+}
+
+pub fn choose(tab: BrowserTab, text: Str) {
+  tab.add_file("chosen.json", "application/json", text.bytes)
+  tab.type(css("input[type=file]"), "chosen.json")
+}
+
+pub fn last_download(tab: BrowserTab) -> Text {
+  (tab.downloads().last() else panic("nothing was downloaded")).text()
+}
+
+// What this button of "Export and back up" downloads.
+pub fn exported(tab: BrowserTab, button: Str) -> Text {
+  open_files(tab)
+  for target in [button, "Close"] { tab.click(target) }
+  last_download(tab)
+}
+
+pub fn back_up(tab: BrowserTab) -> Text { exported(tab, "Download a backup") }
+
+pub fn open_backup(tab: BrowserTab, backup: Str) {
+  open_files(tab)
+  choose(tab, backup)
+  tab.click("Open")
+}

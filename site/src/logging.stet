@@ -9,7 +9,8 @@ pub fn roll_or_cut() {
   now = timing.now()
   camera = camera_of(state.shoot)
   if state.is_rolling {
-    state.change_at(now, "Cut", [camera], shoot => shoot.cut(now))
+    presence = copy timing.presence
+    state.change_at(now, "Cut", [camera], shoot => shoot.cut(now, presence))
   } else {
     state.change_at(now, "Roll", [camera], shoot => shoot.roll(now))
   }

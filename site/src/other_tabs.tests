@@ -6,7 +6,7 @@ import ./helpers {
 }
 import ./documents { backup_text }
 import ./rules/cast { Subject }
-import ./rules/examples { mark, start }
+import ./rules/examples { mark, start, watched }
 import ./rules/shoot { Shoot }
 
 with test_tabs
@@ -83,7 +83,7 @@ fn shoot_at(place: Str, rolled: Moment) -> Shoot {
   for job in ["cook", "guest"] { shoot.add_subject(Subject { name: "{place} {job}" }) }
   shoot.roll(rolled - 1m)
   shoot.toggle(:seen(1), rolled - 50s)
-  shoot.cut(rolled - 30s)
+  shoot.cut(rolled - 30s, watched)
   shoot.name_shot(1, place)
   shoot.roll(rolled)
   shoot.toggle(:star, rolled)
@@ -162,7 +162,7 @@ fn steps_of(change: Change) -> (List<Text>, (Text, Text)?, Text) {
 fn open_with(shoot: Shoot) -> BrowserTab {
   tab = open_tab("/")
   tab.store(:unsent, "shoot", json.encode(shoot))
-  tab.add_file("old.json", "application/json", backup_text(Shoot("Old"), start).bytes)
+  tab.add_file("old.json", "application/json", backup_text(Shoot("Old"), start, watched).bytes)
   tab.reload()
   tab
 }

@@ -1,5 +1,6 @@
 // An invented morning in a café, so that a first visit has something to look at.
 import ./rules/cast { Subject, Track }
+import ./rules/presence { Presence }
 import ./rules/shoot { Shoot }
 import ./rules/shot { Mark, Second }
 
@@ -79,8 +80,9 @@ const any_time = Moment.checked_from_ms(0) else panic("that's the start of 1970"
 
 fn film(edit shoot: Shoot, title: Str, length: Second, marks: [Mark]) {
   number = shoot.recording.number
+  end = any_time + 1s * (length - 1)
   shoot.roll(any_time)
-  shoot.cut(any_time + 1s * (length - 1))
+  shoot.cut(end, Presence.unbroken_until(end))
   shoot.name_shot(number, title)
   for it in marks { _ = shoot.add_mark(number, it) }
 }

@@ -1,12 +1,14 @@
 // The shoot that's open, and all that's worked out from it. Every change goes through `change`.
+import browser
 import storage
 import extra/undo
 import widgets/toasts
+import ./rules/presence { longest_gap }
 import ./rules/ranking { rank }
 import ./rules/review { grand_totals, review }
 import ./rules/seen { Seen }
 import ./rules/shoot { Shoot }
-import ./rules/watch { Watch, longest_gap }
+import ./rules/watch { Watch }
 import ./sample { sample_shoot }
 import ./timing
 
@@ -35,7 +37,7 @@ pub live is_unreadable = @saved.is_unreadable
 pub live has_failed_to_save = @saved.has_failed
 pub live is_rolling = @shoot.recording.is_rolling()
 
-live rolling_shot = @shoot.rolling_shot(timing.latest)
+live rolling_shot = @shoot.rolling_shot(timing.latest, timing.presence)
 live finished_reviews = @shoot.shots.map(shot => review(@shoot.cast, shot))
 
 pub live rolling_review = @rolling_shot.map(shot => review(@shoot.cast, shot))
@@ -55,11 +57,12 @@ pub live second = if @rolling_shot is some(shot) { shot.length - 1 } else { 0 }
 pub fn is_finished(shot_number: Int) -> Bool { shot_number < @shoot.recording.number }
 
 // This wakes as each second of the shot begins. Times come from the clock and not from counting,
-// so a reload or a sleeping screen loses nothing.
+// so a reload or a sleeping screen loses nothing. Closing a tab hides it first.
 task follow_clock {
   restart on @shoot.recording.started
 
   started = copy (@shoot.recording.started else return)
+  document.on_visibilitychange(_ => if Window.is_visible() { _ = timing.now() } else { timing.note_hidden() })
   loop {
     now = timing.now()
     await sleep(Duration.from_ms(1000 - (now - started).ms().floor_mod(1000)))
@@ -82,8 +85,9 @@ pub fn change_at(
   is_typing: Bool = false,
 ) -> ignorable Bool {
   catch_up()
+  if not @is_rolling { timing.forget_presence_before(now) }
   before = Version { shoot: @shoot, summary: @last_summary }
-  @watch.note(@shoot, now)
+  @watch.note(@shoot, now, timing.presence)
   is_accepted = @saved.change(newest => {
     if not about.all(seen => seen.is_still_in(newest)) { return false }
     make_change(edit newest)
@@ -130,7 +134,7 @@ fn forget_history() {
 
 fn restore(version: Version, report: Str) {
   now = timing.now()
-  @watch.note(@shoot, now)
+  @watch.note(@shoot, now, timing.presence)
   restored = @watch.restored(version.shoot, now)
   if restored == version.shoot {
     toasts.show(report)

@@ -1,5 +1,7 @@
-// Tells the time for the whole page. rules/timekeeper.stet says how.
+// Tells the time for the whole page, and notes when it's on screen. rules/timekeeper.stet and
+// rules/presence.stet say how.
 import storage
+import ./rules/presence { Presence }
 import ./rules/timekeeper { Timekeeper }
 
 // This is a port so that a test can set the date back.
@@ -19,14 +21,31 @@ data Stopwatch { time: Moment, started: MonotonicTime }
 // slot of its own, since saving the shoot every second would be slow, and end other tabs' Undo.
 live keeper = storage.slot("timekeeper", Timekeeper(), area: :unsent, shows_notice: false)
 
+// Every tab adds to this. It's kept apart from the shoot too, so Undo can't take an absence back.
+live on_screen = storage.slot("presence", Presence(), area: :unsent, shows_notice: false)
+
 var stopwatch: Stopwatch? = none
 
 pub live latest = @keeper.value.latest
+pub live presence = @on_screen.value
 
 pub fn now() -> Moment {
   (date, steady) = (Device.date(), Clock.monotonic())
-  expected = if @stopwatch is some(it) { it.time + (steady - it.started) } else { @latest }
+  expected = by_stopwatch(steady)
   time = @keeper.change(it => it.read(date, expected))
   @stopwatch = Stopwatch { time, started: steady }
+  if Window.is_visible() { @on_screen.change(it => it.note(time)) }
   time
 }
+
+fn by_stopwatch(steady: MonotonicTime) -> Moment {
+  if @stopwatch is some(it) { it.time + (steady - it.started) } else { @latest }
+}
+
+// This goes by the stopwatch, since a jump in the date isn't time on screen.
+pub fn note_hidden() {
+  time = by_stopwatch(Clock.monotonic())
+  @on_screen.change(it => it.note_leaving(time))
+}
+
+pub fn forget_presence_before(time: Moment) { @on_screen.change(it => it.forget_before(time)) }

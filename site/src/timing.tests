@@ -91,3 +91,13 @@ test "setting the clock back doesn't make an old cut recent" {
   tab.click("Undo")
   expect tab.is_visible("Roll") and newest_shot(tab) == "0:05 of 1:01 cleared"
 }
+
+test "a clock that jumps forward, as after a sleep, leaves a span if that's over ten seconds" {
+  tab = rolled_for_a_minute()
+  jump = each(8s, 2m)
+  Device.error = jump
+  tab.click("June seen")
+  pass(5s)
+  spans: List<Text> = if jump == 8s { [] } else { ["32+65 1:00–3:01 Not watched"] }
+  expect bars(tab, ".marks.unwatched") == spans
+}

@@ -1,24 +1,126 @@
 // Time in which a shot rolled with no tab of the page on screen.
-import test_tabs { BrowserTab, open_tab, wait }
-import ./helpers { bars, newest_shot }
+import test_tabs { BrowserTab, css, open_tab, wait }
+import ./helpers { back_up, bars, exported, go_to, monitor, newest_shot, open_backup, rows }
 import ./rules/timecode { read_span }
 
 with test_tabs
 
-// Everyone who's left in the room has signed. The page is closed at 9.5 seconds, and opened again.
-fn closed_for(time: Duration) -> BrowserTab {
+// Shot 4 is 9.5 seconds in, and everyone who's left in the room has signed.
+fn rolling() -> BrowserTab {
   tab = open_tab("/")
   for button in ["Walter seen", "Roll"] { tab.click(button) }
   wait(9.5s)
-  tab.close()
+  tab
+}
+
+fn closed_for(time: Duration) -> BrowserTab {
+  rolling().close()
   wait(time)
   open_tab("/")
+}
+
+fn hide_for(tab: BrowserTab, time: Duration) {
+  tab.hide()
+  wait(time)
+  tab.show()
+}
+
+// Shot 4's rows in the editor's sheet.
+fn sheet(tab: BrowserTab) -> List<Text> {
+  text = exported(tab, "Download stretches (CSV)").replace("\"", "")
+  text.lines().filter(line => line.starts_with("4,")).map(line => "{line}")
 }
 
 test "fourteen hours with the page closed aren't cleared" {
   tab = closed_for(14h)
   tab.click("Cut")
   expect newest_shot(tab) == "0:09 of 14:00:10 cleared"
+}
+
+test "the sheet, the timeline and the monitor say what wasn't watched" {
+  tab = closed_for(5m)
+  expect tab.texts(css(".verdict")) == ["Blocked: Not watched"]
+  wait(10s)
+  expect tab.texts(css(".verdict")) == ["Cleared"]
+  tab.click("Cut")
+  expect newest_shot(tab) == "0:19 of 5:20 cleared"
+  expect sheet(tab) == [
+    "4,,00:00:00,00:00:09,Cleared,,0,",
+    "4,,00:00:09,00:05:10,Blocked,Not watched,0,",
+    "4,,00:05:10,00:05:20,Cleared,,0,",
+  ]
+  go_to(tab, "Shots")
+  expect bars(tab, ".timeline .stretches")[1] == "3+94 0:09–5:10 Blocked: Not watched"
+  expect bars(tab, ".marks.unwatched") == ["3+94 0:09–5:10 Not watched"]
+  tab.type("Playhead", "8")
+  expect monitor(tab) == "0:08 | Marisol | Marisol, Priya | Cleared"
+  tab.type("Playhead", "9")
+  expect monitor(tab) == "0:09 | Marisol | Marisol, Priya | Blocked: Not watched"
+}
+
+test "a span is trimmed with its shot, and outlasts a reload and a backup" {
+  tab = closed_for(5m)
+  wait(10s)
+  tab.click("Cut")
+  go_to(tab, "Shots")
+  tab.click("Edit shot")
+  tab.type("Ends at", "0:30")
+  tab.click("Save")
+  expect newest_shot(tab) == "0:09 of 0:30 cleared"
+  tab.reload()
+  phone = open_tab("/", browser: "phone")
+  open_backup(phone, back_up(tab))
+  for it in [tab, phone] {
+    go_to(it, "Shots")
+    expect rows(it, ".stretch-table")
+      == ["0:00–0:09 | Cleared |  | 0:09 | ", "0:09–0:30 | Blocked | Not watched | 0:21 | "]
+  }
+}
+
+test "a backup that's made while the shot rolls has its span" {
+  backup = back_up(closed_for(5m))
+  phone = open_tab("/", browser: "phone")
+  open_backup(phone, backup)
+  expect newest_shot(phone) == "0:09 of 5:10 cleared"
+}
+
+test "the page can be hidden or closed for ten seconds, and no longer" {
+  (away, cleared) = each((8s, "0:20"), (9.9s, "0:20"), (10.1s, "0:09"))
+  is_closed = each(false, true)
+  tab = if is_closed { closed_for(away) } else { rolling() }
+  if not is_closed { hide_for(tab, away) }
+  wait(10.1s - away)
+  tab.click("Cut")
+  expect newest_shot(tab) == "{cleared} of 0:20 cleared"
+}
+
+test "a second tab that stays on screen watches for a hidden one" {
+  (tab, second) = (rolling(), open_tab("/"))
+  hide_for(tab, 1m)
+  tab.click("Cut")
+  expect newest_shot(second) == "1:10 of 1:10 cleared"
+}
+
+test "a span outlasts an Undo of a tap that came before it, even if nothing can be saved" {
+  tab = rolling()
+  tab.set_storage_full(each(false, true))
+  tab.click("June seen")
+  hide_for(tab, 1m)
+  tab.click("Undo")
+  wait(5s)
+  tab.click("Cut")
+  expect newest_shot(tab) == "0:14 of 1:15 cleared"
+}
+
+test "a span outlasts an Undo of the next Roll and of its own Cut, early or late" {
+  tab = rolling()
+  hide_for(tab, 1m)
+  tab.click("Cut")
+  (delay, shot) = each((5s, "0:14 of 1:15 cleared"), (1m, "0:09 of 1:10 cleared"))
+  wait(delay)
+  for button in ["Roll", "Undo", "Undo"] { tab.click(button) }
+  if delay == 5s { tab.click("Cut") }
+  expect newest_shot(tab) == shot
 }
 
 type Step =
@@ -35,10 +137,10 @@ data Place { tab: BrowserTab? = none, is_on_screen: Bool = false }
 
 fn blocked_seconds(tab: BrowserTab) -> List<Int> {
   var seconds = List<Int>()
-  for bar in bars(tab, "[aria-label='Shot 4'] .stretches") {
-    if bar.ends_with("Cleared") { continue }
-    times = bar.words().list()[1].split_text("–").list()
-    (from, to) = read_span(times[0], times[1], 999)
+  for row in sheet(tab) {
+    cells = row.split(',').list()
+    if cells[4] == "Cleared" { continue }
+    (from, to) = read_span(cells[2], cells[3], 999)
     for second in from..to { seconds.push(second) }
   }
 

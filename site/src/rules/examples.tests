@@ -1,5 +1,6 @@
 // Small casts and shots that the rules' tests share.
 import ./cast { Cast, Permission, Subject, Track }
+import ./presence { Presence }
 import ./shot { Mark, Second, Shot, UnwatchedSpan }
 
 pub const ada = 1
@@ -44,3 +45,6 @@ pub fn shot_from(drawn: [DrawnMark], spans: [DrawnSpan] = []) -> Shot {
 }
 
 pub const start = Moment.checked_from_ms(1_800_000_000_000) else panic("that's a time in 2027")
+
+// The page is on screen throughout any test's shots.
+pub const watched = Presence.unbroken_until(start + 24h * 365)

@@ -2,6 +2,7 @@
 // so that nobody is logged for less time than they were there.
 import json { Json }
 import ./cast { Track }
+import ./presence { Presence }
 import ./shot { Mark, Second, Shot, longest_shot }
 
 // A moment is only noticed once it has begun, so a star reaches back this many seconds.
@@ -71,6 +72,14 @@ pub spec fn Recording.comes_to(self, shot: Shot, now: Moment) -> Bool {
   }
 }
 
+// The shot's unwatched seconds are just those that the page missed.
+pub spec fn Recording.has_unwatched(self, shot: Shot, now: Moment, presence: Presence) -> Bool {
+  every second in 0..shot.length {
+    shot.is_unwatched(second)
+      == (@started is some(started) and presence.missed(started, now, second))
+  }
+}
+
 // Catches up with the time. An earlier time than the last one changes nothing.
 pub fn Recording.advance(edit self, now: Moment) {
   claim @length >= old @length and @length == (old self).length_at(now)
@@ -119,7 +128,7 @@ pub fn Recording.note_star(edit self, note: Str) {
   }
 }
 
-// The shot as it would be if it were cut now.
+// What's been logged so far.
 pub fn Recording.shot(self) -> Shot {
   claim result.number == @number and result.length == @length
   claim every track: Track {
@@ -128,6 +137,16 @@ pub fn Recording.shot(self) -> Shot {
 
   still_on = @open.map((track, since) => @mark_since(track, since))
   Shot { number: @number, length: @length, marks: @closed + still_on }
+}
+
+// The shot as it would be if it were cut now.
+pub fn Recording.shot_at(self, now: Moment, presence: Presence) -> Shot {
+  claim @comes_to(result, now) and @has_unwatched(result, now, presence)
+
+  started = @started else return @shot()
+  var recording = copy self
+  recording.advance(now)
+  Shot { ..recording.shot(), unwatched: presence.spans(started, now, recording.length) }
 }
 
 // People stay where they are between shots, so they carry over to the next one. A star doesn't.

@@ -2,6 +2,7 @@
 import json { Json }
 import ./cast { Cast, Permission, Subject, SubjectId, Track }
 import ./clearance { is_usable }
+import ./presence { Presence }
 import ./recording { Recording }
 import ./shot { Mark, Second, Shot }
 
@@ -209,13 +210,16 @@ pub fn Shoot.note_star(edit self, note: Str) {
   @recording.note_star(note)
 }
 
-pub fn Shoot.cut(edit self, now: Moment) {
+pub fn Shoot.cut(edit self, now: Moment, presence: Presence) {
   claim not @recording.is_rolling()
   claim @shots.size == old @shots.size + if old @recording.is_rolling() { 1 } else { 0 }
   claim identical(@shots[..old @shots.size], old @shots[..])
 
   claim old @recording.is_rolling() or identical(self, old self)
   claim if old @recording.is_rolling() { (old @recording).comes_to(@shots[@shots.size - 1], now) }
+  claim if old @recording.is_rolling() {
+    (old @recording).has_unwatched(@shots[@shots.size - 1], now, presence)
+  }
 
   // Whoever is tapped in is in the next shot from its first second.
   claim if old @recording.is_rolling() {
@@ -246,36 +250,36 @@ pub fn Shoot.cut(edit self, now: Moment) {
   }
 
   if not @recording.is_rolling() { return }
-  @recording.advance(now)
-  @shots.push(@recording.shot())
+  @shots.push(@recording.shot_at(now, presence))
   @recording = @recording.next()
 }
 
-pub fn Shoot.after_cut(self, now: Moment) -> Shoot {
+pub fn Shoot.after_cut(self, now: Moment, presence: Presence) -> Shoot {
   claim identical(result.cast, @cast) and result.title == @title
   claim not result.recording.is_rolling()
   claim if @recording.is_rolling() {
     result.shots.size == @shots.size + 1
       and identical(result.shots[..@shots.size], @shots[..])
       and @recording.comes_to(result.shots[@shots.size], now)
+      and @recording.has_unwatched(result.shots[@shots.size], now, presence)
   } else {
     identical(result, self)
   }
 
   var shoot = copy self
-  shoot.cut(now)
+  shoot.cut(now, presence)
   shoot
 }
 
 // The shot that's rolling, as far as it has got.
-pub fn Shoot.rolling_shot(self, now: Moment) -> Shot? {
+pub fn Shoot.rolling_shot(self, now: Moment, presence: Presence) -> Shot? {
   claim (result is not none) == @recording.is_rolling()
-  claim if result is some(shot) { @recording.comes_to(shot, now) }
+  claim if result is some(shot) {
+    @recording.comes_to(shot, now) and @recording.has_unwatched(shot, now, presence)
+  }
 
   if not @recording.is_rolling() { return none }
-  var recording = copy @recording
-  recording.advance(now)
-  recording.shot()
+  @recording.shot_at(now, presence)
 }
 
 fn Shoot.position_of(self, number: Int) -> Int? {
@@ -320,6 +324,7 @@ spec fn differ_only_in_marks(before: [Shot], after: [Shot], number: Int) -> Bool
     after[i].number == was.number
       and after[i].title == was.title
       and after[i].length == was.length
+      and after[i].unwatched == was.unwatched
       and (was.number == number or after[i].marks == was.marks)
   }
 }

@@ -1,5 +1,5 @@
 import ./clearance { stretches_of }
-import ./examples { ada, ben, mark, radio, start }
+import ./examples { ada, ben, mark, radio, start, watched }
 
 // Ada is in both shots, Ben only speaks in the second, and the radio is never on.
 fn two_shots() -> Shoot {
@@ -10,11 +10,11 @@ fn two_shots() -> Shoot {
   shoot.roll(start)
   shoot.toggle(:seen(ada), start + 4s)
   shoot.toggle(:star, start + 8s)
-  shoot.cut(start + 9.5s)
+  shoot.cut(start + 9.5s, watched)
   shoot.roll(start + 60s)
   shoot.toggle(:seen(ada), start + 62s)
   shoot.toggle(:heard(ben), start + 65s)
-  shoot.cut(start + 67.5s)
+  shoot.cut(start + 67.5s, watched)
   shoot
 }
 
@@ -74,7 +74,7 @@ test "a new name doesn't change what someone allows" {
 
 test "changes that make no sense are ignored" {
   var shoot = two_shots()
-  shoot.cut(start + 70s)
+  shoot.cut(start + 70s, watched)
   shoot.toggle(:star, start + 70s)
   shoot.toggle(:seen(radio), start + 70s)
   shoot.toggle(:heard(99), start + 70s)
@@ -90,9 +90,9 @@ test "changes that make no sense are ignored" {
 
 test "the shot that's rolling is counted as far as it has got" {
   var shoot = two_shots()
-  expect shoot.rolling_shot(start + 90s) is none
+  expect shoot.rolling_shot(start + 90s, watched) is none
   shoot.roll(start + 100s)
-  expect shoot.rolling_shot(start + 104.5s)
+  expect shoot.rolling_shot(start + 104.5s, watched)
     == Shot { number: 3, length: 5, marks: [mark(:heard(ben), 0, 5)] }
 }
 

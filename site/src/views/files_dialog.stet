@@ -77,9 +77,10 @@ pub view BackupButton() {
 
 fn download(document: Document) {
   state.catch_up()
+  now = timing.now()
   (ending, text) = match document {
     :sheet => ("stretches.csv", stretch_sheet(state.shoot.cast, state.reviews))
-    :backup => ("backup.json", backup_text(state.shoot, timing.now()))
+    :backup => ("backup.json", backup_text(state.shoot, now, timing.presence))
   }
 
   Files.download(File([text], "{state.shoot.title} {ending}"))

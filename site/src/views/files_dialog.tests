@@ -1,17 +1,7 @@
-import test_tabs { BrowserTab, css, open_tab, wait }
-import ../helpers { cleared, keep_out, record, save_unheard, start_shoot }
+import test_tabs { css, open_tab, wait }
+import ../helpers { choose, cleared, keep_out, open_files, record, save_unheard, start_shoot }
 
 with test_tabs
-
-fn open_files(tab: BrowserTab) {
-  tab.click("Shoot menu")
-  tab.click("Export and back up…")
-}
-
-fn choose(tab: BrowserTab, text: Str) {
-  tab.add_file("chosen.json", "application/json", text.bytes)
-  tab.type(css("input[type=file]"), "chosen.json")
-}
 
 test "the editor's sheet has every stretch, with today's permissions" {
   tab = open_tab("/")
@@ -73,7 +63,7 @@ test "the sheet has the shot that's rolling, with its hours" {
   open_files(later)
   later.click("Download stretches (CSV)")
   expect later.downloads()[0].text().replace("\"", "").lines().last()
-    == "4,,00:00:00,01:02:05,Blocked,Walter,0,"
+    == "4,,00:00:00,01:02:05,Blocked,Walter; Not watched,0,"
 }
 
 test "a backup opens on another device, with the rolling shot cut where it had got to" {
