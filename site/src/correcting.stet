@@ -1,10 +1,11 @@
-// Putting the log right after a shot has been cut. Each function takes the shot as it was when its
-// dialog opened.
+// Putting a shot's log right, or saying that it is. Each function takes the shot as it was shown
+// when the change was chosen.
 import widgets/dialog
 import ./rules/cast { Cast }
-import ./rules/seen { Seen, subjects_on }
-import ./rules/shot { Mark, Second, Shot }
+import ./rules/seen { Seen, camera_of, subjects_on }
+import ./rules/shot { Mark, Second, Shot, UnwatchedSpan }
 import ./state
+import ./wording { span_text }
 
 // `wrong` is the mark that this one replaces, if any. Its subject was chosen from `cast`.
 pub fn save_mark(shot: Shot, cast: Cast, mark: Mark, wrong: Mark?) {
@@ -34,6 +35,14 @@ pub fn save_shot(shot: Shot, title: Str, end: Second) {
     shoot.name_shot(shot.number, title.trim())
     shoot.shorten_shot(shot.number, end)
   })
+}
+
+pub fn confirm(shot: Shot, span: UnwatchedSpan) {
+  state.change(
+    "Confirm {span_text(span.from, span.to)} of shot {shot.number}",
+    [if state.is_finished(shot.number) { Seen.shot(shot) } else { camera_of(state.shoot) }],
+    shoot => shoot.confirm(shot.number, span),
+  )
 }
 
 pub action delete_shot(shot: Shot) {

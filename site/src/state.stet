@@ -62,7 +62,12 @@ task follow_clock {
   restart on @shoot.recording.started
 
   started = copy (@shoot.recording.started else return)
-  document.on_visibilitychange(_ => if Window.is_visible() { _ = timing.now() } else { timing.note_hidden() })
+  document.on_visibilitychange(_ => if Window.is_visible() {
+    _ = timing.now()
+  } else {
+    timing.note_hidden()
+  })
+
   loop {
     now = timing.now()
     await sleep(Duration.from_ms(1000 - (now - started).ms().floor_mod(1000)))

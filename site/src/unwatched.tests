@@ -1,6 +1,9 @@
 // Time in which a shot rolled with no tab of the page on screen.
 import test_tabs { BrowserTab, css, open_tab, wait }
-import ./helpers { back_up, bars, exported, go_to, monitor, newest_shot, open_backup, rows }
+import ./helpers {
+  back_up, bars, exported, go_to, monitor, newest_shot, open_backup, record, rows, save_unheard,
+  start_shoot,
+}
 import ./rules/timecode { read_span }
 
 with test_tabs
@@ -24,6 +27,8 @@ fn hide_for(tab: BrowserTab, time: Duration) {
   wait(time)
   tab.show()
 }
+
+fn offers(tab: BrowserTab) -> List<Text> { tab.texts(css(".confirm-offer button")) }
 
 // Shot 4's rows in the editor's sheet.
 fn sheet(tab: BrowserTab) -> List<Text> {
@@ -92,11 +97,14 @@ test "the page can be hidden or closed for ten seconds, and no longer" {
   wait(10.1s - away)
   tab.click("Cut")
   expect newest_shot(tab) == "{cleared} of 0:20 cleared"
+  go_to(tab, "Shots")
+  expect offers(tab).is_empty() == (cleared == "0:20")
 }
 
 test "a second tab that stays on screen watches for a hidden one" {
   (tab, second) = (rolling(), open_tab("/"))
   hide_for(tab, 1m)
+  expect offers(tab).is_empty()
   tab.click("Cut")
   expect newest_shot(second) == "1:10 of 1:10 cleared"
 }
@@ -121,6 +129,114 @@ test "a span outlasts an Undo of the next Roll and of its own Cut, early or late
   for button in ["Roll", "Undo", "Undo"] { tab.click(button) }
   if delay == 5s { tab.click("Cut") }
   expect newest_shot(tab) == shot
+}
+
+test "confirming a span on Shots clears it, and is one step of Undo" {
+  tab = closed_for(5m)
+  wait(10s)
+  tab.click("Cut")
+  go_to(tab, "Shots")
+  tab.click("Confirm 0:09–5:10")
+  expect newest_shot(tab) == "5:20 of 5:20 cleared" and offers(tab).is_empty()
+  expect sheet(tab) == ["4,,00:00:00,00:05:20,Cleared,,0,"]
+  tab.click("Undo")
+  expect newest_shot(tab) == "0:19 of 5:20 cleared"
+}
+
+test "each span is confirmed by itself on Log, and a second that two share needs both" {
+  tab = rolling()
+  for _ in 0..2 { hide_for(tab, 20s) }
+  tab.double_click("Confirm 0:09–0:30")
+  expect offers(tab) == ["Confirm 0:29–0:50"]
+  tab.click("Undo")
+  tab.click("Confirm 0:29–0:50")
+  tab.reload()
+  expect offers(tab) == ["Confirm 0:09–0:30"]
+  tab.click("Cut")
+  expect newest_shot(tab) == "0:29 of 0:50 cleared"
+}
+
+test "a held Enter confirms one span, and the logging keys work afterward" {
+  tab = rolling()
+  for _ in 0..2 { hide_for(tab, 20s) }
+  tab.focus("Confirm 0:09–0:30")
+  tab.key_down("enter")
+  tab.key_repeat("enter")
+  tab.key_up("enter")
+  tab.press("c")
+  expect newest_shot(tab) == "0:29 of 0:50 cleared"
+}
+
+test "a confirmation doesn't carry over to the same seconds of the next shot" {
+  tab = closed_for(1m)
+  for button in ["Confirm 0:09–1:10", "Cut", "Roll"] { tab.click(button) }
+  wait(9.5s)
+  hide_for(tab, 1m)
+  expect offers(tab) == ["Confirm 0:09–1:10"]
+}
+
+test "a confirmation is refused if another tab has changed the shot's log" {
+  tab = closed_for(1m)
+  tab.click("Cut")
+  go_to(tab, "Shots")
+  save_unheard(tab, other => {
+    go_to(other, "Shots")
+    for button in ["Correct the log", "Add a missed mark", "Save"] { other.click(button) }
+  })
+
+  tab.click("Confirm 0:09–1:10")
+  expect newest_shot(tab) == "0:09 of 1:10 cleared"
+}
+
+test "no signature is credited with a span until it's confirmed" {
+  tab = open_tab("/")
+  tab.click("Roll")
+  wait(5.5s)
+  tab.click("Star this")
+  wait(4s)
+  hide_for(tab, 1m)
+  wait(10s)
+  tab.click("Cut")
+  expect sheet(tab) == [
+    "4,,00:00:00,00:00:09,Blocked,Walter,7,",
+    "4,,00:00:09,00:01:10,Blocked,Walter; Not watched,61,",
+    "4,,00:01:10,00:01:20,Blocked,Walter,10,",
+  ]
+  go_to(tab, "Whom to ask")
+  expect tab.texts(css(".lead h3"))[0].starts_with("Walter")
+  expect tab.texts(css(".gain strong"))[0] == "+1:09"
+  expect tab.has_text(css(".unconfirmed"), "There’s unconfirmed time in shot 4.")
+  expect tab.texts(css(".standing")).last()
+    == "0:00 of 1:18 cleared. Blocked by Walter; Not watched"
+  go_to(tab, "Shots")
+  tab.click("Confirm 0:09–1:10")
+  go_to(tab, "Whom to ask")
+  expect tab.texts(css(".gain strong"))[0] == "+2:10" and tab.count(css(".unconfirmed")) == 0
+}
+
+test "someone who's only in a span is still listed, and their signature isn't a wrap" {
+  tab = open_tab("/")
+  start_shoot(tab, "Bakery")
+  for button in ["Add person", "Person 1 seen", "Roll", "Star this"] { tab.click(button) }
+  hide_for(tab, 19.5s)
+  tab.click("Cut")
+  go_to(tab, "Whom to ask")
+  expect tab.texts(css(".request")) == ["Ask for a release. That frees nothing by itself."]
+  record(tab, "Person 1", "Signed")
+  expect tab.is_visible("Nobody is left to ask.") and tab.has_text(css(".unconfirmed"), "shot 1")
+  expect tab.texts(css(".standing")) == ["0:00 of 0:20 cleared. Blocked: Not watched"]
+}
+
+test "the offer neither moves nor covers a tap button, at any width" {
+  set_time_limit(120s)
+  tab = rolling()
+  tab.resize(each(320, 390, 992, 1280), 800)
+  buttons = css(".toggle, .transport button")
+  before = tab.bounding_boxes(buttons)
+  for _ in 0..4 { hide_for(tab, 11s) }
+  expect tab.bounding_boxes(buttons) == before and not tab.overflows_horizontally(css("html"))
+  offer = tab.bounding_box(css(".confirm-offer"))
+  expect before.all(it => it.y >= offer.y + offer.height or it.x >= offer.x + offer.width)
 }
 
 type Step =

@@ -3,7 +3,7 @@
 import json { Json }
 import ./cast { Track }
 import ./presence { Presence }
-import ./shot { Mark, Second, Shot, longest_shot }
+import ./shot { Mark, Second, Shot, UnwatchedSpan, longest_shot }
 
 // A moment is only noticed once it has begun, so a star reaches back this many seconds.
 pub const star_lead_in = 3
@@ -17,6 +17,7 @@ pub type Recording {
   closed: List<Mark> = [],
   open: Map<Track, Second> = Map(),
   open_star_note: Text = "",
+  pub readonly confirmed: List<UnwatchedSpan> = [],
 }
   claim @length >= 1
   claim every mark in @closed { mark.to <= @length }
@@ -72,11 +73,14 @@ pub spec fn Recording.comes_to(self, shot: Shot, now: Moment) -> Bool {
   }
 }
 
-// The shot's unwatched seconds are just those that the page missed.
+// The shot's unwatched seconds are those that the page missed, but for some that were confirmed.
 pub spec fn Recording.has_unwatched(self, shot: Shot, now: Moment, presence: Presence) -> Bool {
   every second in 0..shot.length {
-    shot.is_unwatched(second)
-      == (@started is some(started) and presence.missed(started, now, second))
+    if @started is some(started) and presence.missed(started, now, second) {
+      shot.is_unwatched(second) or any span in @confirmed { span.from <= second < span.to }
+    } else {
+      not shot.is_unwatched(second)
+    }
   }
 }
 
@@ -128,6 +132,13 @@ pub fn Recording.note_star(edit self, note: Str) {
   }
 }
 
+pub fn Recording.confirm(edit self, span: UnwatchedSpan) {
+  claim identical(self, Recording { ..old self, confirmed: @confirmed })
+  claim @confirmed == old @confirmed + [span]
+
+  @confirmed.push(span)
+}
+
 // What's been logged so far.
 pub fn Recording.shot(self) -> Shot {
   claim result.number == @number and result.length == @length
@@ -146,16 +157,22 @@ pub fn Recording.shot_at(self, now: Moment, presence: Presence) -> Shot {
   started = @started else return @shot()
   var recording = copy self
   recording.advance(now)
-  Shot { ..recording.shot(), unwatched: presence.spans(started, now, recording.length) }
+  Shot { ..recording.shot(), unwatched: presence.spans(started, now, recording.length) }.confirming(
+    @confirmed
+  )
 }
 
 // People stay where they are between shots, so they carry over to the next one. A star doesn't.
 pub fn Recording.next(self) -> Recording {
   claim result.number == @number + 1 and not result.is_rolling()
   claim every track: Track { result.is_on(track) == (@is_on(track) and track != :star) }
-  claim result.length == 1
+  claim result.length == 1 and result.confirmed.is_empty()
   claim every track: Track { result.has_logged(track, 0) == result.is_on(track) }
 
   staying = @tracks().filter(track => track != :star)
-  Recording { number: @number + 1, open: Map.of(staying, track => (track, Second(0))) }
+  Recording {
+    number: @number + 1,
+    open: Map.of(staying, track => (track, Second(0))),
+    confirmed: [],
+  }
 }

@@ -4,7 +4,7 @@ import ./cast { Cast, Permission, Subject, SubjectId, Track }
 import ./clearance { is_usable }
 import ./presence { Presence }
 import ./recording { Recording }
-import ./shot { Mark, Second, Shot }
+import ./shot { Mark, Second, Shot, UnwatchedSpan }
 
 pub type Shoot {
   pub title: Text = "",
@@ -43,6 +43,7 @@ pub type Shoot {
 
   claim every method except [
     cut,
+    confirm,
     name_shot,
     shorten_shot,
     delete_shot,
@@ -51,7 +52,9 @@ pub type Shoot {
     replace_mark,
   ] { identical(@shots, old @shots) }
 
-  claim every method except [roll, toggle, note_star, cut] { identical(@recording, old @recording) }
+  claim every method except [roll, toggle, note_star, cut, confirm] {
+    identical(@recording, old @recording)
+  }
 
   // The harm: a finished shot grows, and the seconds that nobody watched count as cleared.
   claim every method {
@@ -60,6 +63,18 @@ pub type Shoot {
         any was in old @shots { was.number == shot.number and was.length >= shot.length }
       }
     }
+  }
+
+  // The harm: an unwatched second stops being one, though she hasn't confirmed it.
+  claim every method except [confirm] {
+    (every span in @recording.confirmed { (old @recording.confirmed).has(span) })
+      and every shot in @shots {
+        every was in old @shots {
+          every second in 0..shot.length {
+            if was.number == shot.number and was.is_unwatched(second) { shot.is_unwatched(second) }
+          }
+        }
+      }
   }
 
 pub Shoot is Json
@@ -287,6 +302,26 @@ fn Shoot.position_of(self, number: Int) -> Int? {
   claim every i, shot in @shots { (shot.number == number) == (result == i) }
 
   @shots.find_where(shot => shot.number == number)
+}
+
+// Leaves one span of a shot, which may be the rolling one, to the log and the permissions.
+pub fn Shoot.confirm(edit self, number: Int, span: UnwatchedSpan) {
+  spec is_rolling = old @recording.is_rolling() and old @recording.number == number
+  claim @recording.has_same_log(old @recording) and @recording.started == old @recording.started
+  claim if is_rolling {
+    @recording.confirmed == old @recording.confirmed + [span]
+  } else {
+    identical(@recording, old @recording)
+  }
+
+  claim @shots.size == old @shots.size
+  claim every i, was in old @shots {
+    @shots[i] == if was.number == number { was.confirming([span]) } else { was }
+  }
+
+  if @recording.is_rolling() and @recording.number == number { @recording.confirm(span) }
+  at = @position_of(number) else return
+  @shots[at] = @shots[at].confirming([span])
 }
 
 pub fn Shoot.name_shot(edit self, number: Int, title: Str) {

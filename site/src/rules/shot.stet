@@ -30,6 +30,15 @@ pub fn Shot.is_unwatched(self, second: Int) -> Bool {
   @unwatched.any(span => span.from <= second < span.to)
 }
 
+pub fn Shot.confirming(self, spans: [UnwatchedSpan]) -> Shot {
+  claim result == Shot { ..self, unwatched: result.unwatched }
+  claim every span: UnwatchedSpan {
+    result.unwatched.has(span) == (@unwatched.has(span) and not spans.has(span))
+  }
+
+  Shot { ..self, unwatched: @unwatched.filter(span => not spans.has(span)) }
+}
+
 pub spec fn Shot.has_on(self, track: Track, second: Int) -> Bool {
   any mark in @marks { mark.track == track and mark.from <= second < mark.to }
 }

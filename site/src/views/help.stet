@@ -24,6 +24,9 @@ pub view HelpDialog() {
       <p>
         "A stretch is cleared only if everyone who’s seen or heard in it has allowed that, and its music is approved. The page knows only what you log, and keeps it in this browser."
       </p>
+      <p>
+        "If a shot rolls for over ten seconds with this page off the screen, that time is blocked as not watched, until you confirm that it’s rightly logged."
+      </p>
       <details class="wide-only">
         <summary>"Keys on this screen"</summary>
         <shortcuts.Sheet commands={keys.commands}/>

@@ -17,7 +17,6 @@ const latest_count = 4
 
 pub view LogScreen() {
   live number = state.shoot.recording.number
-  live is_unwatched = state.rolling_review is some(it) and it.shot.is_unwatched(state.second)
 
   <div class="log">
     <div class="camera">
@@ -25,7 +24,7 @@ pub view LogScreen() {
         shot_number={@number}
         tracks={state.shoot.recording.tracks()}
         second={state.second}
-        is_unwatched={@is_unwatched}
+        shot={state.rolling_review?.shot}
       >
         if state.is_rolling {
           <span class="tally"></span>"Rolling · Shot {@number}"

@@ -25,6 +25,7 @@
   inset: 0;
   border-radius: 0.875rem 0.875rem 0 0;
   box-shadow: inset 0 0 0 3px #f5be3c, inset 0 0 3rem #f5be3c55;
+  pointer-events: none;
 }
 
 .readout {
@@ -142,7 +143,7 @@
 }
 
 .verdict span { overflow: hidden; text-overflow: ellipsis; white-space: nowrap }
-.verdict :global(svg) { flex: none }
+.verdict :global(svg), .verdict .last-reason { flex: none }
 .is-blocked .verdict { background: var(--stop) }
 
 @keyframes step-in { from { opacity: 0; translate: 0 12% } }

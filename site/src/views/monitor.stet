@@ -1,23 +1,26 @@
 // A camera monitor that shows who's in picture and sound at one moment, and whether that's usable.
 import icons { Icon }
 import ../rules/cast { SubjectId, Track, blockers_among, permits }
+import ../rules/shot { Shot }
 import ../rules/timecode { timecode }
 import ../state
-import ../wording { name_of, verdict }
+import ../wording { name_of, not_watched, verdict }
+import ./confirm_offer { ConfirmOffer }
 import ./scenery { Cafe, Figure }
 import ./timeline { TrackIcon }
 
-// `children` go in the top left corner.
+// There's no `shot` on standby. `children` go in the top left corner.
 pub view Monitor(
   shot_number: Int,
   tracks: [Track],
   second: Int,
-  is_unwatched: Bool,
+  shot: read Shot?,
   children: view(),
 ) {
   live cast = state.shoot.cast
   live blockers = blockers_among(@cast, shot_number, tracks)
-  live is_cleared = @blockers.is_empty() and not is_unwatched
+  live is_unwatched = shot is some(it) and it.is_unwatched(second)
+  live is_cleared = @blockers.is_empty() and not @is_unwatched
   live seen = @cast.keys().filter(id => tracks.has(:seen(id)))
   live heard = @cast.keys().filter(id => tracks.has(:heard(id)))
 
@@ -37,6 +40,7 @@ pub view Monitor(
         }
       </ul>
       if @seen.is_empty() { <p class="nobody">"Nobody in picture"</p> }
+      if shot is some(it) { <ConfirmOffer shot={it}/> }
     </div>
     <ul class="in-sound" aria-label="In sound">
       for id in @heard {
@@ -48,7 +52,13 @@ pub view Monitor(
     </ul>
     <p class="verdict" role="status">
       <Icon name={if @is_cleared { icons.circle_check } else { icons.ban }}/>
-      <span>{verdict(@cast, @blockers, is_unwatched)}</span>
+      // Too many names are cut short, and mustn't take the last reason with them.
+      words = verdict(@cast, @blockers, @is_unwatched)
+      if words.strip_suffix(not_watched) is some(names) {
+        <span>{names}</span><span class="last-reason">{not_watched}</span>
+      } else {
+        <span>{words}</span>
+      }
     </p>
   </section>
 }

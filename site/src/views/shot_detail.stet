@@ -27,7 +27,7 @@ pub view ShotDetail(review: Review) {
       shot_number={review.number}
       tracks={review.shot.tracks_at(@playhead)}
       second={@playhead}
-      is_unwatched={review.shot.is_unwatched(@playhead)}
+      shot={review.shot}
     >
       "Shot {review.number}"
     </Monitor>
