@@ -15,8 +15,9 @@ import ./views/shoot_menu { ShootNotices }
 import ./views/shots { ShotsScreen }
 import ./views/subject_dialog { SubjectDialog }
 import ./views/toolbar { Toolbar }
+import ./waking { Display, ThisDisplay }
 
-with Device = ThisDevice {}
+with Device = ThisDevice {}, Display = ThisDisplay {}
 
 // Nothing is timed by the device's date alone, since that can be set back.
 claim never uses Device.date except [timing.now]
