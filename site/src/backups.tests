@@ -1,6 +1,6 @@
 // What opening a backup keeps of the shoot that it replaces.
 import test_tabs { BrowserTab, css, open_tab }
-import ./helpers { back_up, cleared, keep_out, open_backup, record }
+import ./helpers { back_up, cleared, keep_out, open_backup, record, start_shoot }
 
 with test_tabs
 
@@ -18,6 +18,103 @@ test "an older backup doesn't lift a withdrawal" {
   record(tab, "Marisol", "Withdrawn")
   open_backup(tab, backup)
   expect cleared(tab) == ["0:00", "0:00", "0:22"]
+}
+
+fn add(tab: BrowserTab, name: Str, button: Str = "Add person") {
+  tab.type("Name to add", name)
+  tab.click(button)
+}
+
+test "two people who swap names keep their own answers" {
+  tab = open_tab("/")
+  start_shoot(tab, "Bakery")
+  for name in ["Ann", "Bob"] { add(tab, name) }
+  backup = back_up(tab)
+  for (name, new_name) in [("Ann", "Cy"), ("Bob", "Ann"), ("Cy", "Bob")] {
+    rename(tab, name, new_name)
+  }
+
+  record(tab, "Ann", "Declined")
+  open_backup(tab, backup)
+  expect badges(tab) == ["No release", "Declined"]
+}
+
+test "a namesake is someone else, in a shoot of the same title or after an Undo" {
+  tab = open_tab("/")
+  start_shoot(tab, "Bakery")
+  add(tab, "Ann")
+  backup = back_up(tab)
+  if each(false, true) { tab.click("Undo") } else { start_shoot(tab, "Bakery") }
+  add(tab, "Ann")
+  record(tab, "Ann", "Declined")
+  open_backup(tab, backup)
+  expect badges(tab) == ["No release"]
+}
+
+test "being kept out of a shot that the backup lacks doesn't reach the next shot" {
+  tab = open_tab("/")
+  tab.click("Walter seen")
+  backup = back_up(tab)
+  for button in ["Roll", "Cut"] { tab.click(button) }
+  keep_out(tab, "Marisol", "Shot 4")
+  open_backup(tab, backup)
+  expect tab.texts(css(".verdict")) == ["Cleared"]
+}
+
+// This is how a shoot was written before there were identities or unwatched spans.
+const old_shoot = `{"title":"Bakery","is_sample":false,"cast":[`
+  + `[1,{"name":"Ann","kind":"person","description":"","permission":"full","withheld_shots":[]}],`
+  + `[2,{"name":"Banjo","kind":"music","description":"","permission":"full","withheld_shots":[]}]],`
+  + `"shots":[{"number":1,"title":"","length":60,"marks":[{"track":{"seen":1},"from":0,"to":20,"note":""}]}],`
+  + `"recording":{"number":2,"length":1,"closed":[],"open":[],"open_star_note":""},"next_id":3}`
+
+const old_backup = `{"who_is_in_shot":` + old_shoot + `}`
+
+fn open_saved(shoot: Str, browser: Str = "tab") -> BrowserTab {
+  tab = open_tab("/", browser: browser)
+  tab.store(:unsent, "shoot", shoot)
+  tab.reload()
+  tab
+}
+
+test "an old backup goes by kind and name" {
+  tab = open_tab("/")
+  for name in ["Banjo", "ann"] {
+    add(tab, name)
+    record(tab, name, "Withdrawn")
+  }
+
+  open_backup(tab, old_backup)
+  expect badges(tab) == ["Withdrawn", "Approved"] and cleared(tab) == ["0:40"]
+}
+
+test "someone in an old save stays the same through a rename, on each device that has it" {
+  (tab, phone) = (open_saved(old_shoot), open_saved(old_shoot, browser: "phone"))
+  expect cleared(tab) == ["1:00"]
+  backup = back_up(tab)
+  for it in [tab, phone] {
+    rename(it, "Ann", "Annie")
+    record(it, "Annie", "Withdrawn")
+    it.reload()
+    open_backup(it, backup)
+    expect badges(it) == ["Withdrawn", "Approved"]
+  }
+}
+
+test "namesakes in two old saves are told apart by a new backup" {
+  tab = open_saved(old_shoot.replace("Bakery", "Harbor"))
+  record(tab, "Ann", "Withdrawn")
+  open_backup(tab, back_up(open_saved(old_shoot, browser: "phone")))
+  expect badges(tab) == ["Signed", "Approved"]
+}
+
+test "someone who was matched by name is still known to a newer backup" {
+  tab = open_saved(old_shoot.replace("Bakery", "Bakery, renamed"))
+  newer = back_up(tab)
+  open_backup(tab, old_backup)
+  record(tab, "Ann", "Withdrawn")
+  open_backup(tab, newer)
+  expect badges(tab) == ["Withdrawn", "Approved"]
 }
 
 const people: List<Text> = ["Marisol", "Walter", "Priya", "June", "Henrik", "Man with laptop"]

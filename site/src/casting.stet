@@ -1,4 +1,5 @@
 // Adding people and music, and recording what they allow.
+import page
 import widgets/toasts
 import ./rules/cast { Kind, Permission, Subject, SubjectId }
 import ./rules/names { distinct_name }
@@ -8,9 +9,11 @@ import ./state
 import ./wording { effect_text, permission_label }
 
 pub fn add(name: Str, kind: Kind) {
+  identity = page.uuid()
   state.change("Add {kind.name}", [], shoot => shoot.add_subject(Subject {
     name: distinct_name(shoot.cast, name, kind),
     kind,
+    identities: [identity],
   }))
 }
 

@@ -87,7 +87,7 @@ fn shoot_at(place: Str, rolled: Moment) -> Shoot {
   shoot.name_shot(1, place)
   shoot.roll(rolled)
   shoot.toggle(:star, rolled)
-  shoot
+  shoot.identified()
 }
 
 // Every change to something that's already there. A dialog can stay open while another tab saves.

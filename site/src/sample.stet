@@ -73,7 +73,7 @@ pub fn sample_shoot() -> Shoot {
     shoot.toggle(track, any_time)
   }
 
-  shoot
+  shoot.identified()
 }
 
 const any_time = Moment.checked_from_ms(0) else panic("that's the start of 1970")

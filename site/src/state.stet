@@ -1,5 +1,6 @@
 // The shoot that's open, and all that's worked out from it. Every change goes through `change`.
 import browser
+import json
 import storage
 import extra/undo
 import widgets/toasts
@@ -27,10 +28,13 @@ var was_typing = false
 live saved = storage.slot(
   "shoot",
   sample_shoot(),
+  from_text: read_saved,
   area: :unsent,
   shows_notice: false,
   on.outside_change: forget_history(),
 )
+
+fn read_saved(text: Str) -> Shoot? { json.try_decode<Shoot>(text).map(it => it.identified()) }
 
 pub live shoot = @saved.value
 pub live is_unreadable = @saved.is_unreadable

@@ -4,6 +4,7 @@ import ./cast { Cast, Permission, Subject, SubjectId, Track }
 import ./clearance { is_usable }
 import ./presence { Presence }
 import ./recording { Recording }
+import ./refusals { is_same_subject, respects, with_refusals }
 import ./shot { Mark, Second, Shot, UnwatchedSpan }
 
 pub type Shoot {
@@ -80,6 +81,56 @@ pub type Shoot {
 pub Shoot is Json
 
 pub fn Shoot.new(title: Str = "") -> Shoot { Shoot { title } }
+
+// Gives an identity to whoever was saved before there were any. It isn't random, so that every tab
+// and device that has the same shoot agrees on it.
+pub fn Shoot.identified(self) -> Shoot {
+  claim result == Shoot { ..self, cast: result.cast }
+  claim every id: SubjectId {
+    result.cast.get(id) == @cast.get(id).map(it => @with_identity(id, it))
+  }
+
+  var shoot = copy self
+  for id, subject in @cast { shoot.cast[id] = @with_identity(id, subject) }
+  shoot
+}
+
+fn Shoot.with_identity(self, id: SubjectId, subject: Subject) -> Subject {
+  claim result == Subject { ..subject, identities: result.identities }
+
+  if not subject.identities.is_empty() { return subject }
+  Subject { ..subject, identities: ["{@title}/{id}/{subject.name}"] }
+}
+
+// What this backup becomes when it's opened in place of a shoot that has this cast.
+pub fn Shoot.opened_over(self, replaced: Cast) -> Shoot {
+  claim result == Shoot { ..self, cast: result.cast }
+  claim every id: SubjectId { result.cast.has(id) == @cast.has(id) }
+  claim every id, was in @cast {
+    result.cast[id].name == was.name
+      and if every _, current in replaced { not is_same_subject(was, current) } {
+        result.cast[id] == @with_identity(id, was)
+      }
+  }
+
+  // The harm: footage that someone has refused, in either shoot, is usable afterward.
+  claim every id, was in @cast {
+    respects(result.cast[id], was, @shots.map(it => it.number)) and every _, current in replaced {
+      if is_same_subject(was, current) {
+        respects(result.cast[id], current, @shots.map(it => it.number))
+      }
+    }
+  }
+
+  (numbers, others) = (@shots.map(it => it.number), replaced.values())
+  var shoot = copy self
+  for id, subject in @cast {
+    matches = others.filter(current => is_same_subject(subject, current))
+    shoot.cast[id] = with_refusals(@with_identity(id, subject), matches, numbers)
+  }
+
+  shoot
+}
 
 pub fn Shoot.add_subject(edit self, take subject: Subject) -> ignorable SubjectId {
   claim not (old @cast).has(result) and @cast.get(result) == subject

@@ -24,9 +24,13 @@ pub view FilesDialog(on.close) {
     }
 
     replaced = copy state.shoot.title
-    detail = "It replaces “{replaced}”. Any permission that was withdrawn since the backup was made has to be recorded again."
+    detail = "It replaces “{replaced}”."
     if not await dialog.confirm("Open “{backup.title}”?", detail: detail, accept: "Open") { return }
-    if not state.change("Open a backup", [:title(replaced)], shoot => shoot = copy backup) {
+    if not state.change(
+      "Open a backup",
+      [:title(replaced)],
+      shoot => shoot = backup.opened_over(shoot.cast),
+    ) {
       return
     }
 

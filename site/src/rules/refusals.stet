@@ -1,0 +1,59 @@
+// What someone has refused in the open shoot still stands once a backup replaces it.
+import unicode
+import ./cast { Permission, Subject }
+
+// A backup from before there were identities has only names to go by.
+pub fn is_same_subject(backed_up: Subject, current: Subject) -> Bool {
+  backed_up.kind == current.kind
+    and if backed_up.identities.is_empty() {
+      unicode.name_key(backed_up.name) == unicode.name_key(current.name)
+    } else {
+      backed_up.identities.any(it => current.identities.has(it))
+    }
+}
+
+table kept_permission(current: Permission, backed_up: Permission) -> Permission {
+  :declined     | _             => :declined
+  :withdrawn    | _             => :withdrawn
+  :voice_only   | :full         => :voice_only
+  :picture_only | :full         => :picture_only
+  :voice_only   | :picture_only => :not_asked
+  :picture_only | :voice_only   => :not_asked
+  _             | _             => backed_up
+}
+
+// `subject` allows nothing in these shots that `current` has said no to.
+pub spec fn respects(subject: Subject, current: Subject, shot_numbers: [Int]) -> Bool {
+  (current.permission is not (:declined | :withdrawn)
+      or subject.permission is :declined | :withdrawn)
+    and (current.permission != :voice_only or subject.permission is not (:full | :picture_only))
+    and (current.permission != :picture_only or subject.permission is not (:full | :voice_only))
+    and every number in current.withheld_shots {
+      if shot_numbers.has(number) { subject.withheld_shots.has(number) }
+    }
+}
+
+// Someone in a backup that has these shots, once they've taken on the refusals of their `matches`
+// in the open shoot.
+pub fn with_refusals(backed_up: Subject, matches: [Subject], shot_numbers: [Int]) -> Subject {
+  require matches.all(it => it.kind == backed_up.kind)
+  claim every current in matches { respects(result, current, shot_numbers) }
+  claim respects(result, backed_up, shot_numbers)
+  claim result.kind == backed_up.kind
+    and result.name == backed_up.name
+    and result.description == backed_up.description
+  claim if matches.is_empty() { result == backed_up }
+
+  var subject = copy backed_up
+  for current in matches {
+    subject.permission = kept_permission(current.permission, subject.permission)
+
+    // A number that the backup lacks may go to a shot that's still to be filmed.
+    subject.withheld_shots += current.withheld_shots.filter(
+      it => shot_numbers.has(it) and not subject.withheld_shots.has(it)
+    )
+    subject.identities += current.identities.filter(it => not subject.identities.has(it))
+  }
+
+  subject
+}
