@@ -1,6 +1,8 @@
 // What opening a backup keeps of the shoot that it replaces.
 import test_tabs { BrowserTab, css, open_tab }
-import ./helpers { back_up, cleared, keep_out, open_backup, record, start_shoot }
+import ./helpers {
+  back_up, choose, cleared, keep_out, open_backup, open_files, record, save_unheard, start_shoot,
+}
 
 with test_tabs
 
@@ -23,6 +25,56 @@ test "an older backup doesn't lift a withdrawal" {
 fn add(tab: BrowserTab, name: Str, button: Str = "Add person") {
   tab.type("Name to add", name)
   tab.click(button)
+}
+
+// Chooses a backup, and returns whom the question names.
+fn ask_to_open(tab: BrowserTab, backup: Str) -> List<Text> {
+  open_files(tab)
+  choose(tab, backup)
+  tab.texts(css(".differences li"))
+}
+
+test "the question names a withdrawal through a rename, and the backup decides the rest" {
+  tab = open_tab("/")
+  backup = back_up(tab)
+  rename(tab, "Marisol", "Marisol Vega")
+  record(tab, "Marisol Vega", "Withdrawn")
+  record(tab, "Walter", "Signed")
+  expect ask_to_open(tab, backup) == ["Marisol (now Marisol Vega): Withdrawn instead of Signed"]
+  tab.click("Open")
+  expect tab.is_visible("Permission for Marisol: Withdrawn")
+  expect tab.is_visible("Permission for Walter: No release")
+  expect cleared(tab) == ["0:00", "0:00", "0:22"]
+}
+
+test "the question names a limit and a kept-out shot, but not a namesake in another shoot" {
+  tab = open_tab("/")
+  for name in ["Priya", "Walter"] { record(tab, name, "Signed") }
+  backup = back_up(tab)
+  record(tab, "Priya", "Voice only")
+  keep_out(tab, "Walter", "Shot 2: The window seat")
+  expect ask_to_open(tab, backup)
+    == ["Walter: kept out of shot 2", "Priya: Voice only instead of Signed"]
+  tab.click("Open")
+  expect cleared(tab) == ["0:54", "0:42", "0:22"]
+
+  phone = open_tab("/", browser: "phone")
+  start_shoot(phone, "Bakery")
+  for name in ["Ann", "Walter"] { add(phone, name) }
+  record(phone, "Walter", "Withdrawn")
+  expect ask_to_open(phone, backup).is_empty()
+  phone.click("Open")
+  expect cleared(phone) == ["1:12", "2:10", "0:22"]
+}
+
+test "what's recorded while the question is open counts, whether or not this tab hears of it" {
+  tab = open_tab("/")
+  expect ask_to_open(tab, back_up(tab)).is_empty()
+  record(open_tab("/"), "Marisol", "Withdrawn")
+  expect tab.texts(css(".differences li")) == ["Marisol: Withdrawn instead of Signed"]
+  save_unheard(tab, other => record(other, "Priya", "Declined"))
+  tab.click("Open")
+  expect badges(tab)[..3] == ["Withdrawn", "No release", "Declined"]
 }
 
 test "two people who swap names keep their own answers" {

@@ -3,16 +3,17 @@ import browser
 import icons { Icon }
 import uploads
 import widgets/dialog
-import widgets/toasts
 import ../documents { backup_text, read_backup, stretch_sheet }
-import ../navigation
+import ../rules/shoot { Shoot }
 import ../state
 import ../timing
+import ./backup_question { BackupQuestion }
 
 type Document = sheet | backup
 
 pub view FilesDialog(on.close) {
   var problem = ""
+  var chosen: Shoot? = none
 
   action open(file: File) {
     skip if running
@@ -23,20 +24,8 @@ pub view FilesDialog(on.close) {
       return
     }
 
-    replaced = copy state.shoot.title
-    detail = "It replaces “{replaced}”."
-    if not await dialog.confirm("Open “{backup.title}”?", detail: detail, accept: "Open") { return }
-    if not state.change(
-      "Open a backup",
-      [:title(replaced)],
-      shoot => shoot = backup.opened_over(shoot.cast),
-    ) {
-      return
-    }
-
-    navigation.start_over()
-    toasts.show("Opened “{backup.title}”.")
-    await on.close()
+    state.catch_up()
+    @chosen = backup
   }
 
   <dialog.Dialog aria-label="Export and back up" on.close={on.close()}>
@@ -71,6 +60,9 @@ pub view FilesDialog(on.close) {
       <footer><button on.click={on.close()}>"Close"</button></footer>
     </div>
   </dialog.Dialog>
+  if @chosen is some(backup) {
+    <BackupQuestion backup={backup} on.close={@chosen = none} on.open={on.close()}/>
+  }
 }
 
 pub view BackupButton() {

@@ -1,0 +1,81 @@
+// The question before a backup replaces the open shoot. It follows what other tabs record.
+import widgets/dialog
+import widgets/toasts
+import ../navigation
+import ../rules/cast { Cast, Subject }
+import ../rules/refusals { is_same_subject }
+import ../rules/shoot { Shoot }
+import ../state
+import ../wording { permission_label, shots_text }
+
+pub view BackupQuestion(backup: Shoot, on.close, on.open) {
+  var replaced = state.shoot.title
+
+  live differences = differences_from(backup, state.shoot.cast)
+
+  fn open() {
+    chosen = copy backup
+    if state.change(
+      "Open a backup",
+      [:title(@replaced)],
+      shoot => shoot = chosen.opened_over(shoot.cast),
+    ) {
+      navigation.start_over()
+      toasts.show("Opened “{backup.title}”.")
+      on.open()
+    } else {
+      on.close()
+    }
+  }
+
+  <dialog.AlertDialog
+    aria-label="Open “{backup.title}”?"
+    aria-describedby="backup-effects"
+    on.close={on.close()}
+  >
+    <form on.submit={open()}>
+      <h2>"Open “{backup.title}”?"</h2>
+      <div id="backup-effects" class="effects">
+        <p class="muted">"It replaces “{@replaced}”."</p>
+        if not @differences.is_empty() {
+          <p>"What’s been refused there is kept, so these will differ from the backup:"</p>
+          <ul class="differences">
+            for i, line in @differences key i { <li>{line}</li> }
+          </ul>
+        }
+      </div>
+      <footer>
+        <button type="button" autofocus on.click={on.close()}>"Cancel"</button>
+        <button class="primary">"Open"</button>
+      </footer>
+    </form>
+  </dialog.AlertDialog>
+}
+
+// A line for each one who won't be as the backup has them.
+fn differences_from(backup: Shoot, replaced: Cast) -> List<Text> {
+  var lines = List<Text>()
+  for id, kept in backup.opened_over(replaced).cast {
+    was = backup.cast[id]
+    var changes = List<Text>()
+    if kept.permission != was.permission {
+      label = permission_label(kept.kind, kept.permission)
+      changes.push("{label} instead of {permission_label(was.kind, was.permission)}")
+    }
+
+    shots = kept.withheld_shots.filter(number => not was.withheld_shots.has(number))
+    if not shots.is_empty() { changes.push("kept out of {shots_text(shots.sorted())}") }
+    if not changes.is_empty() {
+      lines.push("{both_names(was, replaced)}: {changes.join(", and ")}")
+    }
+  }
+
+  lines
+}
+
+fn both_names(backed_up: Subject, replaced: Cast) -> Text {
+  match replaced.values().first_where(it => is_same_subject(backed_up, it)) {
+    some(current) if current.name != backed_up.name => "{backed_up.name} (now {current.name})"
+    else => backed_up.name
+  }
+}
