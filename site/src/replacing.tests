@@ -1,6 +1,9 @@
 // Nothing that she has logged is put out of her reach.
-import test_tabs { open_tab }
-import ./helpers { cleared, exported, last_download, open_backup }
+import test_tabs { BrowserTab, css, open_tab }
+import ./helpers {
+  back_up, choose, cleared, exported, keep_out, last_download, open_backup, open_files, record,
+  save_unheard, start_shoot,
+}
 
 with test_tabs
 
@@ -23,4 +26,65 @@ test "a save that can't be read can be downloaded after it's set aside" {
   tab.click("Roll")
   tab.reload()
   expect exported(tab, "Download the unreadable save") == `{"title": 5`
+}
+
+type Work = nothing | undone | tap | shot | permission | kept_out | person | own_shoot
+
+fn do_work(work: Work, tab: BrowserTab) {
+  match work {
+    :nothing => {}
+    :undone => for button in ["June seen", "Undo"] { tab.click(button) }
+    :tap => tab.click("June seen")
+    :shot => for button in ["Roll", "Cut"] { tab.click(button) }
+    :permission => record(tab, "June", "Signed")
+    :kept_out => keep_out(tab, "June", "Shot 3: The corner table")
+    :person => tab.click("Add person")
+    :own_shoot => start_shoot(tab, "Bakery")
+  }
+}
+
+test "both questions offer a backup of any work at all, even if this tab hadn't heard of it" {
+  set_time_limit(120s)
+  (work, tab) = (each(Work.all), open_tab("/"))
+  sample = back_up(tab)
+  if each(false, true) {
+    do_work(work, tab)
+  } else {
+    save_unheard(tab, other => do_work(work, other))
+  }
+
+  if each(false, true) {
+    for button in ["Shoot menu", "Start a new shoot…"] { tab.click(button) }
+  } else {
+    open_files(tab)
+    choose(tab, sample)
+  }
+
+  offer = css("dialog form button", text: "Download a backup")
+  if work is :nothing | :undone {
+    expect not tab.is_visible(offer)
+    return
+  }
+
+  tab.click(offer)
+  offered = last_download(tab)
+  tab.reload()
+  expect offered == back_up(tab) and offered != sample
+}
+
+test "each unreadable save is offered just as it was stored, before and after the next save" {
+  tab = open_tab("/")
+  (first, second) = (each("", " \u{feff}Café\r\n", `{"shots":[{"number":1,"length":-5}]}`), "[")
+  open_files(tab)
+  expect not tab.is_visible("Download the unreadable save")
+  tab.store(:unsent, "shoot", first)
+  for button in ["Download the unreadable save", "Close", "June seen"] { tab.click(button) }
+  expect last_download(tab) == first
+  tab.store(:unsent, "shoot", second)
+  for _ in 0..2 {
+    tab.reload()
+    expect exported(tab, "Download unreadable save 1") == first
+    expect exported(tab, "Download unreadable save 2") == second
+    start_shoot(tab, "Bakery")
+  }
 }
