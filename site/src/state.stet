@@ -37,6 +37,7 @@ live saved = storage.slot(
 fn read_saved(text: Str) -> Shoot? { json.try_decode<Shoot>(text).map(it => it.identified()) }
 
 pub live shoot = @saved.value
+pub live is_untouched_sample = @shoot == sample_shoot()
 pub live is_unreadable = @saved.is_unreadable
 pub live has_failed_to_save = @saved.has_failed
 pub live is_rolling = @shoot.recording.is_rolling()
@@ -135,6 +136,14 @@ pub fn redo_change() {
 // A tab that was frozen may not have heard another one save. Undo would write over that save, and
 // a download would lack it.
 pub fn catch_up() { @saved.read_again() }
+
+// The saves that couldn't be read, just as they were stored. The slot leaves one where it is until
+// the next save, and then moves it to "shoot.unread", "shoot.unread.2" and so on.
+pub fn unreadable_saves() -> List<Text> {
+  var keys = Storage.keys(:unsent).filter(key => key.starts_with("shoot.unread"))
+  if @is_unreadable { keys.push("shoot") }
+  keys.filter_map(key => Storage.get(:unsent, key))
+}
 
 fn forget_history() {
   @history.clear()

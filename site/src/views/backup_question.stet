@@ -7,6 +7,7 @@ import ../rules/refusals { is_same_subject }
 import ../rules/shoot { Shoot }
 import ../state
 import ../wording { permission_label, shots_text }
+import ./files_dialog { BackupOffer }
 
 pub view BackupQuestion(backup: Shoot, on.close, on.open) {
   var replaced = state.shoot.title
@@ -44,6 +45,7 @@ pub view BackupQuestion(backup: Shoot, on.close, on.open) {
           </ul>
         }
       </div>
+      <BackupOffer/>
       <footer>
         <button type="button" autofocus on.click={on.close()}>"Cancel"</button>
         <button class="primary">"Open"</button>

@@ -1,6 +1,7 @@
 // Downloads for the editor, and backups.
 import browser
 import icons { Icon }
+import storage
 import uploads
 import widgets/dialog
 import ../documents { backup_text, read_backup, stretch_sheet }
@@ -9,7 +10,7 @@ import ../state
 import ../timing
 import ./backup_question { BackupQuestion }
 
-type Document = sheet | backup
+type Document = sheet | backup | unreadable(Text)
 
 pub view FilesDialog(on.close) {
   var problem = ""
@@ -56,6 +57,7 @@ pub view FilesDialog(on.close) {
           </uploads.FileButton>
         </div>
       </section>
+      <UnreadableSaves/>
       if not @problem.is_empty() { <p class="alert danger" role="alert">{@problem}</p> }
       <footer><button on.click={on.close()}>"Close"</button></footer>
     </div>
@@ -63,6 +65,41 @@ pub view FilesDialog(on.close) {
   if @chosen is some(backup) {
     <BackupQuestion backup={backup} on.close={@chosen = none} on.open={on.close()}/>
   }
+}
+
+view UnreadableSaves() {
+  var saves = state.unreadable_saves()
+
+  fn look_again() {
+    state.catch_up()
+    @saves = state.unreadable_saves()
+  }
+
+  live other_tabs = storage.watch("shoot", on.outside_change: look_again())
+
+  if @saves.is_empty() { return }
+
+  <section>
+    <h3>"Set aside"</h3>
+    <p class="muted">
+      "What the page couldn’t read is kept just as it was, in case it can be mended."
+    </p>
+    for i, text in @saves key i {
+      <button on.click={download(:unreadable(text))}>
+        <Icon name={icons.download}/>
+        if @saves.size == 1 {
+          "Download the unreadable save"
+        } else {
+          "Download unreadable save {i + 1}"
+        }
+      </button>
+    }
+  </section>
+}
+
+// For a question before the shoot is replaced.
+pub view BackupOffer() {
+  if not state.is_untouched_sample { <div><BackupButton/></div> }
 }
 
 pub view BackupButton() {
@@ -73,11 +110,12 @@ pub view BackupButton() {
 
 fn download(document: Document) {
   state.catch_up()
-  now = timing.now()
-  (ending, text) = match document {
-    :sheet => ("stretches.csv", stretch_sheet(state.shoot.cast, state.reviews))
-    :backup => ("backup.json", backup_text(state.shoot, now, timing.presence))
+  (title, now) = (state.shoot.title, timing.now())
+  (name, text) = match document {
+    :sheet => ("{title} stretches.csv", stretch_sheet(state.shoot.cast, state.reviews))
+    :backup => ("{title} backup.json", backup_text(state.shoot, now, timing.presence))
+    :unreadable(stored) => ("Unreadable save.txt", stored)
   }
 
-  Files.download(File([text], "{state.shoot.title} {ending}"))
+  Files.download(File([text], name))
 }

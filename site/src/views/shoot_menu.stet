@@ -6,7 +6,7 @@ import ../keys
 import ../navigation
 import ../rules/shoot { Shoot }
 import ../state
-import ./files_dialog { BackupButton, FilesDialog }
+import ./files_dialog { BackupButton, BackupOffer, FilesDialog }
 
 type Task = renaming(title: Text) | starting | exporting
 
@@ -14,13 +14,18 @@ var task_open: Task? = none
 
 fn close() { @task_open = none }
 
+fn ask_to_start() {
+  state.catch_up()
+  @task_open = :starting
+}
+
 pub view ShootMenu() {
   <menus.Menu class="ghost icon" aria-label="Shoot menu">
     view label() { <Icon name={icons.ellipsis}/> }
     <menus.MenuItem on.click={@task_open = :renaming(state.shoot.title)}>
       "Rename this shoot…"
     </menus.MenuItem>
-    <menus.MenuItem on.click={@task_open = :starting}>"Start a new shoot…"</menus.MenuItem>
+    <menus.MenuItem on.click={ask_to_start()}>"Start a new shoot…"</menus.MenuItem>
     <menus.MenuItem on.click={@task_open = :exporting}>"Export and back up…"</menus.MenuItem>
     <hr/>
     <menus.MenuItem on.click={keys.show_help(true)}>"How it works"</menus.MenuItem>
@@ -39,7 +44,7 @@ pub view ShootMenu() {
       on.accept={start(value)}
     >
       <p class="muted">"This replaces “{state.shoot.title}”, with its shots and releases."</p>
-      if not state.shoot.is_sample { <div><BackupButton/></div> }
+      <BackupOffer/>
     </TitleDialog>
     some(:exporting) => <FilesDialog on.close={close()}/>
     none => {}
@@ -64,7 +69,7 @@ pub view ShootNotices() {
           "Roll and tap people in, or mark Walter as signed and watch shot 2 clear."
         </span>
       </span>
-      <button class="link" on.click={@task_open = :starting}>"Start your own shoot"</button>
+      <button class="link" on.click={ask_to_start()}>"Start your own shoot"</button>
     </p>
   }
 }
