@@ -9,6 +9,7 @@ pub const longest_gap = 10s
 data Absence { from: Moment, to: Moment }
 
 pub type Presence { last_seen: Moment = Moment.epoch(), absences: List<Absence> = [] }
+  claim every absence in @absences { absence.to <= @last_seen }
 
 pub Presence is Json
 
@@ -53,6 +54,12 @@ pub fn Presence.note_leaving(edit self, now: Moment) {
 // Call this only between shots. If nothing was noted in the ten seconds before now, Undo can't set
 // any shot rolling again, so all the time until now can be one absence.
 pub fn Presence.forget_before(edit self, now: Moment) {
+  claim every went: Moment {
+    every came: Moment {
+      if went >= Moment.epoch() and (old self).was_away(went, came) { @was_away(went, came) }
+    }
+  }
+
   if @absences.last()?.to == now { @absences = [Absence { from: Moment.epoch(), to: now }] }
 }
 
@@ -79,15 +86,26 @@ pub fn Presence.spans(self, started: Moment, now: Moment, length: Second) -> Lis
     @missed(started, now, second) == any span in result { span.from <= second < span.to }
   }
 
-  var spans = List<UnwatchedSpan>()
-  for absence in @absences + [Absence { from: @last_seen, to: now }] {
-    (went, came) = (max(absence.from, started), min(absence.to, now))
-    if came - went <= longest_gap { continue }
-    (first, last) = ((went - started).ms() / 1000, (came - started).ms() / 1000)
-    if first < length {
-      spans.push(UnwatchedSpan { from: first, to: min(last + 1, length) })
-    }
+  var spans = @absences.filter_map(it => it.span_in(started, now, length))
+  if Absence { from: @last_seen, to: now }.span_in(started, now, length) is some(span) {
+    spans.push(span)
   }
 
   spans
+}
+
+fn Absence.span_in(self, started: Moment, now: Moment, length: Second) -> UnwatchedSpan? {
+  spec went = max(@from, started)
+  spec came = min(@to, now)
+  claim (result is not none)
+    == (came.micros() - went.micros() > 10_000_000 and second_at(started, went) < length)
+  claim if result is some(span) {
+    span.from == second_at(started, went) and span.to == min(second_at(started, came) + 1, length)
+  }
+
+  (from, to) = (max(@from, started), min(@to, now))
+  if to - from <= longest_gap { return none }
+  (first, last) = ((from - started).ms() / 1000, (to - started).ms() / 1000)
+  if first >= length { return none }
+  UnwatchedSpan { from: first, to: min(last + 1, length) }
 }

@@ -67,15 +67,18 @@ pub type Shoot {
   }
 
   // The harm: an unwatched second stops being one, though she hasn't confirmed it.
-  claim every method except [confirm] {
-    (every span in @recording.confirmed { (old @recording.confirmed).has(span) })
-      and every shot in @shots {
-        every was in old @shots {
-          every second in 0..shot.length {
-            if was.number == shot.number and was.is_unwatched(second) { shot.is_unwatched(second) }
-          }
+  claim every method except [confirm, shorten_shot] {
+    every shot in @shots {
+      if shot.number < old @recording.number {
+        any was in old @shots {
+          was.number == shot.number and identical(was.unwatched, shot.unwatched)
         }
       }
+    }
+  }
+
+  claim every method except [confirm] {
+    @recording.confirmed.is_empty() or identical(@recording.confirmed, old @recording.confirmed)
   }
 
 pub Shoot is Json
@@ -86,9 +89,8 @@ pub fn Shoot.new(title: Str = "") -> Shoot { Shoot { title } }
 // and device that has the same shoot agrees on it.
 pub fn Shoot.identified(self) -> Shoot {
   claim result == Shoot { ..self, cast: result.cast }
-  claim every id: SubjectId {
-    result.cast.get(id) == @cast.get(id).map(it => @with_identity(id, it))
-  }
+  claim every id: SubjectId { result.cast.has(id) == @cast.has(id) }
+  claim every id, was in @cast { result.cast[id] == @with_identity(id, was) }
 
   var shoot = copy self
   for id, subject in @cast { shoot.cast[id] = @with_identity(id, subject) }
@@ -410,7 +412,7 @@ spec fn differ_only_in_marks(before: [Shot], after: [Shot], number: Int) -> Bool
     after[i].number == was.number
       and after[i].title == was.title
       and after[i].length == was.length
-      and after[i].unwatched == was.unwatched
+      and identical(after[i].unwatched, was.unwatched)
       and (was.number == number or after[i].marks == was.marks)
   }
 }
