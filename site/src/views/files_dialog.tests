@@ -1,5 +1,7 @@
 import test_tabs { css, open_tab, wait }
-import ../helpers { choose, cleared, keep_out, open_files, record, save_unheard, start_shoot }
+import ../helpers {
+  back_up, choose, cleared, keep_out, open_files, record, save_unheard, start_shoot,
+}
 
 with test_tabs
 
@@ -124,4 +126,18 @@ test "a file that isn't a sound backup changes nothing" {
   expect tab.has_text(css("dialog .alert"), "Nothing was changed.")
   tab.click("Close")
   expect tab.is_disabled("Undo")
+}
+
+test "a backup with a rolling shot, or with a mark for a stranger, is refused" {
+  (sound, damaged) = each(
+    (`"recording":{`, `"recording":{"started":"2027-03-01T07:00:00Z",`),
+    (`{"seen":6}`, `{"seen":9}`),
+  )
+  tab = open_tab("/")
+  backup = back_up(tab).replace(sound, damaged)
+  open_files(tab)
+  choose(tab, backup)
+  expect tab.has_text(css("dialog .alert"), "it’s damaged. Nothing was changed.")
+  tab.click("Close")
+  expect tab.is_disabled("Undo") and cleared(tab) == ["0:54", "0:42", "0:22"]
 }
