@@ -21,7 +21,14 @@ pub fn backup_text(shoot: Shoot, now: Moment, presence: Presence) -> Text {
   json.encode(Backup { who_is_in_shot: shoot.after_cut(now, presence) })
 }
 
-pub fn read_backup(text: Str) -> Shoot? { json.try_decode<Backup>(text)?.who_is_in_shot }
+pub fn read_backup(text: Str) -> Shoot? {
+  // Whatever the file holds, it brings no shot that's under way, and no mark for a stranger.
+  claim if result is some(shoot) {
+    not shoot.recording.is_rolling() and shoot.recording.length == 1 and shoot.shows_only_cast()
+  }
+
+  json.try_decode<Backup>(text)?.who_is_in_shot
+}
 
 // Every stretch of every shot, for the editor's spreadsheet.
 pub fn stretch_sheet(cast: Cast, reviews: [Review]) -> Text {

@@ -208,6 +208,13 @@ spec fn Shoot.shows(self, id: SubjectId) -> Bool {
     }
 }
 
+// No mark or tap is waiting for whoever is next given its id.
+pub spec fn Shoot.shows_only_cast(self) -> Bool {
+  every id: SubjectId {
+    if @shows(id) { @cast.has(id) }
+  }
+}
+
 pub fn Shoot.has_logged(self, id: SubjectId) -> Bool {
   claim result == @shows(id)
 
