@@ -16,7 +16,9 @@ Backup is Json { is_saved = true }
 
 // A shot that's rolling is cut in the backup, or it would be hours long when that's opened.
 pub fn backup_text(shoot: Shoot, now: Moment, presence: Presence) -> Text {
-  claim read_backup(result) == shoot.after_cut(now, presence)
+  claim if shoot.after_cut(now, presence).is_sound() {
+    read_backup(result) == shoot.after_cut(now, presence)
+  }
 
   json.encode(Backup { who_is_in_shot: shoot.after_cut(now, presence) })
 }
@@ -27,7 +29,9 @@ pub fn read_backup(text: Str) -> Shoot? {
     not shoot.recording.is_rolling() and shoot.recording.length == 1 and shoot.shows_only_cast()
   }
 
-  json.try_decode<Backup>(text)?.who_is_in_shot
+  shoot = try json.try_decode<Backup>(text)?.who_is_in_shot
+  if shoot.recording.is_rolling() or not shoot.is_sound() { return none }
+  shoot
 }
 
 // Every stretch of every shot, for the editor's spreadsheet.

@@ -215,6 +215,16 @@ pub spec fn Shoot.shows_only_cast(self) -> Bool {
   }
 }
 
+// Only a file that was edited by hand can make this false. It's no claim on the type, since a
+// browser that has saved such a shoot must still open it.
+pub fn Shoot.is_sound(self) -> Bool {
+  claim result == (@shows_only_cast() and (@recording.is_rolling() or @recording.length == 1))
+
+  @shots.all(shot => shot.features_only(@cast))
+    and @recording.shot().features_only(@cast)
+    and (@recording.is_rolling() or @recording.length == 1)
+}
+
 pub fn Shoot.has_logged(self, id: SubjectId) -> Bool {
   claim result == @shows(id)
 

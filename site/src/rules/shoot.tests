@@ -1,5 +1,5 @@
 import ./clearance { stretches_of }
-import ./examples { ada, ben, mark, radio, start, watched }
+import ./examples { DrawnTrack, Short, ada, ben, mark, radio, start, track_for, watched }
 
 // Ada is in both shots, Ben only speaks in the second, and the radio is never on.
 fn two_shots() -> Shoot {
@@ -125,4 +125,31 @@ test "of someone's several marks, only the chosen one is deleted or replaced" {
   expect shoot.replace_mark(2, mark(:seen(ada), 6, 8), mark(:seen(ada), 7, 8))
   expect shoot.shots[1].marks.filter(it => it.track == :seen(ada))
     == [mark(:seen(ada), 0, 3), mark(:seen(ada), 4, 5), mark(:seen(ada), 7, 8)]
+}
+
+type Edit =
+  | add
+  | remove(DrawnTrack)
+  | tap(DrawnTrack)
+  | roll
+  | cut
+  | add_mark(DrawnTrack, Short)
+  | delete(Short)
+
+test "no run of edits makes a shoot whose backup would be refused" (edits: List<Edit>) {
+  var shoot = Shoot()
+  for i, it in [Edit.add, :add] + edits {
+    now = start + 2s * i
+    match it {
+      :add => _ = shoot.add_subject(Subject { name: "Guest {i}" })
+      :remove(drawn) => if track_for(drawn).subject() is some(id) { shoot.remove_subject(id) }
+      :tap(drawn) => shoot.toggle(track_for(drawn), now)
+      :roll => shoot.roll(now)
+      :cut => shoot.cut(now, watched)
+      :add_mark(drawn, number) => _ = shoot.add_mark(number, mark(track_for(drawn), 0, 1))
+      :delete(number) => shoot.delete_shot(number)
+    }
+
+    expect shoot.after_cut(now, watched).is_sound()
+  }
 }

@@ -1,5 +1,5 @@
 // A shot and the marks that were logged in it. Times are whole seconds from the shot's start.
-import ./cast { SubjectId, Track }
+import ./cast { Cast, SubjectId, Track }
 
 // A shot that's left rolling stops growing after a day.
 pub const longest_shot = 86_400
@@ -76,6 +76,14 @@ pub fn Shot.next_change(self, after: Second) -> Second {
 }
 
 pub fn Shot.features(self, id: SubjectId) -> Bool { @marks.any(mark => mark.track.subject() == id) }
+
+pub fn Shot.features_only(self, cast: Cast) -> Bool {
+  claim result == every id: SubjectId {
+    if @features(id) { cast.has(id) }
+  }
+
+  @marks.all(mark => cast.has(mark.track.subject() else return true))
+}
 
 // How long a track is on. A second that's under two of its marks counts once.
 pub fn Shot.seconds_on(self, track: Track) -> Int {

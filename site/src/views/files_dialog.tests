@@ -132,6 +132,8 @@ test "a backup with a rolling shot, or with a mark for a stranger, is refused" {
   (sound, damaged) = each(
     (`"recording":{`, `"recording":{"started":"2027-03-01T07:00:00Z",`),
     (`{"seen":6}`, `{"seen":9}`),
+    (`[{"heard":3},0]`, `[{"heard":9},0]`),
+    (`"length":1,`, `"length":7200,`),
   )
   tab = open_tab("/")
   backup = back_up(tab).replace(sound, damaged)
