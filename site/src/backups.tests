@@ -169,6 +169,16 @@ test "someone who was matched by name is still known to a newer backup" {
   expect badges(tab) == ["Withdrawn", "Approved"]
 }
 
+test "a stranger's mark in an old save goes to nobody else, and doesn't spoil its backup" {
+  tab = open_saved(old_shoot.replace(`{"seen":1}`, `{"seen":3}`))
+  add(tab, "Bob")
+  record(tab, "Bob", "Signed")
+  expect cleared(tab) == ["0:40"] and tab.is_visible("Permission for Someone unknown: No release")
+  phone = open_tab("/", browser: "phone")
+  open_backup(phone, back_up(tab))
+  expect cleared(phone) == ["0:40"]
+}
+
 const people: List<Text> = ["Marisol", "Walter", "Priya", "June", "Henrik", "Man with laptop"]
 
 const answers: List<Text> = [

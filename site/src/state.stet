@@ -34,7 +34,9 @@ live saved = storage.slot(
   on.outside_change: forget_history(),
 )
 
-fn read_saved(text: Str) -> Shoot? { json.try_decode<Shoot>(text).map(it => it.identified()) }
+fn read_saved(text: Str) -> Shoot? {
+  json.try_decode<Shoot>(text).map(it => it.with_strangers_added().identified())
+}
 
 pub live shoot = @saved.value
 pub live is_untouched_sample = @shoot == sample_shoot()

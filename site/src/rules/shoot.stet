@@ -2,6 +2,7 @@
 import json { Json }
 import ./cast { Cast, Permission, Subject, SubjectId, Track }
 import ./clearance { is_usable }
+import ./names { distinct_name }
 import ./presence { Presence }
 import ./recording { Recording }
 import ./refusals { is_same_subject, respects, with_refusals }
@@ -84,6 +85,20 @@ pub type Shoot {
 pub Shoot is Json
 
 pub fn Shoot.new(title: Str = "") -> Shoot { Shoot { title } }
+
+// A browser may have saved a damaged backup before those were refused. Whoever its marks are for
+// joins the cast, so that the marks go to nobody else, and its own backups will open.
+pub fn Shoot.with_strangers_added(self) -> Shoot {
+  var shoot = copy self
+  for mark in (@shots + [@recording.shot()]).flat_map(shot => shot.marks) {
+    id = mark.track.subject() else continue
+    if shoot.cast.has(id) { continue }
+    shoot.next_id = max(shoot.next_id, id + 1)
+    shoot.cast[id] = Subject { name: distinct_name(shoot.cast, "Someone unknown", :person) }
+  }
+
+  shoot
+}
 
 // Gives an identity to whoever was saved before there were any. It isn't random, so that every tab
 // and device that has the same shoot agrees on it.
