@@ -60,7 +60,9 @@ pub fn Presence.forget_before(edit self, now: Moment) {
     }
   }
 
-  if @absences.last()?.to == now { @absences = [Absence { from: Moment.epoch(), to: now }] }
+  if @absences.last()?.to == now {
+    @absences = [Absence { from: Moment.epoch(), to: @last_seen }]
+  }
 }
 
 pub spec fn second_at(started: Moment, time: Moment) -> Int {
