@@ -1,9 +1,11 @@
 // Putting a shot's log right, or saying that it is. Each function takes the shot as it was shown
 // when the change was chosen.
+import unicode
 import widgets/dialog
 import ./rules/cast { Cast }
 import ./rules/seen { Seen, camera_of, subjects_on }
 import ./rules/shot { Mark, Second, Shot, UnwatchedSpan }
+import ./rules/smpte { Timecode }
 import ./state
 import ./wording { span_text }
 
@@ -30,9 +32,11 @@ pub fn remove_mark(shot: Shot, mark: Mark) {
   )
 }
 
-pub fn save_shot(shot: Shot, title: Str, end: Second) {
-  state.change("Edit shot {shot.number}", [:shot(shot)], shoot => {
+// `timecode` was read at the rate that this tab shows.
+pub fn save_shot(shot: Shot, title: Str, end: Second, clip: Str, timecode: Timecode?) {
+  state.change("Edit shot {shot.number}", [:shot(shot), :rate(state.shoot.rate)], shoot => {
     shoot.name_shot(shot.number, title.trim())
+    shoot.locate_shot(shot.number, unicode.trim(clip), timecode)
     shoot.shorten_shot(shot.number, end)
   })
 }

@@ -108,3 +108,23 @@ pub fn open_backup(tab: BrowserTab, backup: Str) {
   choose(tab, backup)
   tab.click("Open")
 }
+
+pub fn open_shot_dialog(tab: BrowserTab, number: Int) {
+  go_to(tab, "Shots")
+  tab.click(css(".shot[aria-label^='Shot {number}']"))
+  tab.click("Edit shot")
+}
+
+pub fn edit_shot(tab: BrowserTab, number: Int, field: Str, text: Str) {
+  open_shot_dialog(tab, number)
+  tab.type(field, text)
+  tab.click("Save")
+}
+
+// A shot's clip name and timecode, as Edit shot has them.
+pub fn location(tab: BrowserTab, number: Int) -> Text {
+  open_shot_dialog(tab, number)
+  both = "{tab.value("Clip name")} | {tab.value("Timecode")}"
+  tab.click("Cancel")
+  both
+}

@@ -3,6 +3,7 @@ import ./rules/cast { Subject, Track }
 import ./rules/presence { Presence }
 import ./rules/shoot { Shoot }
 import ./rules/shot { Mark, Second }
+import ./rules/smpte { Timecode }
 
 const marisol = 1
 const walter = 2
@@ -69,6 +70,9 @@ pub fn sample_shoot() -> Shoot {
   film(edit shoot, "Opening up", 95, opening_up)
   film(edit shoot, "The window seat", 150, window_seat)
   film(edit shoot, "The corner table", 120, corner_table)
+  shoot.locate_shot(1, "A001C001", Timecode { hours: 10 })
+  shoot.locate_shot(2, "A001C002", Timecode { hours: 10, minutes: 5 })
+  shoot.locate_shot(3, "A001C003", Timecode { hours: 10, minutes: 12, seconds: 30, frames: 10 })
   for track in [Track.seen(marisol), :heard(marisol), :seen(walter), :heard(priya)] {
     shoot.toggle(track, any_time)
   }

@@ -3,6 +3,7 @@ import locale
 import ./rules/cast { Cast, Kind, Permission, SubjectId, Track }
 import ./rules/review { Review, grand_totals }
 import ./rules/shot { Shot }
+import ./rules/smpte { Rate, TimecodeProblem }
 import ./rules/timecode { timecode }
 
 pub fn name_of(cast: Cast, id: SubjectId) -> Text { cast.get(id)?.name else "Someone unknown" }
@@ -66,6 +67,21 @@ pub table permission_meaning(kind: Kind, permission: Permission) -> Str {
 pub fn shots_text(numbers: [Int]) -> Text {
   noun = if numbers.size == 1 { "shot" } else { "shots" }
   "{noun} {locale.list(numbers.map(number => "{number}"))}"
+}
+
+pub fn rate_text(rate: Rate) -> Text {
+  if rate.is_drop_frame() { rate.label } else { "{rate.label} fps" }
+}
+
+pub fn timecode_refusal(problem: TimecodeProblem, rate: Rate) -> Text {
+  match problem {
+    :unreadable => "Write the timecode as 10:00:00:00, or as eight digits."
+    :hours => "A timecode’s hours go up to 23."
+    :minutes => "A timecode’s minutes go up to 59."
+    :seconds => "A timecode’s seconds go up to 59."
+    :frames => "At {rate_text(rate)}, frames go up to {rate.base - 1}."
+    :dropped => "Drop-frame skips frames 00 and 01 at the start of each minute, except every tenth."
+  }
 }
 
 // What a change of permission did to the footage.

@@ -3,10 +3,12 @@
 import ./cast { Cast, Subject, SubjectId, Track }
 import ./shoot { Shoot }
 import ./shot { Shot }
+import ./smpte { Rate }
 
 // Something that a change is about, as it was shown when the change was chosen.
 pub type Seen =
   | title(Text)
+  | rate(Rate)
   | camera(number: Int, started: Moment?)
   | subject(SubjectId, Subject)
   | shot(Shot)
@@ -15,6 +17,7 @@ pub type Seen =
 pub fn Seen.is_still_in(self, shoot: Shoot) -> Bool {
   match self {
     :title(title) => shoot.title == title
+    :rate(rate) => shoot.rate == rate
     :camera(_, _) => self == camera_of(shoot)
     :subject(id, was) => shoot.cast.get(id) is some(it)
       and (it.kind, it.name, it.description) == (was.kind, was.name, was.description)

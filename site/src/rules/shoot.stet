@@ -7,6 +7,7 @@ import ./presence { Presence }
 import ./recording { Recording }
 import ./refusals { is_same_subject, respects, with_refusals }
 import ./shot { Mark, Second, Shot, UnwatchedSpan }
+import ./smpte { Rate, Timecode }
 
 pub type Shoot {
   pub title: Text = "",
@@ -14,12 +15,18 @@ pub type Shoot {
   pub readonly cast: Cast = Cast(),
   pub readonly shots: List<Shot> = [],
   pub readonly recording: Recording = Recording(),
+  pub readonly rate: Rate = :fps_25,
   next_id: SubjectId = 1,
 }
   // An id or a shot's number is never used twice.
   claim every id, _ in @cast { id < @next_id }
   claim every shot in @shots { shot.number < @recording.number }
   claim every i in 1..@shots.size { @shots[i - 1].number < @shots[i].number }
+
+  // A save or a backup is tested for this as it's read.
+  claim every shot in @shots {
+    if shot.timecode is some(it) { it.exists_at(@rate) }
+  }
 
   // These bind every method, even one that's added later. Those that are let off say in their own
   // claims just what they change.
@@ -47,6 +54,7 @@ pub type Shoot {
     cut,
     confirm,
     name_shot,
+    locate_shot,
     shorten_shot,
     delete_shot,
     add_mark,
@@ -80,6 +88,18 @@ pub type Shoot {
 
   claim every method except [confirm] {
     @recording.confirmed.is_empty() or identical(@recording.confirmed, old @recording.confirmed)
+  }
+
+  // The harm: a shot comes to point at other footage, though she hasn't said so.
+  claim every method { @rate == old @rate }
+  claim every method except [locate_shot] {
+    every shot in @shots {
+      if shot.number < old @recording.number {
+        any was in old @shots {
+          was.number == shot.number and was.clip == shot.clip and was.timecode == shot.timecode
+        }
+      }
+    }
   }
 
 pub Shoot is Json
@@ -419,6 +439,19 @@ pub fn Shoot.name_shot(edit self, number: Int, title: Str) {
   @shots[at].title = title
 }
 
+// Says where a shot is in the camera's footage.
+pub fn Shoot.locate_shot(edit self, number: Int, clip: Str, timecode: Timecode?) {
+  require if timecode is some(it) { it.exists_at(@rate) } else { true }
+  claim @shots.size == old @shots.size
+  claim every i, was in old @shots {
+    @shots[i] == if was.number == number { Shot { ..was, clip, timecode } } else { was }
+  }
+
+  at = @position_of(number) else return
+  @shots[at].clip = clip
+  @shots[at].timecode = timecode
+}
+
 pub fn Shoot.shorten_shot(edit self, number: Int, end: Second) {
   claim @shots.size == old @shots.size
   claim every i, was in old @shots {
@@ -444,6 +477,8 @@ spec fn differ_only_in_marks(before: [Shot], after: [Shot], number: Int) -> Bool
     after[i].number == was.number
       and after[i].title == was.title
       and after[i].length == was.length
+      and after[i].clip == was.clip
+      and after[i].timecode == was.timecode
       and identical(after[i].unwatched, was.unwatched)
       and (was.number == number or after[i].marks == was.marks)
   }

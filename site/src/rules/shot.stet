@@ -1,5 +1,6 @@
 // A shot and the marks that were logged in it. Times are whole seconds from the shot's start.
 import ./cast { Cast, SubjectId, Track }
+import ./smpte { Timecode }
 
 // A shot that's left rolling stops growing after a day.
 pub const longest_shot = 86_400
@@ -14,13 +15,16 @@ pub fn Mark.covers(self, second: Int) -> Bool { @from <= second < @to }
 // Seconds in which the page wasn't on screen, so that anyone could have walked in.
 pub data UnwatchedSpan { from: Second, to: Second } where from < to
 
-// A span leaves `unwatched` once it's confirmed as rightly logged.
+// A span leaves `unwatched` once it's confirmed as rightly logged. `timecode` is the camera's, for
+// the frame that begins at 0:00.
 pub data Shot {
   key number: Int,
   title: Text = "",
   length: Second,
   marks: List<Mark> = [],
   unwatched: List<UnwatchedSpan> = [],
+  clip: Text = "",
+  timecode: Timecode? = none,
 } where marks.all(mark => mark.to <= length) and unwatched.all(span => span.to <= length)
 
 pub fn Shot.is_unwatched(self, second: Int) -> Bool {
@@ -100,6 +104,7 @@ pub fn Shot.seconds_on(self, track: Track) -> Int {
 // since seconds that nobody watched would count as cleared.
 pub fn Shot.ending_at(self, end: Second) -> Shot {
   claim result.number == @number and result.length == min(end, @length)
+  claim result.clip == @clip and result.timecode == @timecode
   claim every mark in @marks {
     if mark.from < end { result.marks.has(Mark { ..mark, to: min(mark.to, end) }) }
   }
@@ -124,5 +129,5 @@ pub fn Shot.ending_at(self, end: Second) -> Shot {
 
   unwatched =
     @unwatched.filter(it => it.from < end).map(it => UnwatchedSpan { ..it, to: min(it.to, end) })
-  Shot { number: @number, title: @title, length: min(end, @length), marks, unwatched }
+  Shot { ..self, length: min(end, @length), marks, unwatched }
 }

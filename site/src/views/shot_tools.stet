@@ -1,9 +1,12 @@
-// Renaming, shortening and deleting a finished shot.
+// Renaming, shortening and deleting a finished shot, and giving it a clip name and a timecode.
 import icons { Icon }
 import widgets/dialog
 import ../correcting
 import ../rules/shot { Shot }
+import ../rules/smpte { Timecode }
 import ../rules/timecode { read_span, timecode }
+import ../state
+import ../wording { rate_text, timecode_refusal }
 
 pub view ShotTools(shot: Shot) {
   var is_editing = false
@@ -12,7 +15,7 @@ pub view ShotTools(shot: Shot) {
     <button
       class="ghost icon"
       aria-label="Edit shot"
-      data-tip="Rename or shorten"
+      data-tip="Rename, shorten or set the timecode"
       on.click={@is_editing = true}
     >
       <Icon name={icons.pencil}/>
@@ -35,15 +38,27 @@ view ShotDialog(shot: Shot, on.close) {
   var as_opened = shot
   var title: Text = shot.title
   var end = timecode(shot.length)
-  var is_refused = false
+  var clip: Text = shot.clip
+  var start: Text = shot.timecode.map(it => it.written(state.shoot.rate)) else ""
+  var problem = ""
+
+  live rate = state.shoot.rate
 
   fn save() {
     (_, length) = read_span("0:00", @end, shot.length) catch _ {
-      @is_refused = true
+      @problem = "Write a time from 0:01 to {timecode(shot.length)}."
       return
     }
 
-    correcting.save_shot(@as_opened, @title, length)
+    var first_frame: Timecode? = none
+    if not @start.is_blank() {
+      first_frame = @rate.read(@start) catch e {
+        @problem = timecode_refusal(e, @rate)
+        return
+      }
+    }
+
+    correcting.save_shot(@as_opened, @title, length, @clip, first_frame)
     on.close()
   }
 
@@ -55,11 +70,12 @@ view ShotDialog(shot: Shot, on.close) {
       <small class="muted">
         "If you tapped Cut late, end it sooner. Whatever was logged after that is dropped."
       </small>
-      if @is_refused {
-        <p class="alert danger" role="alert">
-          "Write a time from 0:01 to {timecode(shot.length)}."
-        </p>
-      }
+      <label>"Clip name" <input autocomplete="off" value={edit @clip}/></label>
+      <label>"Timecode" <input inputmode="numeric" autocomplete="off" value={edit @start}/></label>
+      <small class="muted">
+        "The camera’s timecode at this shot’s 0:00, at {rate_text(@rate)}. Eight digits will do."
+      </small>
+      if not @problem.is_empty() { <p class="alert danger" role="alert">{@problem}</p> }
       <footer>
         <button type="button" on.click={on.close()}>"Cancel"</button>
         <button class="primary">"Save"</button>
