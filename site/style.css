@@ -48,6 +48,15 @@ html, body { background: var(--paper) }
 .panel tr { --row-background: var(--card) }
 .panel table { font-variant-numeric: tabular-nums }
 
+/* The heading over some of a menu's items. */
+.group-title {
+  margin: 0;
+  padding: 0.25rem 0.5rem;
+  color: var(--muted-foreground);
+  font-size: 0.75rem;
+  font-weight: 600;
+}
+
 /* The key that presses a button, in its corner. */
 .key-hint {
   position: absolute;

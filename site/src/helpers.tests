@@ -128,3 +128,20 @@ pub fn location(tab: BrowserTab, number: Int) -> Text {
   tab.click("Cancel")
   both
 }
+
+pub fn choose_rate(tab: BrowserTab, rate: Str) {
+  tab.click("Shoot menu")
+  tab.click(role(:menuitemradio, rate))
+}
+
+pub fn change_rate(tab: BrowserTab, rate: Str) {
+  choose_rate(tab, rate)
+  tab.click("Change")
+}
+
+pub fn rate_of(tab: BrowserTab) -> Text {
+  tab.click("Shoot menu")
+  rate = tab.texts(css("[aria-label='Frame rate'] [aria-checked=true]")).join(", ")
+  tab.press("escape")
+  rate
+}

@@ -100,6 +100,7 @@ table Change    | is_in_dialog: Bool {
   cut           | false
   start_shoot   | false
   rename_shoot  | true
+  change_rate   | true
   open_backup   | true
   rename_person | true
   remove_person | true
@@ -147,6 +148,7 @@ fn steps_of(change: Change) -> (List<Text>, (Text, Text)?, Text) {
     :cut => ([], none, "Cut")
     :start_shoot => (["Shoot menu", "Start a new shoot…"], none, "Start")
     :rename_shoot => (["Shoot menu", "Rename this shoot…"], ("Title", "Day two"), "Save")
+    :change_rate => (["Shoot menu", role(:menuitemradio, "24")], none, "Change")
     :open_backup =>
       (["Shoot menu", "Export and back up…"], (css("input[type=file]"), "old.json"), "Open")
     :rename_person => (["Edit Café cook"], ("Name", "Ann"), "Save")

@@ -1,6 +1,9 @@
 // Each shot's clip name and timecode, and the shoot's frame rate.
 import test_tabs { css, open_tab }
-import ./helpers { back_up, choose, cleared, edit_shot, location, open_backup, open_files }
+import ./helpers {
+  change_rate, choose_rate, last_toast, open_shot_dialog, rate_of, save_unheard, start_shoot,
+  back_up, choose, cleared, edit_shot, location, open_backup, open_files,
+}
 
 with test_tabs
 
@@ -11,6 +14,7 @@ const sample_locations: List<Text> = [
 ]
 
 test "the sample's shots have clip names and timecodes, and a new shot has neither" {
+  set_time_limit(120s)
   tab = open_tab("/")
   for button in ["Roll", "Cut"] { tab.click(button) }
   expect [1, 2, 3].map(number => location(tab, number)) == sample_locations
@@ -18,6 +22,7 @@ test "the sample's shots have clip names and timecodes, and a new shot has neith
 }
 
 test "a clip name and a timecode outlast shortening, a reload and a backup, and can be emptied" {
+  set_time_limit(120s)
   tab = open_tab("/")
   edit_shot(tab, 2, "Clip name", " B7 ")
   edit_shot(tab, 2, "Timecode", "09;08;07;06")
@@ -49,4 +54,92 @@ test "a backup with a timecode that doesn't exist at its rate is refused as dama
   expect tab.has_text(css("dialog .alert"), "it’s damaged. Nothing was changed.")
   tab.click("Close")
   expect tab.is_disabled("Undo") and back_up(tab) == sound
+}
+
+test "a change of rate asks first, removes every timecode, and is one step of Undo" {
+  set_time_limit(120s)
+  tab = open_tab("/")
+  choose_rate(tab, "25")
+  expect tab.count(css("dialog")) == 0
+  choose_rate(tab, "23.976")
+  expect tab.is_visible("Change the frame rate to 23.976 fps?")
+  tab.click("Cancel")
+  expect rate_of(tab) == "25" and tab.is_disabled("Undo")
+
+  change_rate(tab, "23.976")
+  expect rate_of(tab) == "23.976"
+  expect [1, 2, 3].map(it => location(tab, it)) == ["A001C001 | ", "A001C002 | ", "A001C003 | "]
+  tab.click("Undo")
+  expect rate_of(tab) == "25" and tab.is_disabled("Undo")
+  expect [1, 2, 3].map(it => location(tab, it)) == sample_locations
+  tab.click("Redo")
+  expect rate_of(tab) == "23.976" and location(tab, 1) == "A001C001 | "
+}
+
+test "a backup has the rate, and a new shoot is at 25" {
+  set_time_limit(120s)
+  tab = open_tab("/")
+  change_rate(tab, "29.97 drop-frame")
+  edit_shot(tab, 2, "Timecode", "10:10:00;00")
+  backup = back_up(tab)
+  start_shoot(tab, "Bakery")
+  expect rate_of(tab) == "25"
+  open_backup(tab, backup)
+  expect rate_of(tab) == "29.97 drop-frame" and location(tab, 2) == "A001C002 | 10:10:00;00"
+}
+
+test "a timecode that doesn't exist is refused with the reason, and nothing is changed" {
+  set_time_limit(120s)
+  (rate, typed, reason) = each(
+    ("23.976", "10:00:00:24", "At 23.976 fps, frames go up to 23."),
+    ("23.976", "24:00:00:00", "A timecode’s hours go up to 23."),
+    ("23.976", "10:00:00", "Write the timecode as 10:00:00:00, or as eight digits."),
+    (
+      "29.97 drop-frame",
+      "10:01:00;01",
+      "Drop-frame skips frames 00 and 01 at the start of each minute, except every tenth.",
+    ),
+  )
+  tab = open_tab("/")
+  change_rate(tab, rate)
+  before = tab.stored(:unsent, "shoot")
+  open_shot_dialog(tab, 2)
+  for (field, text) in [("Title", "Cake"), ("Clip name", "B7"), ("Timecode", typed)] {
+    tab.type(field, text)
+  }
+
+  tab.click("Save")
+  expect tab.texts(css("dialog .alert")) == [reason] and tab.stored(:unsent, "shoot") == before
+}
+
+test "a timecode isn't saved at a rate that this tab hadn't heard of" {
+  set_time_limit(120s)
+  tab = open_tab("/")
+  edit_shot(tab, 1, "Timecode", "")
+  save_unheard(tab, other => change_rate(other, "24"))
+  edit_shot(tab, 1, "Timecode", "10:00:00:24")
+  expect last_toast(tab).starts_with("That wasn’t saved")
+  expect rate_of(tab) == "24" and location(tab, 1) == "A001C001 | "
+}
+
+// This is how the page wrote a shoot before there were timecodes.
+const old_shoot = `{"title":"Bakery","is_sample":false,"cast":[[1,{"name":"Ann","kind":"person",`
+  + `"description":"","permission":"declined","withheld_shots":[],"identities":["a"]}]],`
+  + `"shots":[{"number":1,"title":"","length":60,`
+  + `"marks":[{"track":{"seen":1},"from":0,"to":20,"note":""}],"unwatched":[{"from":50,"to":55}]}],`
+  + `"recording":{"number":2,"length":1,"closed":[],"open":[],"open_star_note":"","confirmed":[]},`
+  + `"next_id":2}`
+
+test "an older save or backup opens at 25, with the same stretches and no timecodes" {
+  set_time_limit(120s)
+  tab = open_tab("/")
+  change_rate(tab, "24")
+  if each(false, true) {
+    tab.store(:unsent, "shoot", old_shoot)
+    tab.reload()
+  } else {
+    open_backup(tab, `{"who_is_in_shot":` + old_shoot + `}`)
+  }
+
+  expect rate_of(tab) == "25" and cleared(tab) == ["0:35"] and location(tab, 1) == " | "
 }

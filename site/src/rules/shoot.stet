@@ -55,6 +55,7 @@ pub type Shoot {
     confirm,
     name_shot,
     locate_shot,
+    set_rate,
     shorten_shot,
     delete_shot,
     add_mark,
@@ -91,8 +92,8 @@ pub type Shoot {
   }
 
   // The harm: a shot comes to point at other footage, though she hasn't said so.
-  claim every method { @rate == old @rate }
-  claim every method except [locate_shot] {
+  claim every method except [set_rate] { @rate == old @rate }
+  claim every method except [locate_shot, set_rate] {
     every shot in @shots {
       if shot.number < old @recording.number {
         any was in old @shots {
@@ -450,6 +451,20 @@ pub fn Shoot.locate_shot(edit self, number: Int, clip: Str, timecode: Timecode?)
   at = @position_of(number) else return
   @shots[at].clip = clip
   @shots[at].timecode = timecode
+}
+
+// A timecode names another frame at another rate, or none at all, so they're all removed.
+pub fn Shoot.set_rate(edit self, rate: Rate) {
+  claim @rate == rate and @shots.size == old @shots.size
+  claim if rate == old @rate {
+    identical(self, old self)
+  } else {
+    every i, was in old @shots { @shots[i] == Shot { ..was, timecode: none } }
+  }
+
+  if rate == @rate { return }
+  @shots = @shots.map(shot => Shot { ..shot, timecode: none })
+  @rate = rate
 }
 
 pub fn Shoot.shorten_shot(edit self, number: Int, end: Second) {

@@ -19,12 +19,4 @@
 .choice { height: auto; padding-block: 0.375rem }
 .choice-words { display: grid; line-height: 1.3; text-align: start }
 
-.group-title {
-  margin: 0;
-  padding: 0.25rem 0.5rem;
-  color: var(--muted-foreground);
-  font-size: 0.75rem;
-  font-weight: 600;
-}
-
 .shot-name { overflow: hidden; max-width: 15rem; text-overflow: ellipsis; white-space: nowrap }

@@ -5,7 +5,9 @@ import widgets/menus
 import ../keys
 import ../navigation
 import ../rules/shoot { Shoot }
+import ../rules/smpte { Rate }
 import ../state
+import ../wording { rate_text }
 import ./files_dialog { BackupButton, BackupOffer, FilesDialog }
 
 type Task = renaming(title: Text) | starting | exporting
@@ -27,6 +29,15 @@ pub view ShootMenu() {
     </menus.MenuItem>
     <menus.MenuItem on.click={ask_to_start()}>"Start a new shoot…"</menus.MenuItem>
     <menus.MenuItem on.click={@task_open = :exporting}>"Export and back up…"</menus.MenuItem>
+    <hr/>
+    <div role="group" aria-label="Frame rate">
+      <p class="group-title" aria-hidden="true">"Frame rate"</p>
+      for rate in Rate.all {
+        <menus.RadioItem checked={rate == state.shoot.rate} on.click={change_rate(rate)}>
+          "{rate.label}"
+        </menus.RadioItem>
+      }
+    </div>
     <hr/>
     <menus.MenuItem on.click={keys.show_help(true)}>"How it works"</menus.MenuItem>
   </menus.Menu>
@@ -79,6 +90,21 @@ fn rename(old_title: Str, title: Str) {
     shoot.title = title
     shoot.is_sample = false
   })
+}
+
+action change_rate(rate: Rate) {
+  skip if running
+
+  if rate == state.shoot.rate { return }
+  title = copy state.shoot.title
+  if await dialog.confirm(
+    "Change the frame rate to {rate_text(rate)}?",
+    detail: "That removes every shot’s timecode, and ends the sync. Clip names stay.",
+    accept: "Change",
+    is_destructive: true,
+  ) {
+    state.change("Change the frame rate", [:title(title)], shoot => shoot.set_rate(rate))
+  }
 }
 
 fn start(title: Str) {
