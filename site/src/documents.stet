@@ -3,10 +3,12 @@ import csv
 import json { Json }
 import ./rules/cast { Cast }
 import ./rules/clearance { Stretch }
+import ./rules/frames { points_of }
 import ./rules/presence { Presence }
 import ./rules/review { Review }
 import ./rules/shoot { Shoot }
 import ./rules/shot { Shot }
+import ./rules/smpte { Rate }
 import ./wording { reasons }
 
 // Every field of a Shoot has a default, so this required one is what tells a backup from any other
@@ -35,15 +37,20 @@ pub fn read_backup(text: Str) -> Shoot? {
 }
 
 // Every stretch of every shot, for the editor's spreadsheet.
-pub fn stretch_sheet(cast: Cast, reviews: [Review]) -> Text {
+pub fn stretch_sheet(cast: Cast, rate: Rate, reviews: [Review]) -> Text {
   var sheet = csv.Writer.for_people(',', [
-    :general, :words, :general, :general, :general, :words, :general, :words,
+    :general, :words, :general, :general, :general, :words, :general, :words, :words, :general, :general,
   ])
   sheet.write_row([
     "Shot", "Title", "From", "To", "Status", "Waiting on", "Starred seconds", "Starred moments",
+    "Clip", "Timecode in", "Timecode out",
   ])
   for review in reviews {
-    for stretch in review.stretches { sheet.write_row(cells(cast, review.shot, stretch)) }
+    for i, (in_point, out_point) in points_of(rate, review) {
+      sheet.write_row(
+        cells(cast, review.shot, review.stretches[i]) + [review.shot.clip, in_point, out_point]
+      )
+    }
   }
 
   // Excel needs this mark to read accents.

@@ -1,8 +1,8 @@
 // Each shot's clip name and timecode, and the shoot's frame rate.
-import test_tabs { css, open_tab }
+import test_tabs { BrowserTab, css, open_tab }
 import ./helpers {
-  change_rate, choose_rate, last_toast, open_shot_dialog, rate_of, save_unheard, start_shoot,
-  back_up, choose, cleared, edit_shot, location, open_backup, open_files,
+  exported, go_to, last_download, change_rate, choose_rate, last_toast, open_shot_dialog, rate_of,
+  save_unheard, start_shoot, back_up, choose, cleared, edit_shot, location, open_backup, open_files,
 }
 
 with test_tabs
@@ -142,4 +142,55 @@ test "an older save or backup opens at 25, with the same stretches and no timeco
   }
 
   expect rate_of(tab) == "25" and cleared(tab) == ["0:35"] and location(tab, 1) == " | "
+}
+
+// The last three cells of a shot's rows in the sheet.
+fn sheet_ends(tab: BrowserTab, number: Int) -> List<Text> {
+  lines = exported(tab, "Download stretches (CSV)").replace("\"", "").lines()
+  lines.filter(line => line.starts_with("{number},")).map(line => {
+    cells = line.split(',').list()
+    cells[cells.size - 3..].join(",")
+  })
+}
+
+// Both the sheet and Shots have this shot's rows meeting at these timecodes.
+fn expect_rows_meet(tab: BrowserTab, number: Int, points: [Text]) {
+  pairs = List.filled_by(points.size - 1, i => [points[i], points[i + 1]])
+  expect sheet_ends(tab, number) == pairs.map(pair => "A001C00{number},{pair.join(",")}")
+  go_to(tab, "Shots")
+  tab.click(css(".shot[aria-label^='Shot {number}']"))
+  expect tab.texts(css(".stretch-table td:is(:nth-child(2), :nth-child(3))"))
+    == pairs.flat_map(pair => pair)
+}
+
+test "the sheet and Shots give each stretch's in and out" {
+  set_time_limit(120s)
+  tab = open_tab("/")
+  expect_rows_meet(tab, 1, [
+    "10:00:00:00", "10:00:38:00", "10:00:56:00", "10:01:12:00", "10:01:35:00",
+  ])
+  expect last_download(tab).lines()[0].ends_with("Starred moments,Clip,Timecode in,Timecode out")
+  edit_shot(tab, 3, "Timecode", "")
+  expect sheet_ends(tab, 3) == List.filled(7, "A001C003,,")
+}
+
+test "at 23.976, the rows meet at whole frames, and the totals stay in seconds" {
+  set_time_limit(120s)
+  tab = open_tab("/")
+  change_rate(tab, "23.976")
+  edit_shot(tab, 1, "Timecode", "10000000")
+  expect_rows_meet(tab, 1, [
+    "10:00:00:00", "10:00:37:23", "10:00:55:23", "10:01:11:22", "10:01:34:21",
+  ])
+  expect tab.is_visible("0:54 of 1:35 cleared")
+}
+
+test "in drop-frame, the rows run on through midnight" {
+  set_time_limit(120s)
+  tab = open_tab("/")
+  change_rate(tab, "29.97 drop-frame")
+  edit_shot(tab, 2, "Timecode", "23:59:00:02")
+  expect_rows_meet(tab, 2, [
+    "23:59:00;02", "23:59:14;01", "00:00:35;29", "00:00:55;28", "00:01:02;01", "00:01:29;29",
+  ])
 }

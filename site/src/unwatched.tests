@@ -50,9 +50,9 @@ test "the sheet, the timeline and the monitor say what wasn't watched" {
   tab.click("Cut")
   expect newest_shot(tab) == "0:19 of 5:20 cleared"
   expect sheet(tab) == [
-    "4,,00:00:00,00:00:09,Cleared,,0,",
-    "4,,00:00:09,00:05:10,Blocked,Not watched,0,",
-    "4,,00:05:10,00:05:20,Cleared,,0,",
+    "4,,00:00:00,00:00:09,Cleared,,0,,,,",
+    "4,,00:00:09,00:05:10,Blocked,Not watched,0,,,,",
+    "4,,00:05:10,00:05:20,Cleared,,0,,,,",
   ]
   go_to(tab, "Shots")
   expect bars(tab, ".timeline .stretches")[1] == "3+94 0:09–5:10 Blocked: Not watched"
@@ -138,7 +138,7 @@ test "confirming a span on Shots clears it, and is one step of Undo" {
   go_to(tab, "Shots")
   tab.click("Confirm 0:09–5:10")
   expect newest_shot(tab) == "5:20 of 5:20 cleared" and offers(tab).is_empty()
-  expect sheet(tab) == ["4,,00:00:00,00:05:20,Cleared,,0,"]
+  expect sheet(tab) == ["4,,00:00:00,00:05:20,Cleared,,0,,,,"]
   tab.click("Undo")
   expect newest_shot(tab) == "0:19 of 5:20 cleared"
 }
@@ -198,9 +198,9 @@ test "no signature is credited with a span until it's confirmed" {
   wait(10s)
   tab.click("Cut")
   expect sheet(tab) == [
-    "4,,00:00:00,00:00:09,Blocked,Walter,7,",
-    "4,,00:00:09,00:01:10,Blocked,Walter; Not watched,61,",
-    "4,,00:01:10,00:01:20,Blocked,Walter,10,",
+    "4,,00:00:00,00:00:09,Blocked,Walter,7,,,,",
+    "4,,00:00:09,00:01:10,Blocked,Walter; Not watched,61,,,,",
+    "4,,00:01:10,00:01:20,Blocked,Walter,10,,,,",
   ]
   go_to(tab, "Whom to ask")
   expect tab.texts(css(".lead h3"))[0].starts_with("Walter")

@@ -112,7 +112,8 @@ fn download(document: Document) {
   state.catch_up()
   (title, now) = (state.shoot.title, timing.now())
   (name, text) = match document {
-    :sheet => ("{title} stretches.csv", stretch_sheet(state.shoot.cast, state.reviews))
+    :sheet =>
+      ("{title} stretches.csv", stretch_sheet(state.shoot.cast, state.shoot.rate, state.reviews))
     :backup => ("{title} backup.json", backup_text(state.shoot, now, timing.presence))
     :unreadable(stored) => ("Unreadable save.txt", stored)
   }

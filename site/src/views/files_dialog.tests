@@ -14,20 +14,20 @@ test "the editor's sheet has every stretch, with today's permissions" {
   expect sheet.name == "Last Day at Café Marisol stretches.csv"
   lines = sheet.text().replace("\"", "").lines()
   expect lines[1..] == [
-    "1,Opening up,00:00:00,00:00:38,Cleared,,22,Unlocking for the last time",
-    "1,Opening up,00:00:38,00:00:56,Blocked,Priya,8,The first pour",
-    "1,Opening up,00:00:56,00:01:12,Cleared,,2,The first pour",
-    "1,Opening up,00:01:12,00:01:35,Blocked,Café radio,0,",
-    "2,The window seat,00:00:00,00:00:14,Cleared,,0,",
-    "2,The window seat,00:00:14,00:01:36,Blocked,Walter,52,Walter on meeting his wife here",
-    "2,The window seat,00:01:36,00:01:56,Blocked,Walter and Man with laptop,4,Walter on meeting his wife here",
-    "2,The window seat,00:01:56,00:02:02,Blocked,Walter,0,",
-    "2,The window seat,00:02:02,00:02:30,Cleared,,14,The empty chair",
-    "3,The corner table,00:00:00,00:00:10,Cleared,,0,",
-    "3,The corner table,00:00:10,00:01:24,Blocked,June,38,Sharing the last slice",
-    "3,The corner table,00:01:24,00:01:40,Blocked,June and Café radio,0,",
-    "3,The corner table,00:01:40,00:01:48,Blocked,Café radio,6,“Last orders!”",
-    "3,The corner table,00:01:48,00:02:00,Cleared,,8,“Last orders!”",
+    "1,Opening up,00:00:00,00:00:38,Cleared,,22,Unlocking for the last time,A001C001,10:00:00:00,10:00:38:00",
+    "1,Opening up,00:00:38,00:00:56,Blocked,Priya,8,The first pour,A001C001,10:00:38:00,10:00:56:00",
+    "1,Opening up,00:00:56,00:01:12,Cleared,,2,The first pour,A001C001,10:00:56:00,10:01:12:00",
+    "1,Opening up,00:01:12,00:01:35,Blocked,Café radio,0,,A001C001,10:01:12:00,10:01:35:00",
+    "2,The window seat,00:00:00,00:00:14,Cleared,,0,,A001C002,10:05:00:00,10:05:14:00",
+    "2,The window seat,00:00:14,00:01:36,Blocked,Walter,52,Walter on meeting his wife here,A001C002,10:05:14:00,10:06:36:00",
+    "2,The window seat,00:01:36,00:01:56,Blocked,Walter and Man with laptop,4,Walter on meeting his wife here,A001C002,10:06:36:00,10:06:56:00",
+    "2,The window seat,00:01:56,00:02:02,Blocked,Walter,0,,A001C002,10:06:56:00,10:07:02:00",
+    "2,The window seat,00:02:02,00:02:30,Cleared,,14,The empty chair,A001C002,10:07:02:00,10:07:30:00",
+    "3,The corner table,00:00:00,00:00:10,Cleared,,0,,A001C003,10:12:30:10,10:12:40:10",
+    "3,The corner table,00:00:10,00:01:24,Blocked,June,38,Sharing the last slice,A001C003,10:12:40:10,10:13:54:10",
+    "3,The corner table,00:01:24,00:01:40,Blocked,June and Café radio,0,,A001C003,10:13:54:10,10:14:10:10",
+    "3,The corner table,00:01:40,00:01:48,Blocked,Café radio,6,“Last orders!”,A001C003,10:14:10:10,10:14:18:10",
+    "3,The corner table,00:01:48,00:02:00,Cleared,,8,“Last orders!”,A001C003,10:14:18:10,10:14:30:10",
   ]
 }
 
@@ -53,7 +53,7 @@ test "a spreadsheet won't take a name or a note for a number or a date" {
   open_files(tab)
   tab.click("Download stretches (CSV)")
   expect tab.downloads()[0].text().replace("\"", "").lines().last()
-    == "4,,00:00:00,00:00:01,Blocked,'007,1,'9-11"
+    == "4,,00:00:00,00:00:01,Blocked,'007,1,'9-11,,,"
 }
 
 test "the sheet has the shot that's rolling, with its hours" {
@@ -65,7 +65,7 @@ test "the sheet has the shot that's rolling, with its hours" {
   open_files(later)
   later.click("Download stretches (CSV)")
   expect later.downloads()[0].text().replace("\"", "").lines().last()
-    == "4,,00:00:00,01:02:05,Blocked,Walter; Not watched,0,"
+    == "4,,00:00:00,01:02:05,Blocked,Walter; Not watched,0,,,,"
 }
 
 test "a backup opens on another device, with the rolling shot cut where it had got to" {
@@ -100,7 +100,9 @@ test "the sheet and a backup both keep someone out of a shot" {
   tab.click("Download stretches (CSV)")
   tab.click("Download a backup")
   lines = tab.downloads()[0].text().replace("\"", "").lines()
-  expect lines.has("2,The window seat,00:02:02,00:02:30,Blocked,Marisol,14,The empty chair")
+  expect lines.has(
+    "2,The window seat,00:02:02,00:02:30,Blocked,Marisol,14,The empty chair,A001C002,10:07:02:00,10:07:30:00"
+  )
 
   phone = open_tab("/", browser: "phone")
   open_files(phone)

@@ -62,7 +62,8 @@ test "a missed mark starts at the playhead, and blocks what it should" {
   tab.type("What happened", "June heard")
   tab.click("Save")
   tab.click("Stretches")
-  expect rows(tab, ".stretch-table")[1] == "0:02–0:07 | Blocked | June | 0:05 | "
+  expect rows(tab, ".stretch-table")[1]
+    == "0:02–0:07 | 10:00:02:00 | 10:00:07:00 | Blocked | June | 0:05 | "
 }
 
 test "times that can't be right are explained, and nothing is saved" {

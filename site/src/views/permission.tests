@@ -102,7 +102,8 @@ test "a finished shot that someone is kept out of is blocked wherever it's drawn
   tab.click("Shot 2: The window seat")
   tab.type("Playhead", "2")
   expect monitor(tab) == "0:02 | Marisol |  | Blocked by Marisol"
-  expect rows(tab, ".stretch-table")[0] == "0:00–0:14 | Blocked | Marisol | 0:14 | "
+  expect rows(tab, ".stretch-table")[0]
+    == "0:00–0:14 | 10:05:00:00 | 10:05:14:00 | Blocked | Marisol | 0:14 | "
   expect tab.count(css(".timeline .stretches .blocked")) == 7
   expect tab.count(css(".timeline .stretches .cleared")) == 0
 }

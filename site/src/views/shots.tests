@@ -14,11 +14,11 @@ test "a shot's stretches are listed with whom they're waiting on" {
   tab = open_screen("Shots")
   tab.click("Shot 2: The window seat")
   expect rows(tab, ".stretch-table") == [
-    "0:00–0:14 | Cleared |  | 0:14 | ",
-    "0:14–1:36 | Blocked | Walter | 1:22 | ★ 0:52",
-    "1:36–1:56 | Blocked | Walter and Man with laptop | 0:20 | ★ 0:04",
-    "1:56–2:02 | Blocked | Walter | 0:06 | ",
-    "2:02–2:30 | Cleared |  | 0:28 | ★ 0:14",
+    "0:00–0:14 | 10:05:00:00 | 10:05:14:00 | Cleared |  | 0:14 | ",
+    "0:14–1:36 | 10:05:14:00 | 10:06:36:00 | Blocked | Walter | 1:22 | ★ 0:52",
+    "1:36–1:56 | 10:06:36:00 | 10:06:56:00 | Blocked | Walter and Man with laptop | 0:20 | ★ 0:04",
+    "1:56–2:02 | 10:06:56:00 | 10:07:02:00 | Blocked | Walter | 0:06 | ",
+    "2:02–2:30 | 10:07:02:00 | 10:07:30:00 | Cleared |  | 0:28 | ★ 0:14",
   ]
 }
 
@@ -64,8 +64,10 @@ test "a shot can be renamed and shortened, but not lengthened" {
   tab.type("Ends at", "0:20")
   tab.click("Save")
   expect tab.texts(css("article h2")) == ["Shot 3: Cake"]
-  expect rows(tab, ".stretch-table")
-    == ["0:00–0:10 | Cleared |  | 0:10 | ", "0:10–0:20 | Blocked | June | 0:10 | ★ 0:04"]
+  expect rows(tab, ".stretch-table") == [
+    "0:00–0:10 | 10:12:30:10 | 10:12:40:10 | Cleared |  | 0:10 | ",
+    "0:10–0:20 | 10:12:40:10 | 10:12:50:10 | Blocked | June | 0:10 | ★ 0:04",
+  ]
 }
 
 test "renaming or deleting an earlier shot changes nothing else" {
