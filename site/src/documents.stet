@@ -16,13 +16,14 @@ import ./wording { reasons }
 data Backup { who_is_in_shot: Shoot }
 Backup is Json { is_saved = true }
 
-// A shot that's rolling is cut in the backup, or it would be hours long when that's opened.
+// A shot that's rolling is cut in the backup, or it would be hours long when that's opened. The
+// sync is left out, since it goes by this device's clock.
 pub fn backup_text(shoot: Shoot, now: Moment, presence: Presence) -> Text {
   claim if shoot.after_cut(now, presence).is_sound() {
-    read_backup(result) == shoot.after_cut(now, presence)
+    read_backup(result) == shoot.after_cut(now, presence).without_sync()
   }
 
-  json.encode(Backup { who_is_in_shot: shoot.after_cut(now, presence) })
+  json.encode(Backup { who_is_in_shot: shoot.after_cut(now, presence).without_sync() })
 }
 
 pub fn read_backup(text: Str) -> Shoot? {

@@ -4,6 +4,7 @@ import json { Json }
 import ./cast { Track }
 import ./presence { Presence }
 import ./shot { Mark, Second, Shot, UnwatchedSpan, longest_shot }
+import ./smpte { Timecode }
 
 // A moment is only noticed once it has begun, so a star reaches back this many seconds.
 pub const star_lead_in = 3
@@ -18,6 +19,7 @@ pub type Recording {
   open: Map<Track, Second> = Map(),
   open_star_note: Text = "",
   pub readonly confirmed: List<UnwatchedSpan> = [],
+  pub readonly timecode: Timecode? = none,
 }
   claim @length >= 1
   claim every mark in @closed { mark.to <= @length }
@@ -52,10 +54,21 @@ pub spec fn Recording.has_same_log(self, other: Recording) -> Bool {
   }
 }
 
-pub fn Recording.roll(edit self, now: Moment) {
-  claim identical(self, Recording { ..old self, started: (old @started) else now })
+pub fn Recording.roll(edit self, now: Moment, timecode: Timecode?) {
+  claim identical(
+    self,
+    if old @is_rolling() { old self } else { Recording { ..old self, started: now, timecode } },
+  )
 
-  if @started is none { @started = now }
+  if @is_rolling() { return }
+  @started = now
+  @timecode = timecode
+}
+
+pub fn Recording.remove_timecode(edit self) {
+  claim identical(self, Recording { ..old self, timecode: none })
+
+  @timecode = none
 }
 
 // How long the shot is at this time, counting the second that's under way.
@@ -66,11 +79,14 @@ pub spec fn Recording.length_at(self, now: Moment) -> Int {
 
 // The shot runs up to this time, and has all that was logged and nothing else.
 pub spec fn Recording.comes_to(self, shot: Shot, now: Moment) -> Bool {
-  shot.number == @number and shot.length == @length_at(now) and every track: Track {
-    every second in 0..shot.length {
-      shot.has_on(track, second) == @will_have_logged(track, second)
+  shot.number == @number
+    and shot.timecode == @timecode
+    and shot.length == @length_at(now)
+    and every track: Track {
+      every second in 0..shot.length {
+        shot.has_on(track, second) == @will_have_logged(track, second)
+      }
     }
-  }
 }
 
 // The shot's unwatched seconds are those that the page missed, but for some that were confirmed.
@@ -141,13 +157,13 @@ pub fn Recording.confirm(edit self, span: UnwatchedSpan) {
 
 // What's been logged so far.
 pub fn Recording.shot(self) -> Shot {
-  claim result.number == @number and result.length == @length
+  claim result.number == @number and result.length == @length and result.timecode == @timecode
   claim every track: Track {
     every second in 0..@length { @has_logged(track, second) == result.has_on(track, second) }
   }
 
   still_on = @open.map((track, since) => @mark_since(track, since))
-  Shot { number: @number, length: @length, marks: @closed + still_on }
+  Shot { number: @number, length: @length, marks: @closed + still_on, timecode: @timecode }
 }
 
 // The shot as it would be if it were cut now.
@@ -166,7 +182,7 @@ pub fn Recording.shot_at(self, now: Moment, presence: Presence) -> Shot {
 pub fn Recording.next(self) -> Recording {
   claim result.number == @number + 1 and not result.is_rolling()
   claim every track: Track { result.is_on(track) == (@is_on(track) and track != :star) }
-  claim result.length == 1 and result.confirmed.is_empty()
+  claim result.length == 1 and result.confirmed.is_empty() and result.timecode is none
   claim every track: Track { result.has_logged(track, 0) == result.is_on(track) }
 
   staying = @tracks().filter(track => track != :star)
@@ -174,5 +190,6 @@ pub fn Recording.next(self) -> Recording {
     number: @number + 1,
     open: Map.of(staying, track => (track, Second(0))),
     confirmed: [],
+    timecode: none,
   }
 }

@@ -7,7 +7,7 @@ fn Recording.tap(edit self, track: Track, after: Duration) {
 
 fn rolling() -> Recording {
   var recording = Recording()
-  recording.roll(start)
+  recording.roll(start, none)
   recording
 }
 
@@ -32,7 +32,7 @@ test "taps before the camera rolls only set who's there at the start" {
   recording.tap(:seen(ada), -50s)
   recording.tap(:seen(ben), -40s)
   recording.tap(:seen(ada), -30s)
-  recording.roll(start)
+  recording.roll(start, none)
   recording.advance(start + 4.5s)
   expect recording.shot().marks == [mark(:seen(ben), 0, 5)]
 }
@@ -54,7 +54,7 @@ test "a clock that jumps neither shrinks the shot nor takes it past a day" {
 
 test "rolling twice doesn't restart the clock" {
   var recording = rolling()
-  recording.roll(start + 5s)
+  recording.roll(start + 5s, none)
   recording.advance(start + 6.5s)
   expect recording.length == 7
 }

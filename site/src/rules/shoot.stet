@@ -8,6 +8,7 @@ import ./recording { Recording }
 import ./refusals { is_same_subject, respects, with_refusals }
 import ./shot { Mark, Second, Shot, UnwatchedSpan }
 import ./smpte { Rate, Timecode }
+import ./sync { Sync }
 
 pub type Shoot {
   pub title: Text = "",
@@ -16,6 +17,7 @@ pub type Shoot {
   pub readonly shots: List<Shot> = [],
   pub readonly recording: Recording = Recording(),
   pub readonly rate: Rate = :fps_25,
+  pub readonly sync: Sync? = none,
   next_id: SubjectId = 1,
 }
   // An id or a shot's number is never used twice.
@@ -23,10 +25,13 @@ pub type Shoot {
   claim every shot in @shots { shot.number < @recording.number }
   claim every i in 1..@shots.size { @shots[i - 1].number < @shots[i].number }
 
-  // A save or a backup is tested for this as it's read.
+  // A save or a backup is tested for these as it's read.
   claim every shot in @shots {
     if shot.timecode is some(it) { it.exists_at(@rate) }
   }
+
+  claim if @recording.timecode is some(it) { it.exists_at(@rate) }
+  claim if @sync is some(it) { it.timecode.exists_at(@rate) }
 
   // These bind every method, even one that's added later. Those that are let off say in their own
   // claims just what they change.
@@ -63,7 +68,7 @@ pub type Shoot {
     replace_mark,
   ] { identical(@shots, old @shots) }
 
-  claim every method except [roll, toggle, note_star, cut, confirm] {
+  claim every method except [roll, toggle, note_star, cut, confirm, set_rate] {
     identical(@recording, old @recording)
   }
 
@@ -102,6 +107,9 @@ pub type Shoot {
       }
     }
   }
+
+  claim every method except [roll, cut, set_rate] { @recording.timecode == old @recording.timecode }
+  claim every method except [start_sync, stop_sync, set_rate] { @sync == old @sync }
 
 pub Shoot is Json
 
@@ -142,7 +150,7 @@ fn Shoot.with_identity(self, id: SubjectId, subject: Subject) -> Subject {
 
 // What this backup becomes when it's opened in place of a shoot that has this cast.
 pub fn Shoot.opened_over(self, replaced: Cast) -> Shoot {
-  claim result == Shoot { ..self, cast: result.cast }
+  claim result == Shoot { ..self, cast: result.cast, sync: none }
   claim every id: SubjectId { result.cast.has(id) == @cast.has(id) }
   claim every id, was in @cast {
     result.cast[id].name == was.name
@@ -161,7 +169,7 @@ pub fn Shoot.opened_over(self, replaced: Cast) -> Shoot {
   }
 
   (numbers, others) = (@shots.map(it => it.number), replaced.values())
-  var shoot = copy self
+  var shoot = @without_sync()
   for id, subject in @cast {
     matches = others.filter(current => is_same_subject(subject, current))
     shoot.cast[id] = with_refusals(@with_identity(id, subject), matches, numbers)
@@ -291,11 +299,37 @@ fn Shoot.can_log(self, track: Track) -> Bool {
   }
 }
 
+// The camera shows this timecode now.
+pub fn Shoot.start_sync(edit self, timecode: Timecode, now: Moment) {
+  require timecode.exists_at(@rate)
+  claim identical(self, Shoot { ..old self, sync: Sync { timecode, at: now } })
+
+  @sync = Sync { timecode, at: now }
+}
+
+pub fn Shoot.stop_sync(edit self) {
+  claim identical(self, Shoot { ..old self, sync: none })
+
+  @sync = none
+}
+
+pub fn Shoot.without_sync(self) -> Shoot { Shoot { ..self, sync: none } }
+
+// The camera's frame that's under way, if there's a sync.
+pub fn Shoot.timecode_at(self, now: Moment) -> Timecode? { (try @sync).timecode_at(@rate, now) }
+
 pub fn Shoot.roll(edit self, now: Moment) {
   claim @recording.started == ((old @recording.started) else now)
   claim @recording.has_same_log(old @recording)
+  claim @recording.timecode
+    == if old @recording.is_rolling() {
+      old @recording.timecode
+    } else {
+      (old self).timecode_at(now)
+    }
 
-  @recording.roll(now)
+  timecode = @timecode_at(now)
+  @recording.roll(now, timecode)
 }
 
 pub fn Shoot.toggle(edit self, track: Track, now: Moment) {
@@ -377,6 +411,7 @@ pub fn Shoot.cut(edit self, now: Moment, presence: Presence) {
 
 pub fn Shoot.after_cut(self, now: Moment, presence: Presence) -> Shoot {
   claim identical(result.cast, @cast) and result.title == @title
+  claim result.rate == @rate and result.sync == @sync
   claim not result.recording.is_rolling()
   claim if @recording.is_rolling() {
     result.shots.size == @shots.size + 1
@@ -459,11 +494,17 @@ pub fn Shoot.set_rate(edit self, rate: Rate) {
   claim if rate == old @rate {
     identical(self, old self)
   } else {
-    every i, was in old @shots { @shots[i] == Shot { ..was, timecode: none } }
+    @sync is none
+      and @recording.timecode is none
+      and every i, was in old @shots { @shots[i] == Shot { ..was, timecode: none } }
   }
+
+  claim @recording.has_same_log(old @recording) and @recording.started == old @recording.started
 
   if rate == @rate { return }
   @shots = @shots.map(shot => Shot { ..shot, timecode: none })
+  @recording.remove_timecode()
+  @sync = none
   @rate = rate
 }
 

@@ -127,6 +127,39 @@ test "of someone's several marks, only the chosen one is deleted or replaced" {
     == [mark(:seen(ada), 0, 3), mark(:seen(ada), 4, 5), mark(:seen(ada), 7, 8)]
 }
 
+const noon = Timecode { hours: 12 }
+
+test "a Roll takes the frame under way, and a later sync or a stop changes no shot" {
+  var shoot = two_shots()
+  shoot.start_sync(noon, start + 100s)
+  shoot.roll(start + 102.1s)
+  shoot.start_sync(Timecode { hours: 16 }, start + 103s)
+  shoot.roll(start + 104s)
+  shoot.stop_sync()
+  shoot.cut(start + 105s, watched)
+  shoot.roll(start + 106s)
+  shoot.cut(start + 107s, watched)
+  expect shoot.shots.map(it => it.timecode)
+    == [none, none, Timecode { hours: 12, seconds: 2, frames: 2 }, none]
+}
+
+test "a change of rate ends the sync, and takes the rolling shot's timecode too" {
+  var shoot = two_shots()
+  shoot.start_sync(noon, start + 100s)
+  shoot.roll(start + 100s)
+  shoot.set_rate(:fps_25)
+  expect shoot.timecode_at(start + 100s) == noon and shoot.recording.timecode == noon
+  shoot.set_rate(:fps_24)
+  shoot.cut(start + 105s, watched)
+  expect shoot.sync is none and shoot.shots[2].timecode is none
+}
+
+test "opening a backup ends the sync, even if the file has been given one" {
+  var shoot = two_shots()
+  shoot.start_sync(noon, start)
+  expect shoot.opened_over(shoot.cast).sync is none
+}
+
 type Edit =
   | add
   | remove(DrawnTrack)
