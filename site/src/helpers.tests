@@ -145,3 +145,10 @@ pub fn rate_of(tab: BrowserTab) -> Text {
   tab.press("escape")
   rate
 }
+
+pub fn sync(tab: BrowserTab, timecode: Str) {
+  tab.type("Camera timecode", timecode)
+  tab.click("Sync")
+}
+
+pub fn sync_reading(tab: BrowserTab) -> Text { tab.texts(css(".sync strong")).join(", ") }

@@ -1,6 +1,7 @@
 // What the assistant does while the crew films.
 import ./rules/cast { Track }
 import ./rules/seen { camera_of, subjects_on }
+import ./rules/smpte { Timecode }
 import ./state
 import ./timing
 import ./wording { track_name }
@@ -43,4 +44,19 @@ pub fn note_star(note: Str) {
 pub fn finish_note(note: Str) {
   note_star(note.trim())
   state.end_typing()
+}
+
+// `timecode` was read at the rate that this tab shows.
+pub fn start_sync(timecode: Timecode) {
+  now = timing.now()
+  state.change_at(
+    now,
+    "Sync at {timecode.written(state.shoot.rate)}",
+    [:title(state.shoot.title), :rate(state.shoot.rate)],
+    shoot => shoot.start_sync(timecode, now),
+  )
+}
+
+pub fn stop_sync() {
+  state.change("Stop the sync", [:title(state.shoot.title)], shoot => shoot.stop_sync())
 }

@@ -1,5 +1,5 @@
 import test_tabs { BrowserTab, css, open_tab, wait }
-import ./helpers { bars, newest_shot }
+import ./helpers { bars, newest_shot, sync, sync_reading }
 
 shared type FakeDevice { error: Duration = 0s }
 
@@ -100,4 +100,14 @@ test "a clock that jumps forward, as after a sleep, leaves a span if that's over
   pass(5s)
   spans: List<Text> = if jump == 8s { [] } else { ["32+65 1:00–3:01 Not watched"] }
   expect bars(tab, ".marks.unwatched") == spans
+}
+
+test "a sync keeps in step if the clock is set back, and follows it forward as after a sleep" {
+  (error, reading) = each((-1h, "11:00:04"), (1h, "12:00:04"))
+  tab = open_tab("/")
+  sync(tab, "11:00:00:00")
+  pass(2.5s)
+  Device.error = error
+  pass(2s)
+  expect sync_reading(tab) == reading
 }

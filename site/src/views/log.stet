@@ -11,6 +11,7 @@ import ./board { Board }
 import ./monitor { Monitor }
 import ./shots { ShotList }
 import ./strip { Legend }
+import ./sync_bar { SyncBar }
 import ./timeline { Timeline }
 
 const latest_count = 4
@@ -20,6 +21,7 @@ pub view LogScreen() {
 
   <div class="log">
     <div class="camera">
+      <SyncBar/>
       <Monitor
         shot_number={@number}
         tracks={state.shoot.recording.tracks()}
