@@ -46,8 +46,22 @@
 
 .next-to-ask :global(svg) { flex: none; color: var(--freed) }
 
-.star-note { display: flex; align-items: center; gap: 0.75rem; white-space: nowrap }
+.star-note {
+  grid-column: 1 / -1;
+  display: flex;
+  align-items: center;
+  gap: 0.75rem;
+  min-width: 0;
+  white-space: nowrap;
+}
+
+.star-note.is-idle { color: var(--muted-foreground) }
 .star-note input { flex: 1; min-width: 0 }
+
+/* Beside the board, the note moves no button by appearing, so it needn't keep its place. */
+@media (width >= 62rem) {
+  .star-note.is-idle { display: none }
+}
 
 @media (width < 62rem) {
   .log { display: flex; flex-direction: column; align-items: stretch; gap: 0.5rem }
@@ -57,6 +71,7 @@
     position: sticky;
     top: 0;
     z-index: 2;
+    row-gap: 0.375rem;
     padding-block: 0.25rem;
     background: var(--paper);
   }

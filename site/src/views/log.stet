@@ -38,7 +38,6 @@ pub view LogScreen() {
       <section class="panel progress">
         if state.rolling_review is some(review) {
           <header><h2>"Shot {review.number} so far"</h2><Legend/></header>
-          <StarNote stars={review.shot.marks.filter(mark => mark.track == :star)}/>
           <Timeline review={review}></Timeline>
         } else {
           <header><h2>"Latest shots"</h2><Legend/></header>
@@ -70,6 +69,8 @@ view NextToAsk() {
 
 view Transport() {
   live is_starring = state.shoot.recording.is_on(:star)
+  live stars =
+    state.rolling_review.map(it => it.shot.marks.filter(mark => mark.track == :star)) else []
 
   <div class="transport" id="transport" tabindex="-1">
     // The second click of a double one would undo the first, and leave a stub of a shot.
@@ -93,21 +94,21 @@ view Transport() {
       if @is_starring { "End star" } else { "Star this" }
       <span class="key-hint" aria-hidden="true">"s"</span>
     </button>
+    <StarNote stars={@stars}/>
   </div>
 }
 
 // Each key is saved, since the field can go without losing the focus first. Enter leaves it, so
-// that the keys go back to logging.
+// that the keys go back to logging. It's there before the first star too, so that it moves nothing.
 view StarNote(stars: [Mark]) {
-  latest = stars.last() else return
-
-  <label class="star-note">
+  <label class="star-note" class.is-idle={stars.is_empty()}>
     "★ What happened?"
     <input
       key={stars.size}
       maxlength="120"
       autocomplete="off"
-      value={latest.note}
+      disabled={stars.is_empty()}
+      value={stars.last()?.note else ""}
       on.input={logging.note_star(value)}
       on.change={logging.finish_note(value)}
       on.keydown.enter={Window.focus("transport")}

@@ -1,5 +1,5 @@
-import test_tabs { css, open_tab, role, wait }
-import ../helpers { bars, go_to, monitor, record }
+import test_tabs { BrowserTab, css, open_tab, role, wait }
+import ../helpers { bars, go_to, monitor, record, sync }
 
 with test_tabs
 
@@ -157,6 +157,48 @@ test "on any screen, toasts keep left of the buttons that tap people in, however
   for toast in tab.bounding_boxes(css(".toast")) {
     expect buttons.all(button => toast.x + toast.width <= button.x)
   }
+}
+
+const tap_buttons = ".roll, .starring, .toggle"
+
+// All of it is between the top of the screen and a phone's tabs, and it covers no tap button.
+fn is_clear(tab: BrowserTab, selector: Str) -> Bool {
+  it = tab.bounding_box(css(selector))
+  it.y >= 0.0
+    and it.y + it.height <= tab.bounding_box(css(".screens")).y
+    and tab.bounding_boxes(css(tap_buttons)).all(button => {
+      button.y >= it.y + it.height or button.y + button.height <= it.y
+    })
+}
+
+test "on a phone, a star's note is in view, and neither it nor a sync moves or covers a button" {
+  set_time_limit(120s)
+  tab = open_tab("/")
+  tab.resize(each(320, 390), 800)
+  tab.click("Roll")
+  places = tab.bounding_boxes(css(tap_buttons))
+  tab.click("Star this")
+  expect is_clear(tab, ".star-note input") and not tab.is_disabled("★ What happened?")
+  expect tab.bounding_boxes(css(tap_buttons)) == places
+  sync(tab, "11:00:00:99")
+  expect is_clear(tab, ".sync .alert") and tab.bounding_boxes(css(tap_buttons)) == places
+  sync(tab, "11:00:00:00")
+  expect is_clear(tab, ".sync") and tab.bounding_boxes(css(tap_buttons)) == places
+  tab.click("Stop the sync")
+  expect tab.bounding_boxes(css(tap_buttons)) == places
+}
+
+test "a star's note stays in view when the board has been scrolled" {
+  set_time_limit(120s)
+  tab = open_tab("/")
+  tab.resize(390, 800)
+  tab.click("Roll")
+  tab.scroll_by(css("html"), 0.0, 450.0)
+  places = tab.bounding_boxes(css(tap_buttons))
+  tab.press("s")
+  expect tab.bounding_box(css(".monitor")).y < 0.0
+  expect 0.0 < tab.bounding_box("★ What happened?").y < 100.0
+  expect tab.bounding_boxes(css(tap_buttons)) == places
 }
 
 test "between shots, the page says whom to ask next" {
