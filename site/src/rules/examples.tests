@@ -2,6 +2,7 @@
 import ./cast { Cast, Permission, Subject, Track }
 import ./presence { Presence }
 import ./shot { Mark, Second, Shot, UnwatchedSpan }
+import ./smpte { Rate }
 
 pub const ada = 1
 pub const ben = 2
@@ -42,6 +43,54 @@ pub fn shot_from(drawn: [DrawnMark], spans: [DrawnSpan] = []) -> Shot {
   marks = drawn.map(it => mark(track_for(it.track), it.from, it.from + it.extra + 1))
   unwatched = spans.map(it => UnwatchedSpan { from: it.from, to: it.from + it.extra + 1 })
   Shot { number: 1, length: 25, marks, unwatched }
+}
+
+pub type DrawnClip = unnamed | lower | upper | other
+pub type FewMarks = List<DrawnMark> where it.size <= 3
+pub type Nudge = Int where -2 <= it <= 2
+
+// It starts within a few frames of a whole second, and within a few seconds of midnight.
+pub data DrawnShot {
+  marks: FewMarks,
+  spans: DrawnSpans,
+  length: Short,
+  clip: DrawnClip,
+  second: Short,
+  nudge: Nudge,
+  has_timecode: Bool,
+}
+
+pub type DrawnShots = List<DrawnShot> where it.size <= 4
+
+table name_for(clip: DrawnClip) -> Str {
+  :unnamed => ""
+  :lower   => "a1"
+  :upper   => "A1"
+  :other   => "B1"
+}
+
+pub fn shots_from(rate: Rate, drawn: [DrawnShot]) -> List<Shot> {
+  List.filled_by(drawn.size, i => {
+    it = drawn[i]
+    start_at = rate.timecode_of((it.second - 8) * rate.base + it.nudge)
+    Shot {
+      ..shot_from(it.marks, spans: it.spans).ending_at(it.length),
+      number: i + 1,
+      clip: name_for(it.clip),
+      timecode: if it.has_timecode or i % 2 == 0 { start_at } else { none },
+    }
+  })
+}
+
+// The timecode of each whole frame of a shot.
+pub fn timecodes_in(rate: Rate, shot: Shot) -> List<Text> {
+  first = shot.timecode else return []
+  var timecodes = List<Text>()
+  while (timecodes.size + 1) * rate.seconds <= shot.length * rate.frames {
+    timecodes.push(first.plus(rate, timecodes.size).written(rate))
+  }
+
+  timecodes
 }
 
 pub const start = Moment.checked_from_ms(1_800_000_000_000) else panic("that's a time in 2027")

@@ -9,6 +9,7 @@ import ../rules/shoot { Shoot }
 import ../state
 import ../timing
 import ./backup_question { BackupQuestion }
+import ./overlap_warning { OverlapWarning }
 
 type Document = sheet | backup | unreadable(Text)
 
@@ -40,6 +41,7 @@ pub view FilesDialog(on.close) {
         <button on.click={download(:sheet)}>
           <Icon name={icons.sheet}/>"Download stretches (CSV)"
         </button>
+        <OverlapWarning/>
       </section>
       <section>
         <h3>"Backup"</h3>

@@ -4,6 +4,7 @@ import ../rules/review { Review }
 import ../rules/timecode { timecode }
 import ../state
 import ../wording { shot_name }
+import ./overlap_warning { OverlapWarning }
 import ./shot_detail { ShotDetail }
 import ./strip { Legend, Strip }
 
@@ -15,6 +16,7 @@ pub view ShotsScreen() {
   <div class="shots">
     <section class="panel">
       <header><h2>"Shots"</h2><Legend/></header>
+      <OverlapWarning/>
       <ShotList reviews={state.reviews} current={@current?.number}/>
       if not state.reviews.is_empty() {
         <p class="total">
