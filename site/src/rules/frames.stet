@@ -6,7 +6,7 @@ import ./shot { Second }
 import ./smpte { Rate, Timecode }
 
 // The frames from `from` up to, but not including, `to`.
-pub data Run { from: Int, to: Int }
+pub data Run { from: Int, to: Int } where from < to
 
 // The ticket's rates, kept apart from their table so that each checks the other. Times are in
 // 120,000ths of a second, so that every frame begins at a whole one.
