@@ -1,14 +1,15 @@
 // What the page writes to files, and reads from them.
 import csv
 import json { Json }
+import unicode
 import ./rules/cast { Cast }
 import ./rules/clearance { Stretch }
-import ./rules/frames { points_of }
+import ./rules/frames { Run, points_of }
 import ./rules/presence { Presence }
 import ./rules/review { Review }
 import ./rules/shoot { Shoot }
 import ./rules/shot { Shot }
-import ./rules/smpte { Rate }
+import ./rules/smpte { Rate, Timecode }
 import ./wording { reasons }
 
 // Every field of a Shoot has a default, so this required one is what tells a backup from any other
@@ -76,4 +77,32 @@ fn cells(cast: Cast, shot: Shot, stretch: Stretch) -> List<Text> {
 // A spreadsheet would take 1:05 for an hour and five minutes.
 fn full_timecode(seconds: Int) -> Text {
   [seconds / 3600, seconds / 60 % 60, seconds % 60].map(part => part.zero_pad(2)).join(":")
+}
+
+const reel_start = Timecode { hours: 1 }
+
+// A CMX 3600 edit list. `reel` has the runs of each of the shoot's finished shots.
+pub fn edit_list(shoot: Shoot, reel: [List<Run>]) -> Text {
+  mode = if shoot.rate.is_drop_frame() { "DROP FRAME" } else { "NON-DROP FRAME" }
+  var text = "TITLE: {on_one_line(shoot.title)}\nFCM: {mode}\n\n", number = 0, at = 0
+  for i, shot in shoot.shots {
+    start = shot.timecode else continue
+    clip = on_one_line(shot.clip)
+    for run in reel[i] {
+      place = Run { from: at, to: at + run.to - run.from }
+      (source_in, source_out) = run.points(shoot.rate, start)
+      (record_in, record_out) = place.points(shoot.rate, reel_start)
+      (number, at) = (number + 1, place.to)
+      text.add("{number.zero_pad(3)}  AX       AA/V  C        ")
+      text.add("{source_in} {source_out} {record_in} {record_out}\n")
+      if not clip.is_blank() { text.add("* FROM CLIP NAME: {clip}\n") }
+    }
+  }
+
+  text
+}
+
+// What followed a line break could be read as an event.
+fn on_one_line(text: Str) -> Text {
+  unicode.split_where(text, c => c < ' ' or c is '\u{85}' | '\u{2028}' | '\u{2029}').join(" ")
 }

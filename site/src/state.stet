@@ -4,8 +4,10 @@ import json
 import storage
 import extra/undo
 import widgets/toasts
+import ./rules/frames { Run }
 import ./rules/presence { longest_gap }
 import ./rules/ranking { rank }
+import ./rules/reel { reel_of }
 import ./rules/review { grand_totals, review }
 import ./rules/seen { Seen }
 import ./rules/shoot { Shoot }
@@ -60,6 +62,11 @@ pub live leads = rank(@shoot.cast, @reviews.map(it => it.shot))
 
 // The second that's under way in the shot that's rolling.
 pub live second = if @rolling_shot is some(shot) { shot.length - 1 } else { 0 }
+
+// The runs of frames that each finished shot gives to the reel.
+pub fn reel() -> List<List<Run>> {
+  reel_of(@shoot.cast, @shoot.rate, @reviews.map(it => it.shot), @shoot.shots.size)
+}
 
 pub fn is_finished(shot_number: Int) -> Bool { shot_number < @shoot.recording.number }
 

@@ -130,7 +130,7 @@ const old_shoot = `{"title":"Bakery","is_sample":false,"cast":[[1,{"name":"Ann",
   + `"recording":{"number":2,"length":1,"closed":[],"open":[],"open_star_note":"","confirmed":[]},`
   + `"next_id":2}`
 
-test "an older save or backup opens at 25, with the same stretches and no timecodes" {
+test "an older save or backup opens at 25, with the same stretches and no timecodes or reel" {
   set_time_limit(120s)
   tab = open_tab("/")
   change_rate(tab, "24")
@@ -142,6 +142,8 @@ test "an older save or backup opens at 25, with the same stretches and no timeco
   }
 
   expect rate_of(tab) == "25" and cleared(tab) == ["0:35"] and location(tab, 1) == " | "
+  open_files(tab)
+  expect tab.is_disabled("Download the reel (EDL)")
 }
 
 // The last three cells of a shot's rows in the sheet.

@@ -4,14 +4,15 @@ import icons { Icon }
 import storage
 import uploads
 import widgets/dialog
-import ../documents { backup_text, read_backup, stretch_sheet }
+import ../documents { backup_text, edit_list, read_backup, stretch_sheet }
 import ../rules/shoot { Shoot }
 import ../state
 import ../timing
+import ../wording { shots_text }
 import ./backup_question { BackupQuestion }
 import ./overlap_warning { OverlapWarning }
 
-type Document = sheet | backup | unreadable(Text)
+type Document = sheet | reel | backup | unreadable(Text)
 
 pub view FilesDialog(on.close) {
   var problem = ""
@@ -41,8 +42,8 @@ pub view FilesDialog(on.close) {
         <button on.click={download(:sheet)}>
           <Icon name={icons.sheet}/>"Download stretches (CSV)"
         </button>
-        <OverlapWarning/>
       </section>
+      <ReelOffer/>
       <section>
         <h3>"Backup"</h3>
         <p class="muted">
@@ -67,6 +68,31 @@ pub view FilesDialog(on.close) {
   if @chosen is some(backup) {
     <BackupQuestion backup={backup} on.close={@chosen = none} on.open={on.close()}/>
   }
+}
+
+view ReelOffer() {
+  live is_empty = state.reel().all(runs => runs.is_empty())
+  live left_out = state.shoot.shots.filter(it => it.timecode is none).map(it => it.number)
+
+  <section>
+    <p class="muted">
+      "The reel is an edit list of the cleared frames in every finished shot. Send a new one if a permission changes."
+    </p>
+    <button disabled={@is_empty} on.click={download(:reel)}>
+      <Icon name={icons.film}/>"Download the reel (EDL)"
+    </button>
+    <div role="status">
+      if not @left_out.is_empty() {
+        <p class="left-out">"Left out for lack of a timecode: {shots_text(@left_out)}."</p>
+      }
+      if @is_empty {
+        <p class="left-out">
+          "There’s no reel, as no finished shot with a timecode has a cleared frame."
+        </p>
+      }
+    </div>
+    <OverlapWarning/>
+  </section>
 }
 
 view UnreadableSaves() {
@@ -116,6 +142,13 @@ fn download(document: Document) {
   (name, text) = match document {
     :sheet =>
       ("{title} stretches.csv", stretch_sheet(state.shoot.cast, state.shoot.rate, state.reviews))
+    :reel => {
+      reel = state.reel()
+
+      // Catching up may have blocked the last frame. The dialog now says so.
+      if reel.all(runs => runs.is_empty()) { return }
+      ("{title} cleared.edl", edit_list(state.shoot, reel))
+    }
     :backup => ("{title} backup.json", backup_text(state.shoot, now, timing.presence))
     :unreadable(stored) => ("Unreadable save.txt", stored)
   }

@@ -27,6 +27,9 @@ pub view HelpDialog() {
       <p>
         "If a shot rolls for over ten seconds with this page off the screen, that time is blocked as not watched, until you confirm that it’s rightly logged."
       </p>
+      <p>
+        "To give the editor timecodes, choose the frame rate in the ⋯ menu. Then type a timecode on Log, and tap Sync as the camera reaches it. Export and back up has a reel of what’s cleared."
+      </p>
       <details class="wide-only">
         <summary>"Keys on this screen"</summary>
         <shortcuts.Sheet commands={keys.commands}/>
