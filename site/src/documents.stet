@@ -41,7 +41,8 @@ pub fn read_backup(text: Str) -> Shoot? {
 // Every stretch of every shot, for the editor's spreadsheet.
 pub fn stretch_sheet(cast: Cast, rate: Rate, reviews: [Review]) -> Text {
   var sheet = csv.Writer.for_people(',', [
-    :general, :words, :general, :general, :general, :words, :general, :words, :words, :general, :general,
+    :general, :words, :general, :general, :general, :words, :general, :words, :words, :general,
+    :general,
   ])
   sheet.write_row([
     "Shot", "Title", "From", "To", "Status", "Waiting on", "Starred seconds", "Starred moments",

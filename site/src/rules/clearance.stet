@@ -67,7 +67,7 @@ pub spec fn is_accurate(cast: Cast, shot: Shot, stretch: Stretch) -> Bool {
       == range_list(stretch.from, stretch.to).count(second => is_starred(shot, second))
 }
 
-spec fn has_agreed(cast: Cast, shot_number: Int, track: Track) -> Bool {
+pub spec fn has_agreed(cast: Cast, shot_number: Int, track: Track) -> Bool {
   id = track.subject() else return true
   cast.get(id) is some(subject)
     and subject.permission is not (:not_asked | :declined | :withdrawn)

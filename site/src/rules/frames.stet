@@ -37,10 +37,18 @@ pub fn frame_at(rate: Rate, second: Second) -> Int {
 }
 
 // The first frame that has nothing from before this second.
-pub fn frame_from(rate: Rate, second: Second) -> Int {
+fn frame_from(rate: Rate, second: Second) -> Int {
   claim begins(rate, result - 1) < second * 120_000 <= begins(rate, result)
 
   (second * rate.frames).ceil_div(rate.seconds)
+}
+
+pub fn frames_touching(rate: Rate, stretch: Stretch) -> Run {
+  claim every frame: Int {
+    (result.from <= frame < result.to) == touches(rate, frame, stretch.from, stretch.to)
+  }
+
+  Run { from: frame_at(rate, stretch.from), to: frame_from(rate, stretch.to) }
 }
 
 // Each stretch's frames. One that lies across two goes to the later, unless that one is cleared.

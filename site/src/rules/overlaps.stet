@@ -1,6 +1,6 @@
 // Which shots were logged over the same footage, going by their timecodes and clip names.
 import unicode
-import ./frames { frame_at }
+import ./frames { frame_at, is_whole }
 import ./shot { Shot }
 import ./smpte { Rate }
 
@@ -23,7 +23,18 @@ pub spec fn is_shared(rate: Rate, a: Shot, a_frame: Int, b: Shot, b_frame: Int) 
 // compared.
 pub data Placement { number: Int, clip_key: Text, first: Int, frames: Int }
 
+pub spec fn Placement.is_of(self, rate: Rate, shot: Shot) -> Bool {
+  @number == shot.number
+    and @clip_key == unicode.name_key(shot.clip)
+    and shot.timecode is some(start)
+    and @first == start.count(rate)
+    and @frames >= 0
+    and every frame: Int { (0 <= frame < @frames) == is_whole(rate, frame, shot.length) }
+}
+
 pub fn placement_of(rate: Rate, shot: Shot) -> Placement? {
+  claim if result is some(it) { it.is_of(rate, shot) } else { shot.timecode is none }
+
   Placement {
     number: shot.number,
     first: (try shot.timecode).count(rate),

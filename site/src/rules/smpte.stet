@@ -58,6 +58,12 @@ pub fn Rate.timecode_of(self, count: Int) -> Timecode {
   }
 }
 
+// With the claim above, the day's frames and the timecodes that exist pair off one to one.
+pub proof fn counts_back(rate: Rate, timecode: Timecode) {
+  require timecode.exists_at(rate)
+  claim rate.timecode_of(timecode.count(rate)) == timecode by { cases rate }
+}
+
 pub fn Timecode.plus(self, rate: Rate, frames: Int) -> Timecode {
   claim result.exists_at(rate)
   claim result.count(rate) == (@count(rate) + frames).floor_mod(rate.day())
