@@ -179,6 +179,20 @@ test "a stranger's mark in an old save goes to nobody else, and doesn't spoil it
   expect cleared(phone) == ["0:40"]
 }
 
+test "an old save whose next shot already has a length doesn't spoil its backup" {
+  tab = open_saved(
+    old_shoot.replace(
+      `"length":1,"closed":[],"open":[]`,
+      `"length":7200,"closed":[],"open":[[{"seen":1},90]]`,
+    )
+  )
+  phone = open_tab("/", browser: "phone")
+  open_backup(phone, back_up(tab))
+  for button in ["Roll", "Cut"] { phone.click(button) }
+  expect cleared(phone) == ["1:00", "0:01"]
+    and phone.attribute("Ann seen", "aria-pressed") == "true"
+}
+
 const people: List<Text> = ["Marisol", "Walter", "Priya", "June", "Henrik", "Man with laptop"]
 
 const answers: List<Text> = [

@@ -20,7 +20,7 @@ Backup is Json { is_saved = true }
 // A shot that's rolling is cut in the backup, or it would be hours long when that's opened. The
 // sync is left out, since it goes by this device's clock.
 pub fn backup_text(shoot: Shoot, now: Moment, presence: Presence) -> Text {
-  claim if shoot.after_cut(now, presence).is_sound() {
+  claim if shoot.can_be_backed_up() or shoot.after_cut(now, presence).is_sound() {
     read_backup(result) == shoot.after_cut(now, presence).without_sync()
   }
 
@@ -32,6 +32,8 @@ pub fn read_backup(text: Str) -> Shoot? {
   claim if result is some(shoot) {
     not shoot.recording.is_rolling() and shoot.recording.length == 1 and shoot.shows_only_cast()
   }
+
+  claim if result is some(shoot) { shoot.can_be_backed_up() }
 
   shoot = try json.try_decode<Backup>(text)?.who_is_in_shot
   if shoot.recording.is_rolling() or not shoot.is_sound() { return none }

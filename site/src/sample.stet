@@ -64,6 +64,8 @@ const corner_table: List<Mark> = [
 ]
 
 pub fn sample_shoot() -> Shoot {
+  claim result.can_be_backed_up()
+
   var shoot = Shoot("Last Day at Café Marisol")
   shoot.is_sample = true
   for subject in subjects { shoot.add_subject(subject) }
@@ -83,6 +85,8 @@ pub fn sample_shoot() -> Shoot {
 const any_time = Moment.checked_from_ms(0) else panic("that's the start of 1970")
 
 fn film(edit shoot: Shoot, title: Str, length: Second, marks: [Mark]) {
+  claim if (old shoot).can_be_backed_up() { shoot.can_be_backed_up() }
+
   number = shoot.recording.number
   end = any_time + 1s * (length - 1)
   shoot.roll(any_time)

@@ -37,7 +37,9 @@ live saved = storage.slot(
 )
 
 fn read_saved(text: Str) -> Shoot? {
-  json.try_decode<Shoot>(text).map(it => it.with_strangers_added().identified())
+  claim if result is some(it) { it.can_be_backed_up() }
+
+  json.try_decode<Shoot>(text).map(it => it.mended().identified())
 }
 
 pub live shoot = @saved.value

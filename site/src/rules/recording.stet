@@ -178,6 +178,18 @@ pub fn Recording.shot_at(self, now: Moment, presence: Presence) -> Shot {
   )
 }
 
+// The same shot on standby, with only whoever is tapped in.
+pub fn Recording.restarted(self) -> Recording {
+  claim result.number == @number and result.length == 1 and result.timecode is none
+
+  Recording {
+    number: @number,
+    open: Map.of(@tracks(), track => (track, Second(0))),
+    confirmed: [],
+    timecode: none,
+  }
+}
+
 // People stay where they are between shots, so they carry over to the next one. A star doesn't.
 pub fn Recording.next(self) -> Recording {
   claim result.number == @number + 1 and not result.is_rolling()

@@ -111,16 +111,43 @@ pub type Shoot {
   claim every method except [roll, cut, set_rate] { @recording.timecode == old @recording.timecode }
   claim every method except [start_sync, stop_sync, set_rate] { @sync == old @sync }
 
+  // The harm: an edit leaves a shoot whose backup would be refused.
+  claim every method {
+    if is_sound_log(old @cast, old @shots, old @recording) {
+      is_sound_log(@cast, @shots, @recording)
+    }
+  }
+
 pub Shoot is Json
 
-pub fn Shoot.new(title: Str = "") -> Shoot { Shoot { title } }
+pub fn Shoot.new(title: Str = "") -> Shoot {
+  claim result.can_be_backed_up()
 
-// A browser may have saved a damaged backup before those were refused. Whoever its marks are for
-// joins the cast, so that the marks go to nobody else, and its own backups will open.
-pub fn Shoot.with_strangers_added(self) -> Shoot {
+  Shoot { title }
+}
+
+// A browser may have saved a damaged backup before those were refused. Once it's mended, its own
+// backups will open.
+pub fn Shoot.mended(self) -> Shoot {
+  claim result.can_be_backed_up()
+  claim if @can_be_backed_up() { result == self }
+
+  if @recording.is_rolling() or @recording.length == 1 { return @with_strangers_added() }
+  Shoot { ..self, recording: @recording.restarted() }.with_strangers_added()
+}
+
+// Whoever the marks are for joins the cast, so that the marks go to nobody else.
+fn Shoot.with_strangers_added(self) -> Shoot {
+  claim result.shows_only_cast() and identical(result.recording, @recording)
+  claim if @shows_only_cast() { result == self }
+
   var shoot = copy self
-  for mark in (@shots + [@recording.shot()]).flat_map(shot => shot.marks) {
-    id = mark.track.subject() else continue
+  logged = @logged_subjects()
+  for i, id in logged {
+    invariant identical(shoot.shots, @shots) and identical(shoot.recording, @recording)
+    invariant every j in 0..i { shoot.cast.has(logged[j]) }
+    invariant if @shows_only_cast() { identical(shoot, self) }
+
     if shoot.cast.has(id) { continue }
     shoot.next_id = max(shoot.next_id, id + 1)
     shoot.cast[id] = Subject { name: distinct_name(shoot.cast, "Someone unknown", :person) }
@@ -129,9 +156,27 @@ pub fn Shoot.with_strangers_added(self) -> Shoot {
   shoot
 }
 
+fn Shoot.logged_subjects(self) -> List<SubjectId> {
+  claim every id: SubjectId { result.has(id) == shows(@shots, @recording, id) }
+
+  var ids = List<SubjectId>()
+  for i, shot in @shots {
+    invariant every id: SubjectId {
+      ids.has(id) == any j in 0..i { @shots[j].features(id) }
+    }
+
+    ids += shot.subjects()
+  }
+
+  next = @recording.shot()
+  prove every mark in next.marks { @recording.has_logged(mark.track, mark.from) }
+  ids + next.subjects()
+}
+
 // Gives an identity to whoever was saved before there were any. It isn't random, so that every tab
 // and device that has the same shoot agrees on it.
 pub fn Shoot.identified(self) -> Shoot {
+  claim result.can_be_backed_up() == @can_be_backed_up()
   claim result == Shoot { ..self, cast: result.cast }
   claim every id: SubjectId { result.cast.has(id) == @cast.has(id) }
   claim every id, was in @cast { result.cast[id] == @with_identity(id, was) }
@@ -150,6 +195,7 @@ fn Shoot.with_identity(self, id: SubjectId, subject: Subject) -> Subject {
 
 // What this backup becomes when it's opened in place of a shoot that has this cast.
 pub fn Shoot.opened_over(self, replaced: Cast) -> Shoot {
+  claim result.can_be_backed_up() == @can_be_backed_up()
   claim result == Shoot { ..self, cast: result.cast, sync: none }
   claim every id: SubjectId { result.cast.has(id) == @cast.has(id) }
   claim every id, was in @cast {
@@ -243,26 +289,36 @@ pub fn Shoot.set_withheld(edit self, id: SubjectId, shot_number: Int, is_withhel
 }
 
 // They're in a finished shot or the one that's rolling, or are tapped in for the next.
-spec fn Shoot.shows(self, id: SubjectId) -> Bool {
-  (any shot in @shots {
+spec fn shows(shots: [Shot], recording: Recording, id: SubjectId) -> Bool {
+  (any shot in shots {
     any mark in shot.marks { mark.track == :seen(id) or mark.track == :heard(id) }
   })
-    or any second in 0..@recording.length {
-      @recording.has_logged(:seen(id), second) or @recording.has_logged(:heard(id), second)
+    or any second in 0..recording.length {
+      recording.has_logged(:seen(id), second) or recording.has_logged(:heard(id), second)
     }
 }
 
 // No mark or tap is waiting for whoever is next given its id.
 pub spec fn Shoot.shows_only_cast(self) -> Bool {
   every id: SubjectId {
-    if @shows(id) { @cast.has(id) }
+    if shows(@shots, @recording, id) { @cast.has(id) }
   }
 }
+
+spec fn is_sound_log(cast: Cast, shots: [Shot], recording: Recording) -> Bool {
+  (recording.is_rolling() or recording.length == 1) and every id: SubjectId {
+    if shows(shots, recording, id) { cast.has(id) }
+  }
+}
+
+// Every function here that makes a shoot claims this of it, and every method keeps it.
+pub spec fn Shoot.can_be_backed_up(self) -> Bool { is_sound_log(@cast, @shots, @recording) }
 
 // Only a file that was edited by hand can make this false. It's no claim on the type, since a
 // browser that has saved such a shoot must still open it.
 pub fn Shoot.is_sound(self) -> Bool {
   claim result == (@shows_only_cast() and (@recording.is_rolling() or @recording.length == 1))
+  claim result == @can_be_backed_up()
 
   @shots.all(shot => shot.features_only(@cast))
     and @recording.shot().features_only(@cast)
@@ -270,7 +326,7 @@ pub fn Shoot.is_sound(self) -> Bool {
 }
 
 pub fn Shoot.has_logged(self, id: SubjectId) -> Bool {
-  claim result == @shows(id)
+  claim result == shows(@shots, @recording, id)
 
   @shots.any(shot => shot.features(id)) or @recording.shot().features(id)
 }
@@ -279,7 +335,11 @@ pub fn Shoot.has_logged(self, id: SubjectId) -> Bool {
 pub fn Shoot.remove_subject(edit self, id: SubjectId) {
   claim identical(self, Shoot { ..old self, cast: @cast })
   claim every other, subject in old @cast {
-    if other == id and not old @shows(id) { not @cast.has(id) } else { @cast.get(other) == subject }
+    if other == id and not shows(old @shots, old @recording, id) {
+      not @cast.has(id)
+    } else {
+      @cast.get(other) == subject
+    }
   }
 
   if not @has_logged(id) { @cast.retain((other, _) => other != id) }
@@ -313,7 +373,11 @@ pub fn Shoot.stop_sync(edit self) {
   @sync = none
 }
 
-pub fn Shoot.without_sync(self) -> Shoot { Shoot { ..self, sync: none } }
+pub fn Shoot.without_sync(self) -> Shoot {
+  claim result == Shoot { ..self, sync: none } and result.can_be_backed_up() == @can_be_backed_up()
+
+  Shoot { ..self, sync: none }
+}
 
 // The camera's frame that's under way, if there's a sync.
 pub fn Shoot.timecode_at(self, now: Moment) -> Timecode? { (try @sync).timecode_at(@rate, now) }
@@ -405,14 +469,30 @@ pub fn Shoot.cut(edit self, now: Moment, presence: Presence) {
   }
 
   if not @recording.is_rolling() { return }
-  @shots.push(@recording.shot_at(now, presence))
+  shot = @recording.shot_at(now, presence)
+
+  // The new shot and the next have nobody who wasn't in the one that was rolling.
+  prove every mark in shot.marks {
+    shot.has_on(mark.track, mark.from)
+      and @recording.has_logged(mark.track, min(mark.from, @recording.length - 1))
+  }
+
+  prove every track: Track {
+    if @recording.is_on(track) { @recording.has_logged(track, @recording.length - 1) }
+  }
+
+  @shots.push(shot)
   @recording = @recording.next()
+  prove every id: SubjectId {
+    if shows(@shots, @recording, id) { shows(old @shots, old @recording, id) }
+  }
 }
 
 pub fn Shoot.after_cut(self, now: Moment, presence: Presence) -> Shoot {
   claim identical(result.cast, @cast) and result.title == @title
   claim result.rate == @rate and result.sync == @sync
   claim not result.recording.is_rolling()
+  claim if @can_be_backed_up() { result.can_be_backed_up() }
   claim if @recording.is_rolling() {
     result.shots.size == @shots.size + 1
       and identical(result.shots[..@shots.size], @shots[..])

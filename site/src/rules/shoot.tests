@@ -168,6 +168,8 @@ type Edit =
   | cut
   | add_mark(DrawnTrack, Short)
   | delete(Short)
+  | sync
+  | set_rate(Rate)
 
 test "no run of edits makes a shoot whose backup would be refused" (edits: List<Edit>) {
   var shoot = Shoot()
@@ -181,6 +183,8 @@ test "no run of edits makes a shoot whose backup would be refused" (edits: List<
       :cut => shoot.cut(now, watched)
       :add_mark(drawn, number) => _ = shoot.add_mark(number, mark(track_for(drawn), 0, 1))
       :delete(number) => shoot.delete_shot(number)
+      :sync => shoot.start_sync(shoot.rate.timecode_of(-1), now)
+      :set_rate(rate) => shoot.set_rate(rate)
     }
 
     expect shoot.after_cut(now, watched).is_sound()

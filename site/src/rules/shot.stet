@@ -81,6 +81,13 @@ pub fn Shot.next_change(self, after: Second) -> Second {
 
 pub fn Shot.features(self, id: SubjectId) -> Bool { @marks.any(mark => mark.track.subject() == id) }
 
+// Whom each mark is for.
+pub fn Shot.subjects(self) -> List<SubjectId> {
+  claim every id: SubjectId { result.has(id) == @features(id) }
+
+  @marks.filter_map(mark => mark.track.subject())
+}
+
 pub fn Shot.features_only(self, cast: Cast) -> Bool {
   claim result == every id: SubjectId {
     if @features(id) { cast.has(id) }

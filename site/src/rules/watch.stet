@@ -45,6 +45,8 @@ pub fn Watch.restored(self, version: Shoot, now: Moment) -> Shoot {
     else => identical(result, version)
   }
 
+  claim if version.can_be_backed_up() { result.can_be_backed_up() }
+
   // The harm: a shot rolls on, or comes back longer, after more than ten seconds out of sight.
   claim if @last_sighting(version) is some(last) and now - last.time > 10s {
     not result.recording.is_rolling() and every shot in result.shots {
