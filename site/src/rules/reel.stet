@@ -232,8 +232,6 @@ fn Source.runs_over(self, rate: Rate, here: Placement) -> List<Run> {
         or has_frame(@blocked, frame - (distance - day))
         or has_frame(@blocked, frame - distance)
         or has_frame(@blocked, frame - (distance + day)))
-  } by {
-    cases rate
   }
 
   shifted(@blocked, distance - 2 * day)

@@ -144,7 +144,6 @@ fn Shoot.with_strangers_added(self) -> Shoot {
   var shoot = copy self
   logged = @logged_subjects()
   for i, id in logged {
-    invariant identical(shoot.shots, @shots) and identical(shoot.recording, @recording)
     invariant every j in 0..i { shoot.cast.has(logged[j]) }
     invariant if @shows_only_cast() { identical(shoot, self) }
 
@@ -221,6 +220,8 @@ pub fn Shoot.opened_over(self, replaced: Cast) -> Shoot {
     shoot.cast[id] = with_refusals(@with_identity(id, subject), matches, numbers)
   }
 
+  // So it's as sound as the backup was, since it has the same ids in its cast too.
+  prove identical(shoot.shots, @shots) and identical(shoot.recording, @recording)
   shoot
 }
 
@@ -483,9 +484,6 @@ pub fn Shoot.cut(edit self, now: Moment, presence: Presence) {
 
   @shots.push(shot)
   @recording = @recording.next()
-  prove every id: SubjectId {
-    if shows(@shots, @recording, id) { shows(old @shots, old @recording, id) }
-  }
 }
 
 pub fn Shoot.after_cut(self, now: Moment, presence: Presence) -> Shoot {

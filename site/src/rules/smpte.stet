@@ -61,7 +61,7 @@ pub fn Rate.timecode_of(self, count: Int) -> Timecode {
 // With the claim above, the day's frames and the timecodes that exist pair off one to one.
 pub proof fn counts_back(rate: Rate, timecode: Timecode) {
   require timecode.exists_at(rate)
-  claim rate.timecode_of(timecode.count(rate)) == timecode by { cases rate }
+  claim rate.timecode_of(timecode.count(rate)) == timecode
 }
 
 pub fn Timecode.plus(self, rate: Rate, frames: Int) -> Timecode {
