@@ -1,6 +1,6 @@
 import json
 import test_tabs { BrowserTab, css, open_tab, wait }
-import ./helpers { cleared, go_to }
+import ./helpers { cleared, exported, go_to }
 import ./rules/cast { Subject }
 import ./rules/examples { mark, start, watched }
 import ./rules/shoot { Shoot }
@@ -57,6 +57,15 @@ test "a long day's log still adds up" {
   expect tab.texts(css(".gain strong")) == ["+6:40"]
   wait(3s)
   expect tab.texts(css(".request")) == ["Ask for a release. That frees 53:25 in all."]
+}
+
+test "a long day's reel has every event, though every shot is over the same footage" {
+  set_time_limit(120s)
+  var shoot = long_day(40)
+  for number in 1..=40 { shoot.locate_shot(number, "", shoot.rate.timecode_of(0)) }
+  lines = exported(open_with(shoot), "Download the reel (EDL)").lines()
+  expect lines.last()
+    == "160  AX       AA/V  C        00:09:20:00 00:10:00:00 06:46:00:00 06:46:40:00"
 }
 
 test "every screen fits a small phone, even with a crowd of long names" {
