@@ -7,7 +7,7 @@ import widgets/toasts
 import ./rules/frames { Run }
 import ./rules/presence { longest_gap }
 import ./rules/ranking { rank }
-import ./rules/reel { reel_of }
+import ./rules/reel { is_reel_empty, reel_of }
 import ./rules/review { grand_totals, review }
 import ./rules/seen { Seen }
 import ./rules/shoot { Shoot }
@@ -68,6 +68,10 @@ pub live second = if @rolling_shot is some(shot) { shot.length - 1 } else { 0 }
 // The runs of frames that each finished shot gives to the reel.
 pub fn reel() -> List<List<Run>> {
   reel_of(@shoot.cast, @shoot.rate, @reviews.map(it => it.shot), @shoot.shots.size)
+}
+
+pub fn has_reel() -> Bool {
+  not is_reel_empty(@shoot.cast, @shoot.rate, @reviews.map(it => it.shot), @shoot.shots.size)
 }
 
 pub fn is_finished(shot_number: Int) -> Bool { shot_number < @shoot.recording.number }

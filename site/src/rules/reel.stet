@@ -106,6 +106,14 @@ pub fn reel_of(cast: Cast, rate: Rate, shots: [Shot], finished: Size) -> List<Li
   sources[..finished].map(source => source.cleared_runs(rate, sources))
 }
 
+// This stops at the first frame that it finds, so it can be asked each second while a shot rolls.
+pub fn is_reel_empty(cast: Cast, rate: Rate, shots: [Shot], finished: Size) -> Bool {
+  require finished <= shots.size
+
+  sources = shots.map(shot => source_of(cast, rate, shot))
+  sources[..finished].all(source => source.cleared_runs(rate, sources).is_empty())
+}
+
 // What's needed of a shot, to compare it with each of the others.
 data Source { placement: Placement?, blocked: List<Run> }
 

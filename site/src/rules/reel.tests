@@ -52,8 +52,9 @@ test "the reel is what looking at every frame would give" (
 ) {
   (cast, shots) = (cast_of(for_ada, :voice_only, for_radio: :full), shots_from(rate, drawn))
   finished = if is_rolling and not shots.is_empty() { shots.size - 1 } else { shots.size }
-  expect reel_of(cast, rate, shots, finished)
-    == shots[..finished].map(shot => slow_runs(cast, rate, shot, shots))
+  expected = shots[..finished].map(shot => slow_runs(cast, rate, shot, shots))
+  expect reel_of(cast, rate, shots, finished) == expected
+  expect is_reel_empty(cast, rate, shots, finished) == expected.all(runs => runs.is_empty())
 }
 
 fn shot_at(number: Int, timecode: Timecode, length: Second, marks: [Mark] = []) -> Shot {

@@ -71,7 +71,7 @@ pub view FilesDialog(on.close) {
 }
 
 view ReelOffer() {
-  live is_empty = state.reel().all(runs => runs.is_empty())
+  live is_empty = not state.has_reel()
   live left_out = state.shoot.shots.filter(it => it.timecode is none).map(it => it.number)
 
   <section>
@@ -143,11 +143,9 @@ fn download(document: Document) {
     :sheet =>
       ("{title} stretches.csv", stretch_sheet(state.shoot.cast, state.shoot.rate, state.reviews))
     :reel => {
-      reel = state.reel()
-
       // Catching up may have blocked the last frame. The dialog now says so.
-      if reel.all(runs => runs.is_empty()) { return }
-      ("{title} cleared.edl", edit_list(state.shoot, reel))
+      if not state.has_reel() { return }
+      ("{title} cleared.edl", edit_list(state.shoot, state.reel()))
     }
     :backup => ("{title} backup.json", backup_text(state.shoot, now, timing.presence))
     :unreadable(stored) => ("Unreadable save.txt", stored)
