@@ -198,6 +198,8 @@ test "a star's note stays in view when the board has been scrolled" {
   tab.press("s")
   expect tab.bounding_box(css(".monitor")).y < 0.0
   expect 0.0 < tab.bounding_box("★ What happened?").y < 100.0
+  tab.type("★ What happened?", "A toast")
+  tab.press("enter")
   expect tab.bounding_boxes(css(tap_buttons)) == places
 }
 
