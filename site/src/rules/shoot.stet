@@ -194,8 +194,8 @@ fn Shoot.with_identity(self, id: SubjectId, subject: Subject) -> Subject {
 
 // What this backup becomes when it's opened in place of a shoot that has this cast.
 pub fn Shoot.opened_over(self, replaced: Cast) -> Shoot {
-  claim result.can_be_backed_up() == @can_be_backed_up()
   claim result == Shoot { ..self, cast: result.cast, sync: none }
+  claim identical(result.shots, @shots) and identical(result.recording, @recording)
   claim every id: SubjectId { result.cast.has(id) == @cast.has(id) }
   claim every id, was in @cast {
     result.cast[id].name == was.name
@@ -214,15 +214,18 @@ pub fn Shoot.opened_over(self, replaced: Cast) -> Shoot {
   }
 
   (numbers, others) = (@shots.map(it => it.number), replaced.values())
-  var shoot = @without_sync()
+  var shoot = Shoot { ..self, sync: none }
   for id, subject in @cast {
     matches = others.filter(current => is_same_subject(subject, current))
     shoot.cast[id] = with_refusals(@with_identity(id, subject), matches, numbers)
   }
 
-  // So it's as sound as the backup was, since it has the same ids in its cast too.
-  prove identical(shoot.shots, @shots) and identical(shoot.recording, @recording)
   shoot
+}
+
+pub proof fn opened_backup_is_sound(backup: Shoot, replaced: Cast) {
+  require backup.can_be_backed_up()
+  claim backup.opened_over(replaced).can_be_backed_up()
 }
 
 pub fn Shoot.add_subject(edit self, take subject: Subject) -> ignorable SubjectId {
