@@ -45,6 +45,15 @@ pub fn Track.subject(self) -> SubjectId? {
   }
 }
 
+// What this track becomes when `extra` is merged into `kept`.
+pub fn Track.merged(self, extra: SubjectId, kept: SubjectId) -> Track {
+  match self {
+    :seen(id) if id == extra => :seen(kept)
+    :heard(id) if id == extra => :heard(kept)
+    else => self
+  }
+}
+
 // The rule in the brief's words, kept apart from the table above so that each checks the other.
 pub spec fn is_permitted(cast: Cast, shot_number: Int, track: Track) -> Bool {
   id = track.subject() else return true

@@ -1,9 +1,9 @@
 // The shot that's being filmed, or is about to be. A part of a second counts as the whole of it,
 // so that nobody is logged for less time than they were there.
 import json { Json }
-import ./cast { Track }
+import ./cast { SubjectId, Track }
 import ./presence { Presence }
-import ./shot { Mark, Second, Shot, UnwatchedSpan, longest_shot }
+import ./shot { Mark, Second, Shot, UnwatchedSpan, longest_shot, merged_marks }
 import ./smpte { Timecode }
 
 // A moment is only noticed once it has begun, so a star reaches back this many seconds.
@@ -153,6 +153,19 @@ pub fn Recording.confirm(edit self, span: UnwatchedSpan) {
   claim @confirmed == old @confirmed + [span]
 
   @confirmed.push(span)
+}
+
+// Gives `kept` all that `extra` has been logged or tapped in for.
+pub fn Recording.merge(edit self, extra: SubjectId, kept: SubjectId) {
+  @closed = merged_marks(@closed, extra, kept)
+  @hand_over(:seen(extra), :seen(kept))
+  @hand_over(:heard(extra), :heard(kept))
+}
+
+// If both tracks are on, the one that stays has been on since the earlier tap.
+fn Recording.hand_over(edit self, from: Track, to: Track) {
+  since = @open.swap_remove(from) else return
+  @open[to] = min(since, @open.get(to) else since)
 }
 
 // What's been logged so far.

@@ -2,11 +2,12 @@
 import json { Json }
 import ./cast { Cast, Permission, Subject, SubjectId, Track }
 import ./clearance { is_usable }
+import ./merging { merged_subject }
 import ./names { distinct_name }
 import ./presence { Presence }
 import ./recording { Recording }
 import ./refusals { is_same_subject, respects, with_refusals }
-import ./shot { Mark, Second, Shot, UnwatchedSpan }
+import ./shot { Mark, Second, Shot, UnwatchedSpan, merged_marks }
 import ./smpte { Rate, Timecode }
 import ./sync { Sync }
 
@@ -35,13 +36,13 @@ pub type Shoot {
 
   // These bind every method, even one that's added later. Those that are let off say in their own
   // claims just what they change.
-  claim every method except [set_permission] {
+  claim every method except [set_permission, merge] {
     every id, was in old @cast {
       if @cast.get(id) is some(it) { it.kind == was.kind and it.permission == was.permission }
     }
   }
 
-  claim every method except [set_withheld] {
+  claim every method except [set_withheld, merge] {
     every id, was in old @cast {
       if @cast.get(id) is some(it) { it.withheld_shots == was.withheld_shots }
     }
@@ -51,7 +52,7 @@ pub type Shoot {
     every id, _ in @cast { (old @cast).has(id) }
   }
 
-  claim every method except [remove_subject] {
+  claim every method except [remove_subject, merge] {
     every id, _ in old @cast { @cast.has(id) }
   }
 
@@ -66,9 +67,10 @@ pub type Shoot {
     add_mark,
     remove_mark,
     replace_mark,
+    merge,
   ] { identical(@shots, old @shots) }
 
-  claim every method except [roll, toggle, note_star, cut, confirm, set_rate] {
+  claim every method except [roll, toggle, note_star, cut, confirm, set_rate, merge] {
     identical(@recording, old @recording)
   }
 
@@ -347,6 +349,20 @@ pub fn Shoot.remove_subject(edit self, id: SubjectId) {
   }
 
   if not @has_logged(id) { @cast.retain((other, _) => other != id) }
+}
+
+pub fn Shoot.can_merge(self, extra: SubjectId, kept: SubjectId) -> Bool {
+  extra != kept and @cast.get(extra) is some(it) and @cast.get(kept)?.kind == it.kind
+}
+
+// For someone who was added twice. `extra` leaves the cast, and `kept` takes their place in the
+// log.
+pub fn Shoot.merge(edit self, extra: SubjectId, kept: SubjectId) {
+  if not @can_merge(extra, kept) { return }
+  @cast[kept] = merged_subject(@cast[kept], @cast[extra])
+  @cast.retain((id, _) => id != extra)
+  @shots = @shots.map(shot => Shot { ..shot, marks: merged_marks(shot.marks, extra, kept) })
+  @recording.merge(extra, kept)
 }
 
 // Anyone in the cast can be heard, but only a person can be seen.

@@ -80,6 +80,10 @@ test "changes that make no sense are ignored" {
   shoot.toggle(:heard(99), start + 70s)
   shoot.set_permission(radio, :voice_only)
   shoot.set_withheld(99, 1, true)
+  for (extra, kept) in [(ada, ada), (ada, radio), (radio, ada), (ada, 99), (99, ada)] {
+    shoot.merge(extra, kept)
+  }
+
   shoot.name_shot(9, "Gone")
   shoot.shorten_shot(9, 1)
   shoot.delete_shot(9)
@@ -127,6 +131,62 @@ test "of someone's several marks, only the chosen one is deleted or replaced" {
     == [mark(:seen(ada), 0, 3), mark(:seen(ada), 4, 5), mark(:seen(ada), 7, 8)]
 }
 
+test "a merge moves marks with their notes, and the one that's kept stays in its place" {
+  var shoot = two_shots()
+  aside = Mark { track: :seen(ben), from: 1, to: 6, note: "In the mirror" }
+  expect shoot.add_mark(1, aside)
+  shoot.add_subject(Subject { name: "Cy" })
+  shoot.merge(ben, ada)
+  expect shoot.cast.keys() == [ada, radio, 4]
+  expect shoot.shots.map(it => it.marks) == [
+    [mark(:seen(ada), 4, 10), mark(:star, 5, 10), Mark { ..aside, track: :seen(ada) }],
+    [mark(:seen(ada), 0, 3), mark(:heard(ada), 5, 8)],
+  ]
+  expect shoot.shots[0].seconds_on(:seen(ada)) == 9 and shoot.recording.tracks() == [:heard(ada)]
+}
+
+test "if both are tapped in, the one that's kept has been there since the earlier tap" {
+  var shoot = two_shots()
+  shoot.roll(start + 100s)
+  shoot.toggle(:heard(ada), start + 104s)
+  (extra, kept) = each((ada, ben), (ben, ada))
+  shoot.merge(extra, kept)
+  shoot.toggle(:heard(kept), start + 106s)
+  shoot.cut(start + 109s, watched)
+  expect shoot.shots[2].marks == [mark(:heard(kept), 0, 7)]
+}
+
+type Gap = Int where 0 <= it <= 2
+data Tap { track: DrawnTrack, gap: Gap, is_roll_or_cut: Bool }
+
+// The tracks that are on in each second of each shot, and then those that are tapped in.
+fn tracks_by_second(shoot: Shoot, now: Moment) -> List<List<Track>> {
+  shots = shoot.after_cut(now, watched).shots
+  shots.flat_map(shot => List.filled_by(shot.length, second => shot.tracks_at(second)))
+    + [shoot.recording.tracks()]
+}
+
+test "after any taps, the one that's kept is in just the seconds of either" (taps: List<Tap>) {
+  var shoot = two_shots(), now = start + 100s
+  for tap in taps {
+    now += 1s * tap.gap
+    shoot.toggle(track_for(tap.track), now)
+    if not tap.is_roll_or_cut { continue }
+    if shoot.recording.is_rolling() { shoot.cut(now, watched) } else { shoot.roll(now) }
+  }
+
+  before = tracks_by_second(shoot, now + 3s)
+  shoot.merge(ben, ada)
+  after = tracks_by_second(shoot, now + 3s)
+  expect after.size == before.size
+  for i, was in before {
+    var expected = Set.of(was.filter(it => it is :star or it == :heard(radio)))
+    if was.has(:seen(ada)) or was.has(:seen(ben)) { expected.add(:seen(ada)) }
+    if was.has(:heard(ada)) or was.has(:heard(ben)) { expected.add(:heard(ada)) }
+    expect Set.of(after[i]) == expected
+  }
+}
+
 const noon = Timecode { hours: 12 }
 
 test "a Roll takes the frame under way, and a later sync or a stop changes no shot" {
@@ -163,6 +223,7 @@ test "opening a backup ends the sync, even if the file has been given one" {
 type Edit =
   | add
   | remove(DrawnTrack)
+  | merge(Short, Short)
   | tap(DrawnTrack)
   | roll
   | cut
@@ -178,6 +239,7 @@ test "no run of edits makes a shoot whose backup would be refused" (edits: List<
     match it {
       :add => _ = shoot.add_subject(Subject { name: "Guest {i}" })
       :remove(drawn) => if track_for(drawn).subject() is some(id) { shoot.remove_subject(id) }
+      :merge(extra, kept) => shoot.merge(extra % 4, kept % 4)
       :tap(drawn) => shoot.toggle(track_for(drawn), now)
       :roll => shoot.roll(now)
       :cut => shoot.cut(now, watched)

@@ -12,6 +12,11 @@ pub data Mark { track: Track, from: Second, to: Second, note: Text = "" } where 
 
 pub fn Mark.covers(self, second: Int) -> Bool { @from <= second < @to }
 
+// The same marks, with those of `extra` given to `kept`.
+pub fn merged_marks(marks: [Mark], extra: SubjectId, kept: SubjectId) -> List<Mark> {
+  marks.map(mark => Mark { ..mark, track: mark.track.merged(extra, kept) })
+}
+
 // Seconds in which the page wasn't on screen, so that anyone could have walked in.
 pub data UnwatchedSpan { from: Second, to: Second } where from < to
 
