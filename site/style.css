@@ -57,6 +57,10 @@ html, body { background: var(--paper) }
   font-weight: 600;
 }
 
+/* A menu's item that has a second, smaller line. */
+.choice { height: auto; padding-block: 0.375rem }
+.choice-words { display: grid; line-height: 1.3; text-align: start }
+
 /* The key that presses a button, in its corner. */
 .key-hint {
   position: absolute;

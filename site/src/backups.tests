@@ -1,16 +1,11 @@
 // What opening a backup keeps of the shoot that it replaces.
 import test_tabs { BrowserTab, css, open_tab }
 import ./helpers {
-  back_up, choose, cleared, keep_out, open_backup, open_files, record, save_unheard, start_shoot,
+  add, back_up, choose, cleared, keep_out, open_backup, open_files, record, rename, save_unheard,
+  start_shoot,
 }
 
 with test_tabs
-
-fn rename(tab: BrowserTab, name: Str, new_name: Str) {
-  tab.click("Edit {name}")
-  tab.type("Name", new_name)
-  tab.click("Save")
-}
 
 fn badges(tab: BrowserTab) -> List<Text> { tab.texts(css(".board .permission")) }
 
@@ -20,11 +15,6 @@ test "an older backup doesn't lift a withdrawal" {
   record(tab, "Marisol", "Withdrawn")
   open_backup(tab, backup)
   expect cleared(tab) == ["0:00", "0:00", "0:22"]
-}
-
-fn add(tab: BrowserTab, name: Str, button: Str = "Add person") {
-  tab.type("Name to add", name)
-  tab.click(button)
 }
 
 // Chooses a backup, and returns whom the question names.

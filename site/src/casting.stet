@@ -1,4 +1,4 @@
-// Adding people and music, and recording what they allow.
+// Adding and merging people and music, and recording what they allow.
 import page
 import widgets/toasts
 import ./rules/cast { Kind, Permission, Subject, SubjectId }
@@ -36,7 +36,7 @@ pub fn remove(id: SubjectId, subject: Subject) {
 pub fn set_permission(id: SubjectId, subject: Subject, permission: Permission) {
   change_and_report(
     "{subject.name}: {permission_label(subject.kind, permission)}",
-    :subject(id, subject),
+    [:subject(id, subject)],
     shoot => shoot.set_permission(id, permission),
   )
 }
@@ -45,16 +45,25 @@ pub fn set_withheld(id: SubjectId, subject: Subject, shot_number: Int, is_withhe
   standing = if is_withheld { "Kept out of" } else { "No longer kept out of" }
   change_and_report(
     "{subject.name}: {standing} shot {shot_number}",
-    :subject(id, subject),
+    [:subject(id, subject)],
     shoot => shoot.set_withheld(id, shot_number, is_withheld),
   )
 }
 
-// A permission reaches shots that aren't on the screen, so the page says what became of them.
-fn change_and_report(summary: Str, about: Seen, make_change: pure fn(edit Shoot)) {
+// `extra` and `kept` are as they were shown when the merge was chosen.
+pub fn merge(extra_id: SubjectId, extra: Subject, kept_id: SubjectId, kept: Subject) {
+  change_and_report(
+    "{extra.name}: Merged into {kept.name}",
+    [:subject(extra_id, extra), :subject(kept_id, kept)],
+    shoot => shoot.merge(extra_id, kept_id),
+  )
+}
+
+// These changes reach shots that aren't on the screen, so the page says what became of them.
+fn change_and_report(summary: Str, about: [Seen], make_change: pure fn(edit Shoot)) {
   state.catch_up()
   (cast, reviews) = (copy state.shoot.cast, copy state.reviews)
-  if state.change(summary, [about], make_change) and state.shoot.cast != cast {
+  if state.change(summary, about, make_change) and state.shoot.cast != cast {
     toasts.show("{summary}. {effect_text(reviews, state.reviews)}", duration: 7s)
   }
 }

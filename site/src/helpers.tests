@@ -152,3 +152,24 @@ pub fn sync(tab: BrowserTab, timecode: Str) {
 }
 
 pub fn sync_reading(tab: BrowserTab) -> Text { tab.texts(css(".sync strong")).join(", ") }
+
+pub fn add(tab: BrowserTab, name: Str, button: Str = "Add person") {
+  tab.type("Name to add", name)
+  tab.click(button)
+}
+
+pub fn rename(tab: BrowserTab, name: Str, new_name: Str) {
+  tab.click("Edit {name}")
+  tab.type("Name", new_name)
+  tab.click("Save")
+}
+
+// Gets as far as the question.
+pub fn ask_to_merge(tab: BrowserTab, extra: Str, kept: Str) {
+  for target in ["Edit {extra}", "Merge into…", role(:menuitem, kept)] { tab.click(target) }
+}
+
+pub fn merge(tab: BrowserTab, extra: Str, kept: Str) {
+  ask_to_merge(tab, extra, kept)
+  tab.click("Merge")
+}

@@ -16,7 +16,4 @@
 .is-voice_only, .is-picture_only { background: var(--warning-soft); color: var(--warning) }
 .is-declined, .is-withdrawn { background: var(--destructive-soft); color: var(--destructive) }
 
-.choice { height: auto; padding-block: 0.375rem }
-.choice-words { display: grid; line-height: 1.3; text-align: start }
-
 .shot-name { overflow: hidden; max-width: 15rem; text-overflow: ellipsis; white-space: nowrap }
