@@ -2,7 +2,8 @@
 import json
 import test_tabs { BrowserTab, css, open_tab, role }
 import ./helpers {
-  cleared, go_to, last_toast, open_screen, record, rows, save_unheard, start_shoot,
+  ask_to_merge, cleared, go_to, last_toast, merge, open_screen, record, rename, rows, save_unheard,
+  start_shoot,
 }
 import ./documents { backup_text }
 import ./rules/cast { Subject }
@@ -77,6 +78,58 @@ test "in a tab that couldn't save, Undo and Redo don't erase another tab's withd
   expect tab.has_text(css("main .alert"), "This browser isn’t saving the log.")
 }
 
+test "a merge is refused if another tab has renamed either one" {
+  set_time_limit(120s)
+  tab = open_tab("/")
+  ask_to_merge(tab, "Henrik", "June")
+  (name, new_name) = each(("June", "Joan"), ("Henrik", "Hank"))
+  if each(false, true) {
+    rename(open_tab("/"), name, new_name)
+  } else {
+    save_unheard(tab, other => rename(other, name, new_name))
+  }
+
+  tab.click("Merge")
+  expect last_toast(tab).starts_with("That wasn’t saved")
+  go_to(tab, "Shots")
+  tab.click("Correct the log")
+  expect rows(tab, ".mark-table").filter(row => row.contains(" seen"))
+    == ["June seen | 0:10–1:40 |  | ", "Henrik seen | 0:22–1:32 |  | "].map(
+      it => it.replace(name, new_name)
+    )
+}
+
+test "a merge is refused if another tab has put a namesake in the place of either one" {
+  tab = open_tab("/")
+  tab.click("Add person")
+  other = open_tab("/")
+  other.click("Add person")
+  (extra, kept) = each(("Person 1", "Person 2"), ("Person 2", "Person 1"))
+  ask_to_merge(tab, extra, kept)
+  for button in ["Undo", "Add person"] { other.click(button) }
+  tab.click("Merge")
+  expect last_toast(tab).starts_with("That wasn’t saved")
+  expect tab.texts(css(".who strong"))[8..] == ["Person 1", "Person 2"]
+}
+
+test "if two tabs merge a pair in opposite ways, the second is refused" {
+  (tab, other) = (open_tab("/"), open_tab("/"))
+  ask_to_merge(tab, "Henrik", "June")
+  merge(other, "June", "Henrik")
+  tab.click("Merge")
+  expect last_toast(tab).starts_with("That wasn’t saved")
+  expect tab.is_visible("Edit Henrik") and not tab.is_visible("Edit June")
+}
+
+test "a merge keeps a withdrawal that another tab saved while the question was open" {
+  tab = open_tab("/")
+  record(tab, "Henrik", "Signed")
+  ask_to_merge(tab, "Henrik", "June")
+  save_unheard(tab, other => record(other, "Henrik", "Withdrawn"))
+  tab.click("Merge")
+  expect tab.is_visible("Permission for June: Withdrawn") and cleared(tab)[2] == "0:22"
+}
+
 // Any two of these use the same ids and shot numbers, for different people and footage.
 fn shoot_at(place: Str, rolled: Moment) -> Shoot {
   var shoot = Shoot(place)
@@ -104,6 +157,7 @@ table Change    | is_in_dialog: Bool {
   open_backup   | true
   rename_person | true
   remove_person | true
+  merge_person  | true
   shorten_shot  | true
   delete_shot   | true
   add_mark      | true
@@ -153,6 +207,8 @@ fn steps_of(change: Change) -> (List<Text>, (Text, Text)?, Text) {
       (["Shoot menu", "Export and back up…"], (css("input[type=file]"), "old.json"), "Open")
     :rename_person => (["Edit Café cook"], ("Name", "Ann"), "Save")
     :remove_person => (["Edit Café guest"], none, "Remove")
+    :merge_person =>
+      (["Edit Café cook", "Merge into…", role(:menuitem, "Café guest")], none, "Merge")
     :shorten_shot => (["Edit shot"], ("Ends at", "0:20"), "Save")
     :delete_shot => (["Delete shot"], none, "Delete")
     :add_mark => (["Add a missed mark"], none, "Save")

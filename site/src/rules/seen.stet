@@ -1,6 +1,7 @@
 // Ids and shot numbers are used again in a new shoot, and after an Undo. So once another tab has
 // saved, a number alone may no longer mean the person or the shot that someone chose.
 import ./cast { Cast, Subject, SubjectId, Track }
+import ./refusals { is_same_subject }
 import ./shoot { Shoot }
 import ./shot { Shot }
 import ./smpte { Rate }
@@ -11,9 +12,11 @@ pub type Seen =
   | rate(Rate)
   | camera(number: Int, started: Moment?)
   | subject(SubjectId, Subject)
+  | identity(SubjectId, Subject)
   | shot(Shot)
 
-// Someone is known by their name and description, whatever they've allowed since.
+// Someone is known by their name and description, whatever they've allowed since. `identity` tells
+// them from a namesake too.
 pub fn Seen.is_still_in(self, shoot: Shoot) -> Bool {
   match self {
     :title(title) => shoot.title == title
@@ -21,6 +24,7 @@ pub fn Seen.is_still_in(self, shoot: Shoot) -> Bool {
     :camera(_, _) => self == camera_of(shoot)
     :subject(id, was) => shoot.cast.get(id) is some(it)
       and (it.kind, it.name, it.description) == (was.kind, was.name, was.description)
+    :identity(id, was) => shoot.cast.get(id) is some(it) and is_same_subject(was, it)
     :shot(shot) => shoot.shots.has(shot)
   }
 }
