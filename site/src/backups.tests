@@ -1,8 +1,8 @@
 // What opening a backup keeps of the shoot that it replaces.
 import test_tabs { BrowserTab, css, open_tab }
 import ./helpers {
-  add, back_up, choose, cleared, keep_out, open_backup, open_files, record, rename, save_unheard,
-  start_shoot,
+  add, back_up, choose, cleared, keep_out, merge, open_backup, open_files, record, rename,
+  save_unheard, start_shoot,
 }
 
 with test_tabs
@@ -101,6 +101,38 @@ test "being kept out of a shot that the backup lacks doesn't reach the next shot
   keep_out(tab, "Marisol", "Shot 4")
   open_backup(tab, backup)
   expect tab.texts(css(".verdict")) == ["Cleared"]
+}
+
+test "a backup from before a merge brings both back, and lifts the merged one's refusal for neither" {
+  tab = open_tab("/")
+  for name in ["June", "Henrik"] { record(tab, name, "Signed") }
+  backup = back_up(tab)
+  merge(tab, "Henrik", "June")
+  record(tab, "June", "Withdrawn")
+  expect ask_to_open(tab, backup)
+    == ["June: Withdrawn instead of Signed", "Henrik (now June): Withdrawn instead of Signed"]
+  tab.click("Open")
+  expect badges(tab)[3..5] == ["Withdrawn", "Withdrawn"] and cleared(tab)[2] == "0:22"
+}
+
+test "two people whom a backup has parted again don't share their later refusals" {
+  tab = open_tab("/")
+  backup = back_up(tab)
+  merge(tab, "Henrik", "June")
+  open_backup(tab, backup)
+  record(tab, "Henrik", "Declined")
+  open_backup(tab, each(backup, back_up(tab)))
+  expect badges(tab)[3..5] == ["No release", "Declined"]
+}
+
+test "a backup from after a merge keeps what either has refused on this device" {
+  (tab, phone) = (open_tab("/"), open_tab("/", browser: "phone"))
+  record(tab, "June", "Signed")
+  merge(tab, "June", "Henrik")
+  record(phone, each("June", "Henrik"), "Withdrawn")
+  expect ask_to_open(phone, back_up(tab)) == ["Henrik: Withdrawn instead of Signed"]
+  phone.click("Open")
+  expect phone.is_visible("Permission for Henrik: Withdrawn") and cleared(phone)[2] == "0:22"
 }
 
 // This is how a shoot was written before there were identities or unwatched spans.

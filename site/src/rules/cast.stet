@@ -19,7 +19,8 @@ pub fn Kind.can_have(self, permission: Permission) -> Bool {
 
 // `withheld_shots` are those that they want to be kept out of, whatever else they sign.
 // `identities` tell them from a namesake in another shoot, and outlast any rename. They start with
-// one, and gain those of whoever they're matched with when a backup is opened.
+// one, and gain those of whoever is merged into them, or they're matched with when a backup is
+// opened.
 pub data Subject {
   name: Text,
   kind: Kind = :person,

@@ -1,6 +1,6 @@
 // What someone has refused in the open shoot still stands once a backup replaces it.
 import unicode
-import ./cast { Permission, Subject }
+import ./cast { Cast, Permission, Subject }
 
 // A backup from before there were identities has only names to go by.
 pub fn is_same_subject(backed_up: Subject, current: Subject) -> Bool {
@@ -33,9 +33,17 @@ pub spec fn respects(subject: Subject, current: Subject, shot_numbers: [Int]) ->
     }
 }
 
+// The identities of anyone who's been merged from several of a backup's people. The backup parts
+// them again, and if they shared these, they'd be taken for each other from then on.
+pub fn parted_identities(backed_up: Cast, current: [Subject]) -> List<Text> {
+  current
+    .filter(merged => backed_up.count((_, it) => is_same_subject(it, merged)) > 1)
+    .flat_map(merged => merged.identities)
+}
+
 // Someone in a backup that has these shots, once they've taken on the refusals of their `matches`
-// in the open shoot.
-pub fn with_refusals(backed_up: Subject, matches: [Subject], shot_numbers: [Int]) -> Subject {
+// in the open shoot, and their identities but for the `parted` ones.
+pub fn with_refusals(backed_up: Subject, matches: [Subject], shot_numbers: [Int], parted: [Text]) -> Subject {
   require matches.all(it => it.kind == backed_up.kind)
   claim every current in matches { respects(result, current, shot_numbers) }
   claim respects(result, backed_up, shot_numbers)
@@ -52,7 +60,7 @@ pub fn with_refusals(backed_up: Subject, matches: [Subject], shot_numbers: [Int]
     subject.withheld_shots += current.withheld_shots.filter(
       it => shot_numbers.has(it) and not subject.withheld_shots.has(it)
     )
-    subject.identities += current.identities.filter(it => not subject.identities.has(it))
+    subject.identities += current.identities.filter(it => not subject.identities.has(it) and not parted.has(it))
   }
 
   subject

@@ -6,7 +6,7 @@ import ./merging { merged_subject }
 import ./names { distinct_name }
 import ./presence { Presence }
 import ./recording { Recording }
-import ./refusals { is_same_subject, respects, with_refusals }
+import ./refusals { is_same_subject, parted_identities, respects, with_refusals }
 import ./shot { Mark, Second, Shot, UnwatchedSpan, merged_marks }
 import ./smpte { Rate, Timecode }
 import ./sync { Sync }
@@ -216,10 +216,11 @@ pub fn Shoot.opened_over(self, replaced: Cast) -> Shoot {
   }
 
   (numbers, others) = (@shots.map(it => it.number), replaced.values())
+  parted = parted_identities(@cast, others)
   var shoot = Shoot { ..self, sync: none }
   for id, subject in @cast {
     matches = others.filter(current => is_same_subject(subject, current))
-    shoot.cast[id] = with_refusals(@with_identity(id, subject), matches, numbers)
+    shoot.cast[id] = with_refusals(@with_identity(id, subject), matches, numbers, parted)
   }
 
   shoot

@@ -75,9 +75,11 @@ fn differences_from(backup: Shoot, replaced: Cast) -> List<Text> {
   lines
 }
 
+// Someone who was merged before the backup may be several people in the open shoot.
 fn both_names(backed_up: Subject, replaced: Cast) -> Text {
-  match replaced.values().first_where(it => is_same_subject(backed_up, it)) {
-    some(current) if current.name != backed_up.name => "{backed_up.name} (now {current.name})"
+  names = replaced.values().filter(it => is_same_subject(backed_up, it)).map(it => it.name)
+  match names.first() {
+    some(name) if not names.has(backed_up.name) => "{backed_up.name} (now {name})"
     else => backed_up.name
   }
 }
