@@ -5,6 +5,7 @@ import ../rules/review { Review }
 import ../rules/timecode { timecode }
 import ../state
 import ../wording { shot_name }
+import ./clip_name { ClipName }
 import ./mark_table { MarkTable }
 import ./monitor { Monitor }
 import ./shot_tools { ShotTools }
@@ -20,7 +21,7 @@ pub view ShotDetail(review: Review) {
 
   <article class="panel">
     <header>
-      <h2>{shot_name(review.shot)}</h2>
+      <div><h2>{shot_name(review.shot)}</h2><ClipName shot={review.shot}/></div>
       if state.is_finished(review.number) { <ShotTools shot={review.shot}/> }
     </header>
     <Monitor

@@ -4,6 +4,7 @@ import ../rules/review { Review }
 import ../rules/timecode { timecode }
 import ../state
 import ../wording { shot_name }
+import ./clip_name { ClipName }
 import ./overlap_warning { OverlapWarning }
 import ./shot_detail { ShotDetail }
 import ./strip { Legend, Strip }
@@ -17,7 +18,7 @@ pub view ShotsScreen() {
     <section class="panel">
       <header><h2>"Shots"</h2><Legend/></header>
       <OverlapWarning/>
-      <ShotList reviews={state.reviews} current={@current?.number}/>
+      <ShotList reviews={state.reviews} current={@current?.number} shows_clips={true}/>
       if not state.reviews.is_empty() {
         <p class="total">
           "{timecode(state.totals.cleared.seconds)} of {timecode(state.totals.all().seconds)} cleared in all"
@@ -28,7 +29,7 @@ pub view ShotsScreen() {
   </div>
 }
 
-pub view ShotList(reviews: [Review], current: Int? = none) {
+pub view ShotList(reviews: [Review], current: Int? = none, shows_clips: Bool = false) {
   if reviews.is_empty() {
     <p class="empty">"No shots yet. Each one appears here once you roll."</p>
   }
@@ -41,16 +42,19 @@ pub view ShotList(reviews: [Review], current: Int? = none) {
           aria-current={review.number == current}
           on.click={navigation.open_shot(review.number)}
         >
-          <ShotSummary review={review}/>
+          <ShotSummary review={review} shows_clip={shows_clips}/>
         </button>
       </li>
     }
   </ol>
 }
 
-view ShotSummary(review: Review) {
+view ShotSummary(review: Review, shows_clip: Bool) {
   <div class="shot-line">
-    <strong>{shot_name(review.shot)}</strong>
+    <span>
+      <strong>{shot_name(review.shot)}</strong>
+      if shows_clip { <ClipName shot={review.shot}/> }
+    </span>
     <small>
       "{timecode(review.totals.cleared.seconds)} of {timecode(review.shot.length)} cleared"
     </small>

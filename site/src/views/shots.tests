@@ -1,5 +1,5 @@
 import test_tabs { css }
-import ../helpers { bars, go_to, left_of, monitor, open_screen, rows }
+import ../helpers { bars, edit_shot, go_to, left_of, monitor, open_screen, rows }
 
 with test_tabs
 
@@ -8,6 +8,23 @@ test "each shot says how much of it is cleared" {
   expect tab.texts(css(".shot-line small"))
     == ["0:54 of 1:35 cleared", "0:42 of 2:30 cleared", "0:22 of 2:00 cleared"]
   expect tab.is_visible("1:58 of 6:05 cleared in all")
+}
+
+test "a shot's clip name is shown with its title, if it has one" {
+  tab = open_screen("Shots")
+  expect tab.texts(css(".shot .clip-name")) == ["A001C001", "A001C002", "A001C003"]
+  expect tab.texts(css("article header .clip-name")) == ["A001C003"]
+  edit_shot(tab, 2, "Clip name", "B7")
+  edit_shot(tab, 3, "Clip name", "")
+  expect tab.texts(css(".clip-name")) == ["A001C001", "B7"]
+}
+
+test "a long clip name fits a phone" {
+  tab = open_screen("Shots")
+  tab.resize(340, 700)
+  edit_shot(tab, 3, "Clip name", "A001C003".repeat(20))
+  expect not tab.overflows_horizontally(css("html"))
+  expect not tab.overflows_horizontally(css(".shot-list"))
 }
 
 test "a shot's stretches are listed with whom they're waiting on" {
