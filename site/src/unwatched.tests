@@ -239,6 +239,17 @@ test "the offer neither moves nor covers a tap button, at any width" {
   expect before.all(it => it.y >= offer.y + offer.height or it.x >= offer.x + offer.width)
 }
 
+test "on a phone, the label of the timeline's unwatched row can be read in full" {
+  tab = open_tab("/")
+  tab.resize(each(390, 320), 800)
+  tab.click("Roll")
+  hide_for(tab, 20s)
+  tab.click("Cut")
+  go_to(tab, "Shots")
+  label = css(".lane:has(.unwatched) .lane-name span")
+  expect tab.texts(label) == ["Not watched"] and not tab.overflows_horizontally(label)
+}
+
 type Step =
   | hide_or_show(is_second: Bool)
   | close_or_open(is_second: Bool)

@@ -21,6 +21,7 @@
 .lane-name { display: flex; align-items: center; gap: 0.375rem; padding-right: 0.5rem }
 .lane-name :global(svg) { flex: none; color: var(--muted-foreground) }
 .lane-name span { overflow: hidden; text-overflow: ellipsis; white-space: nowrap }
+.lane-name .in-full { line-height: 1.15; white-space: normal }
 .marks { position: relative; height: 0.875rem; border-radius: 4px; background: var(--secondary) }
 .marks :global(.span) { border-radius: 4px }
 .permitted { background: color-mix(in oklab, var(--cleared) 50%, var(--card)) }
