@@ -54,7 +54,12 @@ pub fn set_withheld(id: SubjectId, subject: Subject, shot_number: Int, is_withhe
 pub fn merge(extra_id: SubjectId, extra: Subject, kept_id: SubjectId, kept: Subject) {
   change_and_report(
     "{extra.name}: Merged into {kept.name}",
-    [:subject(extra_id, extra), :identity(extra_id, extra), :subject(kept_id, kept), :identity(kept_id, kept)],
+    [
+      :subject(extra_id, extra),
+      :identity(extra_id, extra),
+      :subject(kept_id, kept),
+      :identity(kept_id, kept),
+    ],
     shoot => shoot.merge(extra_id, kept_id),
   )
 }

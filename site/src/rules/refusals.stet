@@ -43,7 +43,12 @@ pub fn parted_identities(backed_up: Cast, current: [Subject]) -> List<Text> {
 
 // Someone in a backup that has these shots, once they've taken on the refusals of their `matches`
 // in the open shoot, and their identities but for the `parted` ones.
-pub fn with_refusals(backed_up: Subject, matches: [Subject], shot_numbers: [Int], parted: [Text]) -> Subject {
+pub fn with_refusals(
+  backed_up: Subject,
+  matches: [Subject],
+  shot_numbers: [Int],
+  parted: [Text],
+) -> Subject {
   require matches.all(it => it.kind == backed_up.kind)
   claim every current in matches { respects(result, current, shot_numbers) }
   claim respects(result, backed_up, shot_numbers)
@@ -60,7 +65,9 @@ pub fn with_refusals(backed_up: Subject, matches: [Subject], shot_numbers: [Int]
     subject.withheld_shots += current.withheld_shots.filter(
       it => shot_numbers.has(it) and not subject.withheld_shots.has(it)
     )
-    subject.identities += current.identities.filter(it => not subject.identities.has(it) and not parted.has(it))
+    subject.identities += current.identities.filter(
+      it => not subject.identities.has(it) and not parted.has(it)
+    )
   }
 
   subject

@@ -39,13 +39,17 @@ action ask_to_merge(extra_id: SubjectId, extra: Subject, kept_id: SubjectId, kep
 
 fn merge_effects(extra: Subject, kept: Subject) -> Text {
   merged = merged_subject(kept, extra)
-  var text = "{kept.name} gets all of {extra.name}’s time in every shot, and {extra.name} is removed."
+  var text =
+    "{kept.name} gets all of {extra.name}’s time in every shot, and {extra.name} is removed."
   if extra.permission != kept.permission {
     text += " {extra.name} is marked {badge(extra)} and {kept.name} {badge(kept)}, so {kept.name} will be marked {badge(merged)}."
   }
 
   withheld = state.reviews.map(it => it.number).filter(it => merged.withheld_shots.has(it))
-  if not withheld.is_empty() { text += " {kept.name} will be kept out of {shots_text(withheld)}." }
+  if not withheld.is_empty() {
+    text += " {kept.name} will be kept out of {shots_text(withheld)}."
+  }
+
   text
 }
 
@@ -106,7 +110,9 @@ view SubjectForm(id: SubjectId, subject: Subject) {
               aria-label={other.name}
               on.click={ask_to_merge(id, @as_opened, other_id, other)}
             >
-              <span class="choice-words">{other.name}<small class="muted">{other.description}</small></span>
+              <span class="choice-words">
+                {other.name}<small class="muted">{other.description}</small>
+              </span>
             </menus.MenuItem>
           }
         </menus.Menu>

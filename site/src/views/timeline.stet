@@ -30,7 +30,9 @@ pub view Timeline(review: Review, children: view()) {
 
 view UnwatchedRow(shot: Shot) {
   <div class="lane">
-    <span class="lane-name"><Icon name={icons.eye_off}/><span class="in-full">{not_watched}</span></span>
+    <span class="lane-name">
+      <Icon name={icons.eye_off}/><span class="in-full">{not_watched}</span>
+    </span>
     <div class="marks unwatched">
       for i, span in shot.unwatched key i {
         <Span
