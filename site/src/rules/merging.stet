@@ -1,5 +1,6 @@
 // Who someone is, and what they allow, once the two entries that were made for them become one.
-import ./cast { Permission, Subject }
+import ./cast { Cast, Permission, Subject, SubjectId }
+import ./refusals { respects }
 
 // There's no telling which of two answers came later, so the stricter one stands.
 table merged_permission(kept: Permission, extra: Permission) -> Permission {
@@ -18,6 +19,31 @@ table merged_permission(kept: Permission, extra: Permission) -> Permission {
 // It has the identities of both, so that a backup from before the merge can't lift a refusal.
 pub fn merged_subject(kept: Subject, extra: Subject) -> Subject {
   require kept.kind == extra.kind
+  claim result.name == kept.name and result.kind == kept.kind
+  claim result.description
+    == if kept.description == "" { extra.description } else { kept.description }
+  claim every number: Int {
+    result.withheld_shots.has(number)
+      == (kept.withheld_shots.has(number) or extra.withheld_shots.has(number))
+  }
+
+  claim every it: Text {
+    result.identities.has(it) == (kept.identities.has(it) or extra.identities.has(it))
+  }
+
+  // An answer that nothing contradicts needn't be recorded again.
+  claim if extra.permission == :not_asked or extra.permission == kept.permission {
+    result.permission == kept.permission
+  }
+
+  claim if kept.permission == :not_asked { result.permission == extra.permission }
+
+  // The harm: the merge allows what one of them refused, or an answer is made up.
+  claim respects(result, kept, kept.withheld_shots)
+    and respects(result, extra, extra.withheld_shots)
+  claim result.permission == kept.permission
+    or result.permission == extra.permission
+    or result.permission == :not_asked
 
   Subject {
     ..kept,
@@ -27,4 +53,27 @@ pub fn merged_subject(kept: Subject, extra: Subject) -> Subject {
       + extra.withheld_shots.filter(it => not kept.withheld_shots.has(it)),
     identities: kept.identities + extra.identities.filter(it => not kept.identities.has(it)),
   }
+}
+
+pub fn merged_cast(cast: Cast, extra: SubjectId, kept: SubjectId) -> Cast {
+  require extra != kept
+    and cast.has(extra)
+    and cast.has(kept)
+    and cast[extra].kind == cast[kept].kind
+  claim result.keys() == cast.keys().filter(id => id != extra)
+  claim every id: SubjectId {
+    result.get(id)
+      == if id == extra {
+        none
+      } else if id == kept {
+        some(merged_subject(cast[kept], cast[extra]))
+      } else {
+        cast.get(id)
+      }
+  }
+
+  var merged = cast.filter((id, _) => id != extra)
+  prove merged.keys() == cast.keys().filter(id => id != extra)
+  merged[kept] = merged_subject(cast[kept], cast[extra])
+  merged
 }

@@ -155,8 +155,33 @@ pub fn Recording.confirm(edit self, span: UnwatchedSpan) {
   @confirmed.push(span)
 }
 
+// This is `was`, but that `kept` has the seconds and the taps of either, and `extra` has none.
+pub spec fn Recording.is_merge_of(self, was: Recording, extra: SubjectId, kept: SubjectId) -> Bool {
+  identical(self, Recording { ..was, closed: @closed, open: @open })
+    and @has_both(was, :seen(extra), :seen(kept))
+    and @has_both(was, :heard(extra), :heard(kept))
+    and every track: Track {
+      track.subject() == extra
+        or track.subject() == kept
+        or (@is_on(track) == was.is_on(track)
+          and every second: Int { @has_logged(track, second) == was.has_logged(track, second) })
+    }
+}
+
+spec fn Recording.has_both(self, was: Recording, extra: Track, kept: Track) -> Bool {
+  @is_on(kept) == (was.is_on(kept) or was.is_on(extra))
+    and not @is_on(extra)
+    and every second: Int {
+      @has_logged(kept, second) == (was.has_logged(kept, second) or was.has_logged(extra, second))
+        and not @has_logged(extra, second)
+    }
+}
+
 // Gives `kept` all that `extra` has been logged or tapped in for.
 pub fn Recording.merge(edit self, extra: SubjectId, kept: SubjectId) {
+  require extra != kept
+  claim @is_merge_of(old self, extra, kept)
+
   @closed = merged_marks(@closed, extra, kept)
   @hand_over(:seen(extra), :seen(kept))
   @hand_over(:heard(extra), :heard(kept))

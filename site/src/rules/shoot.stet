@@ -2,12 +2,12 @@
 import json { Json }
 import ./cast { Cast, Permission, Subject, SubjectId, Track }
 import ./clearance { is_usable }
-import ./merging { merged_subject }
+import ./merging { merged_cast, merged_subject }
 import ./names { distinct_name }
 import ./presence { Presence }
 import ./recording { Recording }
 import ./refusals { is_same_subject, parted_identities, respects, with_refusals }
-import ./shot { Mark, Second, Shot, UnwatchedSpan, merged_marks }
+import ./shot { Mark, Second, Shot, UnwatchedSpan }
 import ./smpte { Rate, Timecode }
 import ./sync { Sync }
 
@@ -359,10 +359,27 @@ pub fn Shoot.can_merge(self, extra: SubjectId, kept: SubjectId) -> Bool {
 // For someone who was added twice. `extra` leaves the cast, and `kept` takes their place in the
 // log.
 pub fn Shoot.merge(edit self, extra: SubjectId, kept: SubjectId) {
+  spec was = old self
+  spec is_merged = extra != kept
+    and was.cast.has(extra)
+    and was.cast.has(kept)
+    and was.cast[extra].kind == was.cast[kept].kind
+  claim is_merged or identical(self, was)
+  claim if is_merged {
+    @cast.keys() == was.cast.keys().filter(id => id != extra)
+      and @cast[kept] == merged_subject(was.cast[kept], was.cast[extra])
+  }
+
+  claim every id, other in was.cast { id == extra or id == kept or @cast.get(id) == other }
+  claim @shots.size == was.shots.size
+  claim if is_merged {
+    @recording.is_merge_of(was.recording, extra, kept)
+      and every i, shot in was.shots { @shots[i].is_merge_of(shot, extra, kept) }
+  }
+
   if not @can_merge(extra, kept) { return }
-  @cast[kept] = merged_subject(@cast[kept], @cast[extra])
-  @cast.retain((id, _) => id != extra)
-  @shots = @shots.map(shot => Shot { ..shot, marks: merged_marks(shot.marks, extra, kept) })
+  @cast = merged_cast(@cast, extra, kept)
+  @shots = @shots.map(shot => shot.merged(extra, kept))
   @recording.merge(extra, kept)
 }
 

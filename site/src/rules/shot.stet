@@ -52,6 +52,33 @@ pub spec fn Shot.has_on(self, track: Track, second: Int) -> Bool {
   any mark in @marks { mark.track == track and mark.from <= second < mark.to }
 }
 
+// This is `was`, but that `kept` is in just the seconds of either, and `extra` in none.
+pub spec fn Shot.is_merge_of(self, was: Shot, extra: SubjectId, kept: SubjectId) -> Bool {
+  self == Shot { ..was, marks: @marks }
+    and not @features(extra)
+    and (every second: Int {
+      @has_on(:seen(kept), second)
+          == (was.has_on(:seen(kept), second) or was.has_on(:seen(extra), second))
+        and @has_on(:heard(kept), second)
+          == (was.has_on(:heard(kept), second) or was.has_on(:heard(extra), second))
+    })
+    and @marks.size == was.marks.size
+    and every i, mark in was.marks {
+      if mark.track.subject() == extra {
+        @marks[i].track.subject() == kept and @marks[i].note == mark.note
+      } else {
+        @marks[i] == mark
+      }
+    }
+}
+
+pub fn Shot.merged(self, extra: SubjectId, kept: SubjectId) -> Shot {
+  require extra != kept
+  claim result.is_merge_of(self, extra, kept) and identical(result.unwatched, @unwatched)
+
+  Shot { ..self, marks: merged_marks(@marks, extra, kept) }
+}
+
 pub fn Shot.tracks_at(self, second: Int) -> List<Track> {
   claim every track: Track { result.has(track) == @has_on(track, second) }
 
@@ -103,12 +130,33 @@ pub fn Shot.features_only(self, cast: Cast) -> Bool {
 
 // How long a track is on. A second that's under two of its marks counts once.
 pub fn Shot.seconds_on(self, track: Track) -> Int {
+  claim result == range_list(0, @length).count(second => @has_on(track, second))
+
   var total = 0, counted_to = 0
-  for mark in @marks.filter(it => it.track == track).sorted_by(it => it.from) {
+  marks = @marks.filter(it => it.track == track).sorted_by(it => it.from)
+  prove every second: Int {
+    @has_on(track, second) == any mark in marks { mark.from <= second < mark.to }
+  }
+
+  for i, mark in marks {
+    invariant 0 <= counted_to <= @length and every j in 0..i { marks[j].to <= counted_to }
+    invariant total == range_list(0, counted_to).count(second => @has_on(track, second))
+
+    // What's new is a gap with no mark, and then the rest of this one.
+    spec start = max(mark.from, counted_to)
+    spec end = max(mark.to, counted_to)
+    proof range_list_join(0, counted_to, start)
+    proof range_list_join(0, start, end)
+    prove every second in counted_to..start { not @has_on(track, second) }
+    prove every second in start..end { @has_on(track, second) }
+    prove range_list(counted_to, start).count(second => @has_on(track, second)) == 0
+    prove range_list(start, end).count(second => @has_on(track, second)) == end - start
     total += max(0, mark.to - max(mark.from, counted_to))
     counted_to = max(counted_to, mark.to)
   }
 
+  proof range_list_join(0, counted_to, @length)
+  prove every second in counted_to..@length { not @has_on(track, second) }
   total
 }
 
