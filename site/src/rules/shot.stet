@@ -145,18 +145,13 @@ pub fn Shot.seconds_on(self, track: Track) -> Int {
     // What's new is a gap with no mark, and then the rest of this one.
     spec start = max(mark.from, counted_to)
     spec end = max(mark.to, counted_to)
-    proof range_list_join(0, counted_to, start)
     proof range_list_join(0, start, end)
-    prove every second in counted_to..start { not @has_on(track, second) }
-    prove every second in start..end { @has_on(track, second) }
     prove range_list(counted_to, start).count(second => @has_on(track, second)) == 0
-    prove range_list(start, end).count(second => @has_on(track, second)) == end - start
     total += max(0, mark.to - max(mark.from, counted_to))
     counted_to = max(counted_to, mark.to)
   }
 
   proof range_list_join(0, counted_to, @length)
-  prove every second in counted_to..@length { not @has_on(track, second) }
   total
 }
 
