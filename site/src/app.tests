@@ -79,6 +79,19 @@ test "every screen fits a small phone, even with a crowd of long names" {
   }
 }
 
+test "a small phone can merge two of a crowd with long names, through a long day" {
+  set_time_limit(120s)
+  shoot = long_day(40)
+  tab = open_with(shoot)
+  tab.resize(340, 700)
+  for button in ["Edit {shoot.cast[1].name}", "Merge into…"] { tab.click(button) }
+  expect not tab.overflows_horizontally(css("dialog [role=menu]"))
+  tab.click(css("dialog [role=menuitem]:last-child"))
+  expect not tab.overflows_horizontally(css("dialog.confirm"))
+  tab.click("Merge")
+  expect cleared(tab) == ["10:00", "10:00", "10:00", "10:00"]
+}
+
 test "random taps, typing and reloads never break the page" {
   set_time_limit(120s)
   tab = open_tab("/")

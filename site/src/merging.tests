@@ -152,6 +152,15 @@ test "only others of the same kind are offered" {
   expect choices(tab, "Person 1").is_empty() and choices(tab, "Music 1").is_empty()
 }
 
+test "typing a name to find it among the others doesn't tap anyone in, or roll" {
+  tab = open_tab("/")
+  before = back_up(tab)
+  for button in ["Edit Henrik", "Merge into…"] { tab.click(button) }
+  for key in ["w", "c", "escape"] { tab.press(key) }
+  tab.click("Cancel")
+  expect back_up(tab) == before
+}
+
 test "music is merged only after a yes, and takes the description that it lacked" {
   tab = open_tab("/")
   add(tab, "Kitchen radio", button: "Add music")
