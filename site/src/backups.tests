@@ -1,8 +1,8 @@
 // What opening a backup keeps of the shoot that it replaces.
 import test_tabs { BrowserTab, css, open_tab }
 import ./helpers {
-  add, back_up, choose, cleared, keep_out, merge, open_backup, open_files, record, rename,
-  save_unheard, start_shoot,
+  add, ask_to_merge, back_up, choose, cleared, go_to, keep_out, merge, open_backup, open_files,
+  record, rename, save_unheard, start_shoot,
 }
 
 with test_tabs
@@ -113,6 +113,42 @@ test "a backup from before a merge brings both back, and lifts the merged one's 
     == ["June: Withdrawn instead of Signed", "Henrik (now June): Withdrawn instead of Signed"]
   tab.click("Open")
   expect badges(tab)[3..5] == ["Withdrawn", "Withdrawn"] and cleared(tab)[2] == "0:22"
+}
+
+test "Voice only against a backup's Picture only is Declined, however often that's opened" {
+  set_time_limit(120s)
+  tab = open_tab("/")
+  record(tab, "Priya", "Picture only")
+  backup = back_up(tab)
+  record(tab, "Priya", "Voice only")
+  for _ in 0..2 {
+    expect ask_to_open(tab, backup) == ["Priya: Declined instead of Picture only"]
+    tab.click("Open")
+    expect cleared(tab) == ["0:46", "0:42", "0:18"]
+    go_to(tab, "Whom to ask")
+    expect tab.texts(css(".lead h3")).map(it => it.cut(' ').0).sorted()
+      == ["Café", "Henrik", "June", "Walter"]
+    go_to(tab, "Log")
+    tab.reload()
+  }
+
+  record(tab, "Priya", "Voice only")
+  expect cleared(tab) == ["0:54", "0:42", "0:22"]
+}
+
+test "a backup from before two limits were merged lifts neither" {
+  tab = open_tab("/")
+  for name in ["June", "Henrik"] { record(tab, name, "Signed") }
+  backup = back_up(tab)
+  record(tab, "June", "Picture only")
+  record(tab, "Henrik", "Voice only")
+  ask_to_merge(tab, "Henrik", "June")
+  expect tab.has_text(css("dialog.confirm"), "so June will be marked “Declined”.")
+  tab.click("Merge")
+  expect ask_to_open(tab, backup)
+    == ["June: Declined instead of Signed", "Henrik (now June): Declined instead of Signed"]
+  tab.click("Open")
+  expect badges(tab)[3..5] == ["Declined", "Declined"] and cleared(tab)[2] == "0:22"
 }
 
 test "two people whom a backup has parted again don't share their later refusals" {

@@ -196,6 +196,15 @@ test "a refusal outweighs a signature under either name, and the question says s
   expect cleared(tab) == ["0:00", "0:00", "0:22"]
 }
 
+test "two limits and a signature come to Declined, in either order" {
+  tab = open_tab("/")
+  record(tab, "June", "Picture only")
+  record(tab, "Henrik", "Signed")
+  for name in each(["June", "Henrik"], ["Henrik", "June"]) { merge(tab, name, "Priya") }
+  expect tab.is_visible("Permission for Priya: Declined")
+  expect cleared(tab) == ["0:46", "0:42", "0:18"]
+}
+
 test "undoing a merge while the shot rolls on gives each their own seconds again" {
   tab = open_tab("/")
   for button in ["Walter seen", "Henrik seen", "Roll"] { tab.click(button) }
