@@ -1,6 +1,6 @@
 // Who someone is, and what they allow, once the two entries that were made for them become one.
 import ./cast { Cast, Permission, Subject, SubjectId }
-import ./refusals { respects }
+import ./refusals { refuses_picture, refuses_sound, respects }
 
 // There's no telling which of two answers came later, so the stricter one stands.
 table merged_permission(kept: Permission, extra: Permission) -> Permission {
@@ -37,6 +37,10 @@ pub fn merged_subject(kept: Subject, extra: Subject) -> Subject {
   }
 
   claim if kept.permission == :not_asked { result.permission == extra.permission }
+
+  // It refuses just what either did, so no later merge can allow that, whatever their order.
+  claim refuses_picture(result) == (refuses_picture(kept) or refuses_picture(extra))
+  claim refuses_sound(result) == (refuses_sound(kept) or refuses_sound(extra))
 
   // The harm: the merge allows what one of them refused, or an answer is made up.
   claim respects(result, kept, kept.withheld_shots)

@@ -33,6 +33,22 @@ pub spec fn respects(subject: Subject, current: Subject, shot_numbers: [Int]) ->
     }
 }
 
+// No release allows nothing, but refuses nothing either, so a later answer can lift it.
+pub spec fn refuses_picture(subject: Subject) -> Bool {
+  subject.permission is :voice_only | :declined | :withdrawn
+}
+
+pub spec fn refuses_sound(subject: Subject) -> Bool {
+  subject.permission is :picture_only | :declined | :withdrawn
+}
+
+// The badge of `subject` says no to all that the badge of `was` did. This carries from each merge
+// or backup to the next, which just not allowing it wouldn't.
+pub spec fn still_refuses(subject: Subject, was: Subject) -> Bool {
+  (refuses_picture(subject) or not refuses_picture(was))
+    and (refuses_sound(subject) or not refuses_sound(was))
+}
+
 // The identities of anyone who's been merged from several of a backup's people. The backup parts
 // them again, and if they shared these, they'd be taken for each other from then on.
 pub fn parted_identities(backed_up: Cast, current: [Subject]) -> List<Text> {
@@ -51,7 +67,11 @@ pub fn with_refusals(
 ) -> Subject {
   require matches.all(it => it.kind == backed_up.kind)
   claim every current in matches { respects(result, current, shot_numbers) }
-  claim respects(result, backed_up, shot_numbers)
+  claim respects(result, backed_up, shot_numbers) and still_refuses(result, backed_up)
+  claim every current in matches {
+    still_refuses(result, current) or backed_up.permission == :not_asked
+  }
+
   claim result.kind == backed_up.kind
     and result.name == backed_up.name
     and result.description == backed_up.description

@@ -6,7 +6,7 @@ import ./merging { merged_cast, merged_subject }
 import ./names { distinct_name }
 import ./presence { Presence }
 import ./recording { Recording }
-import ./refusals { is_same_subject, parted_identities, respects, with_refusals }
+import ./refusals { is_same_subject, parted_identities, respects, still_refuses, with_refusals }
 import ./shot { Mark, Second, Shot, UnwatchedSpan }
 import ./smpte { Rate, Timecode }
 import ./sync { Sync }
@@ -211,6 +211,16 @@ pub fn Shoot.opened_over(self, replaced: Cast) -> Shoot {
     respects(result.cast[id], was, @shots.map(it => it.number)) and every _, current in replaced {
       if is_same_subject(was, current) {
         respects(result.cast[id], current, @shots.map(it => it.number))
+      }
+    }
+  }
+
+  // The harm: a refusal is forgotten, so that the next backup can lift it. Only a backup that has
+  // them as No release does that.
+  claim every id, was in @cast {
+    still_refuses(result.cast[id], was) and every _, current in replaced {
+      if is_same_subject(was, current) and was.permission != :not_asked {
+        still_refuses(result.cast[id], current)
       }
     }
   }

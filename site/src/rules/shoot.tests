@@ -156,6 +156,37 @@ test "if both are tapped in, the one that's kept has been there since the earlie
   expect shoot.shots[2].marks == [mark(:heard(kept), 0, 7)]
 }
 
+data Answer { permission: Permission, withheld_shot: Short }
+
+test "no run of merges allows what any of those merged had refused" (
+  answers: (Answer, Answer, Answer, Answer),
+  choices: (Short, Short, Short, Short),
+) {
+  all = [answers.0, answers.1, answers.2, answers.3]
+  var shoot = Shoot()
+  for it in all {
+    shoot.add_subject(Subject {
+      name: "Guest",
+      permission: it.permission,
+      withheld_shots: [it.withheld_shot],
+    })
+  }
+
+  for (first, second) in [(choices.0, choices.1), (choices.2, choices.3), (choices.0, 0)] {
+    var ids = shoot.cast.keys()
+    extra = ids.remove(first % ids.size)
+    shoot.merge(extra, ids[second % ids.size])
+  }
+
+  [last] = shoot.cast.values() else panic("three merges leave one of four")
+  for it in all {
+    expect last.withheld_shots.has(it.withheld_shot)
+    if it.permission == :not_asked { continue }
+    expect it.permission.covers_picture or not last.permission.covers_picture
+    expect it.permission.covers_sound or not last.permission.covers_sound
+  }
+}
+
 type Gap = Int where 0 <= it <= 2
 data Tap { track: DrawnTrack, gap: Gap, is_roll_or_cut: Bool }
 
