@@ -261,8 +261,8 @@ const answers: List<Text> = [
 const outcomes: List<List<Text>> = [
   answers,
   answers,
-  ["No release", "Voice only", "Voice only", "No release", "Declined", "Withdrawn"],
-  ["No release", "Picture only", "No release", "Picture only", "Declined", "Withdrawn"],
+  ["No release", "Voice only", "Voice only", "Declined", "Declined", "Withdrawn"],
+  ["No release", "Picture only", "Declined", "Picture only", "Declined", "Withdrawn"],
   List.filled(6, "Declined"),
   List.filled(6, "Withdrawn"),
 ]

@@ -10,8 +10,8 @@ table merged_permission(kept: Permission, extra: Permission) -> Permission {
   _             | :withdrawn    => :withdrawn
   :declined     | _             => :declined
   _             | :declined     => :declined
-  :voice_only   | :picture_only => :not_asked
-  :picture_only | :voice_only   => :not_asked
+  :voice_only   | :picture_only => :declined
+  :picture_only | :voice_only   => :declined
   :full         | _             => extra
   _             | _             => kept
 }
@@ -47,7 +47,9 @@ pub fn merged_subject(kept: Subject, extra: Subject) -> Subject {
     and respects(result, extra, extra.withheld_shots)
   claim result.permission == kept.permission
     or result.permission == extra.permission
-    or result.permission == :not_asked
+    or (result.permission == :declined
+      and (kept.permission, extra.permission) is (:voice_only, :picture_only)
+        | (:picture_only, :voice_only))
 
   Subject {
     ..kept,

@@ -6,8 +6,8 @@ const answers: List<Permission> = [
 const outcomes: List<List<Permission>> = [
   answers,
   [:full, :full, :voice_only, :picture_only, :declined, :withdrawn],
-  [:voice_only, :voice_only, :voice_only, :not_asked, :declined, :withdrawn],
-  [:picture_only, :picture_only, :not_asked, :picture_only, :declined, :withdrawn],
+  [:voice_only, :voice_only, :voice_only, :declined, :declined, :withdrawn],
+  [:picture_only, :picture_only, :declined, :picture_only, :declined, :withdrawn],
   [:declined, :declined, :declined, :declined, :declined, :withdrawn],
   List.filled(6, Permission.withdrawn),
 ]

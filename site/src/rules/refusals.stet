@@ -17,8 +17,8 @@ table kept_permission(current: Permission, backed_up: Permission) -> Permission 
   :withdrawn    | _             => :withdrawn
   :voice_only   | :full         => :voice_only
   :picture_only | :full         => :picture_only
-  :voice_only   | :picture_only => :not_asked
-  :picture_only | :voice_only   => :not_asked
+  :voice_only   | :picture_only => :declined
+  :picture_only | :voice_only   => :declined
   _             | _             => backed_up
 }
 
