@@ -1,8 +1,8 @@
 // What opening a backup keeps of the shoot that it replaces.
 import test_tabs { BrowserTab, css, open_tab }
 import ./helpers {
-  add, ask_to_merge, back_up, choose, cleared, go_to, keep_out, merge, open_backup, open_files,
-  record, rename, save_unheard, start_shoot,
+  add, ask_to_merge, ask_to_open, back_up, cleared, go_to, keep_out, merge, open_backup, record,
+  rename, save_unheard, start_shoot,
 }
 
 with test_tabs
@@ -15,13 +15,6 @@ test "an older backup doesn't lift a withdrawal" {
   record(tab, "Marisol", "Withdrawn")
   open_backup(tab, backup)
   expect cleared(tab) == ["0:00", "0:00", "0:22"]
-}
-
-// Chooses a backup, and returns whom the question names.
-fn ask_to_open(tab: BrowserTab, backup: Str) -> List<Text> {
-  open_files(tab)
-  choose(tab, backup)
-  tab.texts(css(".differences li"))
 }
 
 test "the question names a withdrawal through a rename, and the backup decides the rest" {

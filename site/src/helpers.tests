@@ -103,9 +103,15 @@ pub fn exported(tab: BrowserTab, button: Str) -> Text {
 
 pub fn back_up(tab: BrowserTab) -> Text { exported(tab, "Download a backup") }
 
-pub fn open_backup(tab: BrowserTab, backup: Str) {
+// Chooses a backup, and returns the refusals that the question says are kept.
+pub fn ask_to_open(tab: BrowserTab, backup: Str) -> List<Text> {
   open_files(tab)
   choose(tab, backup)
+  tab.texts(css(".differences li"))
+}
+
+pub fn open_backup(tab: BrowserTab, backup: Str) {
+  _ = ask_to_open(tab, backup)
   tab.click("Open")
 }
 
