@@ -1,8 +1,14 @@
 // A refusal that opening a backup will lose is named first.
+import json
 import test_tabs { BrowserTab, css, open_tab, wait }
 import ./helpers {
   add, ask_to_open, back_up, cleared, keep_out, merge, record, rename, save_unheard, start_shoot,
 }
+import ./documents { backup_text }
+import ./rules/cast { Permission, Subject }
+import ./rules/examples { start, watched }
+import ./rules/shoot { Shoot }
+import ./wording { permission_label }
 
 with test_tabs
 
@@ -75,4 +81,60 @@ test "a refusal that this tab hadn't heard of is named before Open can lose it" 
   expect tab.has_text(css("dialog .alert"), "Another tab has recorded more that will be lost.")
   tab.click("Open")
   expect tab.is_visible("Permission for Walter: No release")
+}
+
+type OneOfFour = Int where 1 <= it <= 4
+
+// What one device knows of someone.
+data Entry { is_there: Bool, permission: Permission, kept_out_of: OneOfFour }
+data Device { entries: (Entry, Entry, Entry), shot_count: OneOfFour, is_merged: Bool }
+
+// Ann, Bob and Cy are the same people on every device, and Bob may have been merged into Ann.
+fn shoot_on(device: Device) -> Shoot {
+  var shoot = Shoot("Bakery")
+  for _ in 0..device.shot_count {
+    shoot.roll(start)
+    shoot.cut(start, watched)
+  }
+
+  (ann, bob, cy) = device.entries
+  for (name, entry) in [("Ann", ann), ("Bob", bob), ("Cy", cy)] {
+    id = shoot.add_subject(Subject { name, permission: entry.permission, identities: [name] })
+    if entry.kept_out_of <= device.shot_count { shoot.set_withheld(id, entry.kept_out_of, true) }
+    if not entry.is_there { shoot.remove_subject(id) }
+  }
+
+  if device.is_merged { shoot.merge(2, 1) }
+  shoot
+}
+
+fn says_no_to_as_much(now: Permission, was: Permission) -> Bool {
+  was is :not_asked | :full or now == was or now.is_refusal
+}
+
+test "each refusal is kept, or else is named as lost" (here: Device, backed_up: Device) {
+  set_time_limit(120s)
+  (tab, before) = (open_tab("/"), shoot_on(here))
+  tab.store(:unsent, "shoot", json.encode(before))
+  _ = ask_to_open(tab, backup_text(shoot_on(backed_up), start, watched))
+  lines = lost(tab)
+  tab.click("Open")
+  after = json.decode<Shoot>(tab.stored(:unsent, "shoot") else "")
+  for _, was in before.cast {
+    said =
+      lines.filter(it => it.starts_with("{was.name}:") or it.contains("(now {was.name})")).join(" ")
+    heirs = after.cast.values().filter(it => it.identities.any(id => was.identities.has(id)))
+    answers = if heirs.is_empty() {
+      List.filled(1, Permission.not_asked)
+    } else {
+      heirs.map(it => it.permission)
+    }
+
+    expect said.contains(permission_label(:person, was.permission))
+      == not answers.all(now => says_no_to_as_much(now, was.permission))
+    for number in 1..=4 {
+      is_kept = not heirs.is_empty() and heirs.all(it => it.withheld_shots.has(number))
+      expect said.contains("{number}") == (was.withheld_shots.has(number) and not is_kept)
+    }
+  }
 }
