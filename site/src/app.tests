@@ -1,6 +1,7 @@
 import json
 import test_tabs { BrowserTab, css, open_tab, wait }
-import ./helpers { cleared, exported, go_to }
+import ./documents { backup_text }
+import ./helpers { ask_to_open, cleared, exported, go_to }
 import ./rules/cast { Subject }
 import ./rules/examples { mark, start, watched }
 import ./rules/shoot { Shoot }
@@ -90,6 +91,41 @@ test "a small phone can merge two of a crowd with long names, through a long day
   expect not tab.overflows_horizontally(css("dialog.confirm"))
   tab.click("Merge")
   expect cleared(tab) == ["10:00", "10:00", "10:00", "10:00"]
+}
+
+// All of the first is within the height of the second.
+fn is_within(tab: BrowserTab, inner: Str, outer: Str) -> Bool {
+  (it, frame) = (tab.bounding_box(inner), tab.bounding_box(outer))
+  it.y >= frame.y - 1.0 and it.y + it.height <= frame.y + frame.height + 1.0
+}
+
+test "a phone shows a backup's long lists from their start, with the buttons in reach" {
+  set_time_limit(120s)
+  var shoot = long_day(4)
+  backup = backup_text(long_day(2), start, watched)
+  for id in 1..=30 {
+    shoot.set_permission(id, :withdrawn)
+    for number in 1..=4 { shoot.set_withheld(id, number, true) }
+  }
+
+  tab = open_with(shoot)
+  (width, height) = each((340, 700), (700, 340))
+  tab.resize(width, height)
+  expect ask_to_open(tab, backup).size == 30 and tab.count(css(".losses li")) == 30
+  (question, lists) = (css("[role=alertdialog]"), css(".question"))
+  expect not tab.overflows_horizontally(question) and not tab.overflows_horizontally(lists)
+  expect tab.bounding_box(question).height <= F64(height)
+  for part in [css("[role=alertdialog] h2"), lists, "Cancel", "Open"] {
+    expect is_within(tab, part, question)
+  }
+
+  first = css(".losses li:first-child")
+  tab.scroll_by(lists, 0.0, tab.bounding_box(first).y - tab.bounding_box(lists).y)
+  expect is_within(tab, first, lists)
+  tab.scroll_by(lists, 0.0, 9000.0)
+  expect is_within(tab, css(".differences li:last-child"), lists)
+  tab.click("Open")
+  expect cleared(tab).size == 2
 }
 
 test "random taps, typing and reloads never break the page" {

@@ -78,7 +78,7 @@ test "a refusal that this tab hadn't heard of is named before Open can lose it" 
   before = tab.stored(:unsent, "shoot")
   tab.click("Open")
   expect lost(tab) == ["Walter: Voice only"] and tab.stored(:unsent, "shoot") == before
-  expect tab.has_text(css("dialog .alert"), "Another tab has recorded more that will be lost.")
+  expect tab.has_text(css("dialog .alert"), "Another tab has changed what will be lost.")
   tab.click("Open")
   expect tab.is_visible("Permission for Walter: No release")
 }

@@ -245,6 +245,13 @@ test "a change is still made after another tab has changed something else" {
   tab = open_with(shoot)
   shoot.set_permission(2, :withdrawn)
   make(change, tab, () => tab.store(:unsent, "shoot", json.encode(shoot), is_heard: false))
+
+  // The backup would lose that withdrawal, so it's named first.
+  if change == :open_backup {
+    expect saved_in(tab) == shoot and tab.texts(css(".losses li")) == ["Café guest: Withdrawn"]
+    tab.click("Open")
+  }
+
   expect saved_in(tab) != shoot
   tab.press("escape")
   tab.click("Undo")

@@ -3,6 +3,7 @@ import widgets/dialog
 import widgets/toasts
 import ../navigation
 import ../rules/cast { Cast, Subject }
+import ../rules/losses { Loss, losses_of }
 import ../rules/refusals { is_same_subject }
 import ../rules/shoot { Shoot }
 import ../state
@@ -11,10 +12,22 @@ import ./files_dialog { BackupOffer }
 
 pub view BackupQuestion(backup: Shoot, on.close, on.open) {
   var replaced = state.shoot.title
+  var is_asking_again = false
 
   live differences = differences_from(backup, state.shoot.cast)
+  live losses: List<Text> = if state.is_untouched_sample {
+    []
+  } else {
+    losses_from(backup, state.shoot.cast)
+  }
 
   fn open() {
+    // Another tab may have saved a refusal that this one hasn't heard of, and so hasn't named.
+    named = copy @losses
+    state.catch_up()
+    @is_asking_again = state.shoot.title == @replaced and not @losses.all(it => named.has(it))
+    if @is_asking_again { return }
+
     chosen = copy backup
     if state.change(
       "Open a backup",
@@ -35,16 +48,29 @@ pub view BackupQuestion(backup: Shoot, on.close, on.open) {
     on.close={on.close()}
   >
     <form on.submit={open()}>
-      <h2>"Open “{backup.title}”?"</h2>
-      <div id="backup-effects" class="effects">
-        <p class="muted">"It replaces “{@replaced}”."</p>
-        if not @differences.is_empty() {
-          <p>"What’s been refused there is kept, so these will differ from the backup:"</p>
-          <ul class="differences">
-            for i, line in @differences key i { <li>{line}</li> }
-          </ul>
-        }
+      <div class="question" tabindex="0">
+        <h2>"Open “{backup.title}”?"</h2>
+        <div id="backup-effects" class="effects">
+          <p class="muted">"It replaces “{@replaced}”."</p>
+          if not @losses.is_empty() {
+            <p class="danger">"These refusals will be lost:"</p>
+            <ul class="losses">
+              for i, line in @losses key i { <li>{line}</li> }
+            </ul>
+          }
+          if not @differences.is_empty() {
+            <p>"These refusals are kept, and will differ from the backup:"</p>
+            <ul class="differences">
+              for i, line in @differences key i { <li>{line}</li> }
+            </ul>
+          }
+        </div>
       </div>
+      if @is_asking_again {
+        <p class="alert danger" role="alert">
+          "Another tab has changed what will be lost. Check it, and try again."
+        </p>
+      }
       <BackupOffer/>
       <footer>
         <button type="button" autofocus on.click={on.close()}>"Cancel"</button>
@@ -73,6 +99,30 @@ fn differences_from(backup: Shoot, replaced: Cast) -> List<Text> {
   }
 
   lines
+}
+
+// A line for each one with a refusal that won't be kept.
+fn losses_from(backup: Shoot, replaced: Cast) -> List<Text> {
+  opened = backup.opened_over(replaced).cast
+  replaced.values().flat_map(current => {
+    losses_of(current, backup.cast, opened).map(loss => loss_text(loss, current, backup.cast))
+  })
+}
+
+fn loss_text(loss: Loss, current: Subject, backed_up: Cast) -> Text {
+  var refusals = List<Text>()
+  if loss.answer is some(answer) { refusals.push(permission_label(current.kind, answer)) }
+  if not loss.shots.is_empty() {
+    refusals.push("being kept out of {shots_text(loss.shots.sorted())}")
+  }
+
+  name = match loss.heir {
+    some(heir) if backed_up[heir].name != current.name =>
+      "{backed_up[heir].name} (now {current.name})"
+    else => current.name
+  }
+
+  "{name}: {refusals.join(", and ")}"
 }
 
 // Someone who was merged before the backup may be several people in the open shoot.

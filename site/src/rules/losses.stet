@@ -1,0 +1,63 @@
+// The open shoot's refusals that opening a backup can't keep.
+import ./cast { Cast, Permission, Subject, SubjectId }
+import ./refusals { is_same_subject, refuses_picture, refuses_sound, still_refuses }
+
+// What someone in the open shoot will lose: the answer on their badge, being kept out of some
+// shots, or both. `heir` is who they are in the backup, if it has them.
+pub data Loss { heir: SubjectId?, answer: Permission?, shots: List<Int> }
+
+// `backed_up` is the backup's cast, and `opened` is what that becomes. A backup from before a merge
+// has `current` as several people, and a refusal is only kept if each of them has it.
+pub fn losses_of(current: Subject, backed_up: Cast, opened: Cast) -> List<Loss> {
+  spec is_missing = every _, was in backed_up { not is_same_subject(was, current) }
+
+  // The harm: a refusal goes without being named. One that's kept isn't named either.
+  claim (any loss in result { loss.answer == current.permission })
+    == ((refuses_picture(current) or refuses_sound(current))
+      and (is_missing or any id, was in backed_up {
+        is_same_subject(was, current) and not still_refuses(opened[id], current)
+      }))
+
+  claim every number: Int {
+    (any loss in result { loss.shots.has(number) })
+      == (current.withheld_shots.has(number)
+        and (is_missing or any id, was in backed_up {
+          is_same_subject(was, current) and not opened[id].withheld_shots.has(number)
+        }))
+  }
+
+  heirs = backed_up.keys().filter(id => is_same_subject(backed_up[id], current))
+  losses: List<Loss> = if heirs.is_empty() {
+    [loss_to(current, none, :not_asked, [])]
+  } else {
+    heirs.map(id => loss_to(current, id, opened[id].permission, opened[id].withheld_shots))
+  }
+
+  prove every id, was in backed_up {
+    if is_same_subject(was, current) {
+      heirs.has(id)
+        and losses.has(loss_to(current, id, opened[id].permission, opened[id].withheld_shots))
+    }
+  }
+
+  prove is_missing == heirs.is_empty()
+  prove is_missing or every loss in losses {
+    any id, was in backed_up {
+      is_same_subject(was, current)
+        and loss == loss_to(current, id, opened[id].permission, opened[id].withheld_shots)
+    }
+  }
+
+  losses.filter(it => it.answer is not none or not it.shots.is_empty())
+}
+
+fn loss_to(current: Subject, heir: SubjectId?, permission: Permission, withheld: [Int]) -> Loss {
+  is_kept = current.permission is :not_asked | :full
+    or permission == current.permission
+    or permission.is_refusal
+  Loss {
+    heir,
+    answer: if is_kept { none } else { current.permission },
+    shots: current.withheld_shots.filter(number => not withheld.has(number)),
+  }
+}
