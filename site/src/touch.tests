@@ -50,3 +50,66 @@ test "a finger that scrolls the page, or is interrupted, logs nothing" {
   tab.tap("Walter seen")
   expect is_tapped_in(tab, "Walter seen")
 }
+
+type Press =
+  | tap
+  | long_tap
+  | beside_a_resting_finger
+  | then_a_resting_finger
+  | with_a_wobble
+  | mouse
+  | enter
+  | space
+
+fn press(tab: BrowserTab, target: Str, how: Press) {
+  resting = css(".star-note")
+  match how {
+    :tap => tab.tap(target)
+    :long_tap => {
+      tab.finger_down(target, 20.0, 20.0)
+      wait(1.5s)
+      tab.finger_up()
+    }
+    :beside_a_resting_finger | :with_a_wobble => {
+      tab.finger_down(resting, 20.0, 10.0, finger: 2)
+      tab.finger_down(target, 10.0, 10.0)
+      if how == :with_a_wobble { tab.finger_move(target, 45.0, 40.0) }
+      for finger in [1, 2] { tab.finger_up(finger: finger) }
+    }
+    :then_a_resting_finger => {
+      tab.finger_down(target, 20.0, 20.0)
+      tab.finger_down(resting, 20.0, 10.0, finger: 2)
+      for finger in [2, 1] { tab.finger_up(finger: finger) }
+    }
+    :mouse => tab.click(target)
+    :enter => tab.press_in(target, "enter")
+    :space => tab.press_in(target, "space")
+  }
+}
+
+// The logging buttons that are on.
+fn lit(tab: BrowserTab) -> Int {
+  tab.count(css(".roll.is-rolling, .starring.is-on, .toggle[aria-pressed=true]"))
+}
+
+test "however a logging button is pressed, after whatever press, it does its job once" {
+  set_time_limit(120s)
+  (tab, how) = (open_phone(), each(Press.all))
+  tab.scroll_by(css("html"), 0.0, 450.0)
+  for target in [
+    css(".roll"), css(".starring"), "June seen", "Henrik heard", "Café radio playing",
+  ] {
+    before = lit(tab)
+    for (way, added) in [
+      (how, 1),
+      (:mouse, 0),
+      (:beside_a_resting_finger, 1),
+      (how, 0),
+      (:tap, 1),
+    ] {
+      press(tab, target, way)
+      expect lit(tab) == before + added
+      wait(1s)
+    }
+  }
+}
