@@ -51,6 +51,28 @@ test "a finger that scrolls the page, or is interrupted, logs nothing" {
   expect is_tapped_in(tab, "Walter seen")
 }
 
+fn tap_at(tab: BrowserTab, target: Str, x: F64) {
+  tab.finger_down(target, x, 25.0)
+  tab.finger_up()
+}
+
+test "Cut counts just after End star beside it, and a double tap on Roll counts once" {
+  set_time_limit(120s)
+  tab = open_phone()
+  for button in ["Roll", "Star this"] { tab.tap(button) }
+  wait(5s)
+  tap_at(tab, "End star", 4.0)
+  wait(0.3s)
+  tap_at(tab, "Cut", tab.bounding_box("Cut").width - 4.0)
+  expect tab.is_visible("Standby · Shot 5")
+  expect bars(tab, "[aria-label='Shot 4'] .stars") == ["0+100 0:00–0:06 ★"]
+  wait(2s)
+  tab.tap("Roll")
+  wait(0.2s)
+  tab.tap(css(".roll"))
+  expect tab.is_visible("Rolling · Shot 5")
+}
+
 type Press =
   | tap
   | long_tap
