@@ -135,3 +135,34 @@ test "however a logging button is pressed, after whatever press, it does its job
     }
   }
 }
+
+fn is_rolling(tab: BrowserTab) -> Bool { tab.count(css(".roll.is-rolling")) == 1 }
+
+test "a tap on Roll or Cut counts, unless the last one was there too and under half a second ago" {
+  set_time_limit(120s)
+  (tab, gap) = (open_phone(), each(0s, 0.3s, 0.45s, 0.6s))
+  var should_roll = false
+  for between in ["", "", "Walter seen", "", css(".starring"), css(".clock"), css("h1"), ""] {
+    if not between.is_empty() { tab.tap(between) }
+    wait(gap)
+    is_first = tab.is_disabled("Undo")
+    tab.tap(css(".roll"))
+    if is_first or not between.is_empty() or gap > 0.5s { should_roll = not should_roll }
+    expect is_rolling(tab) == should_roll
+  }
+}
+
+test "a tap on Roll counts just after one that closed a dialog over it" {
+  set_time_limit(120s)
+  tab = open_phone()
+  tab.resize(390, 590)
+  tab.tap("Start your own shoot")
+  wait(1s)
+  (cancel, roll) = (tab.bounding_box("Cancel"), tab.bounding_box(css(".roll")))
+  tab.finger_down("Cancel", 20.0, 15.0)
+  tab.finger_up()
+  wait(0.2s)
+  tab.finger_down("Roll", cancel.x + 20.0 - roll.x, cancel.y + 15.0 - roll.y)
+  tab.finger_up()
+  expect is_rolling(tab)
+}
