@@ -51,8 +51,33 @@ test "a finger that scrolls the page, or is interrupted, logs nothing" {
   expect is_tapped_in(tab, "Walter seen")
 }
 
+test "beside another finger, one that slides off its button logs nothing" {
+  set_time_limit(120s)
+  tab = open_phone()
+  tab.finger_down("Marisol seen", 20.0, 20.0, finger: 1)
+  tab.finger_down("Walter seen", 20.0, 20.0, finger: 2)
+  tab.finger_move("Walter seen", -60.0, 20.0, finger: 2)
+  for finger in [2, 1] { tab.finger_up(finger: finger) }
+  expect is_tapped_in(tab, "Walter seen") and not is_tapped_in(tab, "Marisol seen")
+}
+
+test "a tap finishes the note that's being typed, which stays with its own star" {
+  set_time_limit(120s)
+  tab = open_phone()
+  for button in ["Roll", "Star this", "End star"] { tab.tap(button) }
+  wait(9.5s)
+  for (note, button) in [(" A toast ", "Star this"), (" Tears ", "Cut")] {
+    expect tab.value("★ What happened?") == ""
+    tab.type("★ What happened?", note)
+    tab.tap(button)
+  }
+
+  expect bars(tab, "[aria-label='Shot 4'] .stars")
+    == ["0+10 0:00–0:01 ★ A toast", "60+40 0:06–0:10 ★ Tears"]
+}
+
 fn tap_at(tab: BrowserTab, target: Str, x: F64) {
-  tab.finger_down(target, x, 25.0)
+  tab.finger_down(target, x, tab.bounding_box(target).height / 2.0)
   tab.finger_up()
 }
 
@@ -142,8 +167,8 @@ test "a tap on Roll or Cut counts, unless the last one was there too and under h
   set_time_limit(120s)
   (tab, gap) = (open_phone(), each(0s, 0.3s, 0.45s, 0.6s))
   var should_roll = false
-  for between in ["", "", "Walter seen", "", css(".starring"), css(".clock"), css("h1"), ""] {
-    if not between.is_empty() { tab.tap(between) }
+  for between in ["", "", "", css(".starring"), "Walter seen", "", css(".clock"), css("h1"), ""] {
+    if not between.is_empty() { tap_at(tab, between, 10.0) }
     wait(gap)
     is_first = tab.is_disabled("Undo")
     tab.tap(css(".roll"))

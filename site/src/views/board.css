@@ -43,7 +43,6 @@ li {
   padding: 0;
   font-size: 0.75rem;
   line-height: 1;
-  touch-action: manipulation;
 }
 
 .toggle :global(svg) { width: 1.125rem; height: 1.125rem }

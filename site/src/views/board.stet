@@ -8,6 +8,7 @@ import ../logging
 import ../rules/cast { Kind, Subject, SubjectId, Track, permits }
 import ../state
 import ../wording { track_name }
+import ./logging_button { LoggingButton }
 import ./permission { PermissionMenu }
 import ./subject_dialog
 import ./timeline { TrackIcon }
@@ -49,17 +50,17 @@ view BoardRow(id: SubjectId, subject: Subject) {
 }
 
 view Toggle(track: Track, label: Str) {
-  <button
+  <LoggingButton
     class="toggle"
     class.lacks-permission={not permits(state.shoot.cast, state.shoot.recording.number, track)}
     aria-label={track_name(state.shoot.cast, track)}
     aria-pressed={state.shoot.recording.is_on(track)}
-    on.click={logging.toggle(track)}
+    on.press={logging.toggle(track)}
   >
     <TrackIcon track={track}/>
     <span>{label}</span>
     if keys.key_for(track) is some(key) { <span class="key-hint">{key}</span> }
-  </button>
+  </LoggingButton>
 }
 
 view AddForm() {

@@ -11,13 +11,12 @@
 
 .transport { display: grid; grid-template-columns: 1fr 1fr; gap: 0.75rem; outline: none }
 
-.transport button {
+.roll, .starring {
   position: relative;
   height: 3.5rem;
   border-radius: 0.875rem;
   font-size: 1.125rem;
   font-weight: 650;
-  touch-action: manipulation;
 }
 
 .transport .key-hint { top: 0.5rem; right: 0.625rem }
@@ -76,6 +75,6 @@
     background: var(--paper);
   }
 
-  .transport button { height: 3.125rem }
+  .roll, .starring { height: 3.125rem }
   .progress { order: 1 }
 }

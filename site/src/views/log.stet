@@ -1,4 +1,5 @@
 // The screen that's used while filming.
+import browser
 import icons { Icon }
 import ../logging
 import ../navigation
@@ -8,6 +9,7 @@ import ../rules/timecode { timecode }
 import ../state
 import ../wording { name_of }
 import ./board { Board }
+import ./logging_button { LoggingButton }
 import ./monitor { Monitor }
 import ./shots { ShotList }
 import ./strip { Legend }
@@ -15,6 +17,7 @@ import ./sync_bar { SyncBar }
 import ./timeline { Timeline }
 
 const latest_count = 4
+const double_tap_ms = 500.0
 
 pub view LogScreen() {
   live number = state.shoot.recording.number
@@ -73,29 +76,50 @@ view Transport() {
     state.rolling_review.map(it => it.shot.marks.filter(mark => mark.track == :star)) else []
 
   <div class="transport" id="transport" tabindex="-1">
-    // The second click of a double one would undo the first, and leave a stub of a shot.
-    <button
-      class="roll"
-      class.is-rolling={state.is_rolling}
-      on.click={if event.click_count < 2 { logging.roll_or_cut() }}
-    >
-      <Icon name={if state.is_rolling { icons.square } else { icons.circle }}/>
-      if state.is_rolling { "Cut" } else { "Roll" }
-      <span class="key-hint" aria-hidden="true">"c"</span>
-    </button>
-    <button
+    <RollButton/>
+    <LoggingButton
       class="starring"
       class.is-on={@is_starring}
       disabled={not state.is_rolling}
       data-tip="A star starts {star_lead_in} seconds before you tap, and runs until you tap again"
-      on.click={logging.toggle(:star)}
+      on.press={logging.toggle(:star)}
     >
       <Icon name={icons.star}/>
       if @is_starring { "End star" } else { "Star this" }
       <span class="key-hint" aria-hidden="true">"s"</span>
-    </button>
+    </LoggingButton>
     <StarNote stars={@stars}/>
   </div>
+}
+
+// The second press of a double one would undo the first, and leave a stub of a shot. The browser
+// counts nearby taps together whatever they land on, so only a mouse goes by its count.
+view RollButton() {
+  // When this was last tapped, unless something else has been since.
+  var last_tap: F64? = none
+
+  task notice_other_taps {
+    document.on_pointerup(it => if it.target_element?.id != "roll" { @last_tap = none })
+    await until false
+  }
+
+  fn press(it: PointerEvent) {
+    is_tap = it.touch or it.pen
+    is_repeat = if is_tap {
+      @last_tap is some(last) and it.time_stamp - last < double_tap_ms
+    } else {
+      it.click_count >= 2
+    }
+
+    @last_tap = if is_tap { it.time_stamp } else { none }
+    if not is_repeat { logging.roll_or_cut() }
+  }
+
+  <LoggingButton id="roll" class="roll" class.is-rolling={state.is_rolling} on.press={press(value)}>
+    <Icon name={if state.is_rolling { icons.square } else { icons.circle }}/>
+    if state.is_rolling { "Cut" } else { "Roll" }
+    <span class="key-hint" aria-hidden="true">"c"</span>
+  </LoggingButton>
 }
 
 // Each key is saved, since the field can go without losing the focus first. Enter leaves it, so
