@@ -1,6 +1,7 @@
-import test_tabs { css, open_tab, wait }
+import test_tabs { BrowserTab, css, open_tab, wait }
 import ../helpers {
-  back_up, choose, cleared, keep_out, open_files, record, save_unheard, start_shoot,
+  back_up, choose, cleared, exported, keep_out, open_backup, open_files, record, save_unheard,
+  start_shoot,
 }
 
 with test_tabs
@@ -54,6 +55,40 @@ test "a spreadsheet won't take a name or a note for a number or a date" {
   tab.click("Download stretches (CSV)")
   expect tab.downloads()[0].text().replace("\"", "").lines().last()
     == "4,,00:00:00,00:00:01,Blocked,'007,1,'9-11,,,"
+}
+
+fn rename_shoot(tab: BrowserTab, title: Str) {
+  for button in ["Shoot menu", "Rename this shoot…"] { tab.click(button) }
+  tab.type("Title", title)
+  tab.click("Save")
+}
+
+// Linux allows a name of 255 bytes, and Chromium adds to it while it writes a second copy.
+fn can_be_written(name: Str) -> Bool { "{name} (99).crdownload".size <= 255 }
+
+const downloads: List<(Text, Text)> = [
+  ("Download a backup", " backup.json"),
+  ("Download the reel (EDL)", " cleared.edl"),
+  ("Download stretches (CSV)", " stretches.csv"),
+]
+
+test "a long title is shortened in each file's name, and is whole inside it" {
+  (tab, title) = (open_tab("/"), "喫".repeat(80))
+  _ = back_up(tab)
+  expect tab.downloads()[0].name == "Last Day at Café Marisol backup.json"
+  rename_shoot(tab, title)
+  for i, (button, ending) in downloads {
+    _ = exported(tab, button)
+    name = tab.downloads()[i + 1].name
+    expect can_be_written(name)
+      and name.starts_with("喫".repeat(70))
+      and name.ends_with("喫{ending}")
+  }
+
+  expect tab.downloads()[2].text().lines()[0] == "TITLE: {title}"
+  phone = open_tab("/", browser: "phone")
+  open_backup(phone, tab.downloads()[1].text())
+  expect phone.texts(css("h1")) == [title]
 }
 
 test "the sheet has the shot that's rolling, with its hours" {
