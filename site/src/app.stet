@@ -8,6 +8,7 @@ import ./navigation { Screen }
 import ./state
 import ./timing { Device, ThisDevice }
 import ./views/ask { AskScreen }
+import ./views/files_dialog
 import ./views/help { HelpDialog }
 import ./views/log { LogScreen }
 import ./views/releases { ReleasesScreen }
@@ -25,6 +26,9 @@ claim never uses Clock.now except [timing.now]
 
 // A file that leaves the page mustn't lack a withdrawal that another tab has saved.
 claim before Files.download(_) { state.catch_up called }
+
+// Every file has a name that's short enough to be written.
+claim never uses Files.download except [files_dialog.save_file]
 
 view Page() {
   <div class="app" on.keydown={keys.press(event)}>

@@ -5,6 +5,7 @@ import storage
 import uploads
 import widgets/dialog
 import ../documents { backup_text, edit_list, read_backup, stretch_sheet }
+import ../rules/file_names { FileName, file_name }
 import ../rules/shoot { Shoot }
 import ../state
 import ../timing
@@ -140,16 +141,20 @@ fn download(document: Document) {
   state.catch_up()
   (title, now) = (state.shoot.title, timing.now())
   (name, text) = match document {
-    :sheet =>
-      ("{title} stretches.csv", stretch_sheet(state.shoot.cast, state.shoot.rate, state.reviews))
+    :sheet => (
+      file_name(title, " stretches.csv"),
+      stretch_sheet(state.shoot.cast, state.shoot.rate, state.reviews),
+    )
     :reel => {
       // Catching up may have blocked the last frame. The dialog now says so.
       if not state.has_reel() { return }
-      ("{title} cleared.edl", edit_list(state.shoot, state.reel()))
+      (file_name(title, " cleared.edl"), edit_list(state.shoot, state.reel()))
     }
-    :backup => ("{title} backup.json", backup_text(state.shoot, now, timing.presence))
+    :backup => (file_name(title, " backup.json"), backup_text(state.shoot, now, timing.presence))
     :unreadable(stored) => ("Unreadable save.txt", stored)
   }
 
-  Files.download(File([text], name))
+  save_file(name, text)
 }
+
+pub fn save_file(name: FileName, text: Str) { Files.download(File([text], name)) }
