@@ -16,3 +16,5 @@ test "a name keeps as many of the title's whole characters as fit" (lead: Count,
 
   expect file_name(title, ending) == "{expected}{ending}"
 }
+
+expect file_name("a" + "\u{20dd}".repeat(79), " backup.json") == "Shoot backup.json"
