@@ -113,3 +113,9 @@ the sample, and the worst is first.
 
 The limit on two tabs saving at once, which the owner has already accepted, is real too. When a
 script made both save in the same instant, two of five withdrawals were lost after their toast.
+
+## Mended since these reviews
+
+- From the first review, gap 1. For gap 2, the first question now names what will be lost.
+- From the second, both bugs, and the two thumbs of gap 7. For gap 1, rule 6 now says that it can
+  happen.
