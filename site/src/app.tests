@@ -1,7 +1,7 @@
 import json
 import test_tabs { BrowserTab, css, open_tab, wait }
 import ./documents { backup_text }
-import ./helpers { ask_to_open, cleared, exported, go_to }
+import ./helpers { ask_to_open, cleared, exported, go_to, open_saved }
 import ./rules/cast { Subject }
 import ./rules/examples { mark, start, watched }
 import ./rules/shoot { Shoot }
@@ -40,16 +40,9 @@ fn long_day(shot_count: Int) -> Shoot {
   shoot
 }
 
-fn open_with(shoot: Shoot) -> BrowserTab {
-  tab = open_tab("/")
-  tab.store(:unsent, "shoot", json.encode(shoot))
-  tab.reload()
-  tab
-}
-
 test "a long day's log still adds up" {
   set_time_limit(120s)
-  tab = open_with(long_day(40))
+  tab = open_saved(json.encode(long_day(40)))
   expect cleared(tab) == ["8:40", "8:40", "8:40", "8:40"]
   tab.click("Roll")
   wait(4.5s)
@@ -64,14 +57,14 @@ test "a long day's reel has every event, though every shot is over the same foot
   set_time_limit(120s)
   var shoot = long_day(40)
   for number in 1..=40 { shoot.locate_shot(number, "", shoot.rate.timecode_of(0)) }
-  lines = exported(open_with(shoot), "Download the reel (EDL)").lines()
+  lines = exported(open_saved(json.encode(shoot)), "Download the reel (EDL)").lines()
   expect lines.last()
     == "160  AX       AA/V  C        00:09:20:00 00:10:00:00 06:46:00:00 06:46:40:00"
 }
 
 test "every screen fits a small phone, even with a crowd of long names" {
   set_time_limit(120s)
-  tab = open_with(long_day(2))
+  tab = open_saved(json.encode(long_day(2)))
   tab.resize(340, 700)
   tab.click("Roll")
   for screen in ["Shots", "Whom to ask", "Releases", "Log"] {
@@ -83,7 +76,7 @@ test "every screen fits a small phone, even with a crowd of long names" {
 test "a small phone can merge two of a crowd with long names, through a long day" {
   set_time_limit(120s)
   shoot = long_day(40)
-  tab = open_with(shoot)
+  tab = open_saved(json.encode(shoot))
   tab.resize(340, 700)
   for button in ["Edit {shoot.cast[1].name}", "Merge into…"] { tab.click(button) }
   expect not tab.overflows_horizontally(css("dialog [role=menu]"))
@@ -108,7 +101,7 @@ test "a phone shows a backup's long lists from their start, with the buttons in 
     for number in 1..=4 { shoot.set_withheld(id, number, true) }
   }
 
-  tab = open_with(shoot)
+  tab = open_saved(json.encode(shoot))
   (width, height) = each((340, 700), (700, 340))
   tab.resize(width, height)
   expect ask_to_open(tab, backup).size == 30 and tab.count(css(".losses li")) == 30

@@ -1,8 +1,8 @@
 // What opening a backup keeps of the shoot that it replaces.
 import test_tabs { BrowserTab, css, open_tab }
 import ./helpers {
-  add, ask_to_merge, ask_to_open, back_up, cleared, go_to, keep_out, merge, open_backup, record,
-  rename, save_unheard, start_shoot,
+  add, ask_to_merge, ask_to_open, back_up, cleared, go_to, is_tapped_in, keep_out, merge,
+  open_backup, open_saved, record, rename, save_unheard, start_shoot,
 }
 
 with test_tabs
@@ -173,13 +173,6 @@ const old_shoot = `{"title":"Bakery","is_sample":false,"cast":[`
 
 const old_backup = `{"who_is_in_shot":` + old_shoot + `}`
 
-fn open_saved(shoot: Str, browser: Str = "tab") -> BrowserTab {
-  tab = open_tab("/", browser: browser)
-  tab.store(:unsent, "shoot", shoot)
-  tab.reload()
-  tab
-}
-
 test "an old backup goes by kind and name" {
   tab = open_tab("/")
   for name in ["Banjo", "ann"] {
@@ -240,8 +233,7 @@ test "an old save whose next shot already has a length doesn't spoil its backup"
   phone = open_tab("/", browser: "phone")
   open_backup(phone, back_up(tab))
   for button in ["Roll", "Cut"] { phone.click(button) }
-  expect cleared(phone) == ["1:00", "0:01"]
-    and phone.attribute("Ann seen", "aria-pressed") == "true"
+  expect cleared(phone) == ["1:00", "0:01"] and is_tapped_in(phone, "Ann seen")
 }
 
 const people: List<Text> = ["Marisol", "Walter", "Priya", "June", "Henrik", "Man with laptop"]

@@ -1,9 +1,26 @@
 // Steps and questions that the page tests share.
-import test_tabs { BrowserTab, css, open_tab, role }
+import test_tabs { BrowserTab, css, open_tab, role, wait }
 
 pub fn open_screen(title: Str) -> BrowserTab {
   tab = open_tab("/")
   go_to(tab, title)
+  tab
+}
+
+// Opens the page in a browser that has saved this text as its shoot.
+pub fn open_saved(shoot: Str, browser: Str = "tab") -> BrowserTab {
+  tab = open_tab("/", browser: browser)
+  tab.store(:unsent, "shoot", shoot)
+  tab.reload()
+  tab
+}
+
+// The sample, with shot 4 rolling. Walter is tapped out, so everyone who's left has given the
+// permission that they need, and each second is cleared.
+pub fn rolled_for(time: Duration) -> BrowserTab {
+  tab = open_tab("/")
+  for button in ["Walter seen", "Roll"] { tab.click(button) }
+  wait(time)
   tab
 }
 
@@ -35,6 +52,10 @@ fn percent_in(style: Str, property: Str) -> Text {
 pub fn monitor(tab: BrowserTab) -> Text {
   parts = [".clock", ".in-picture li", ".in-sound li:not(.quiet)", ".verdict"]
   parts.map(part => tab.texts(css(part)).join(", ")).join(" | ")
+}
+
+pub fn is_tapped_in(tab: BrowserTab, track: Str) -> Bool {
+  tab.attribute(track, "aria-pressed") == "true"
 }
 
 pub fn record(tab: BrowserTab, name: Str, permission: Str) {
@@ -102,6 +123,18 @@ pub fn exported(tab: BrowserTab, button: Str) -> Text {
 }
 
 pub fn back_up(tab: BrowserTab) -> Text { exported(tab, "Download a backup") }
+
+// The lines of the editor's sheet, without their quotes.
+pub fn sheet_lines(csv: Str) -> List<Text> { csv.replace("\"", "").lines().map(line => "{line}") }
+
+pub fn sheet(tab: BrowserTab) -> List<Text> {
+  sheet_lines(exported(tab, "Download stretches (CSV)"))
+}
+
+// One shot's rows in the sheet.
+pub fn sheet_rows(tab: BrowserTab, number: Int) -> List<Text> {
+  sheet(tab).filter(line => line.starts_with("{number},"))
+}
 
 // Chooses a backup, and returns the refusals that the question says are kept.
 pub fn ask_to_open(tab: BrowserTab, backup: Str) -> List<Text> {

@@ -1,17 +1,13 @@
 // Merging someone who was logged twice.
 import test_tabs { BrowserTab, css, open_tab, wait }
 import ./helpers {
-  add, ask_to_merge, back_up, cleared, exported, go_to, keep_out, last_toast, merge, newest_shot,
-  open_backup, record, rows, start_shoot,
+  add, ask_to_merge, back_up, cleared, exported, go_to, is_tapped_in, keep_out, last_toast, merge,
+  newest_shot, open_backup, record, rolled_for, rows, sheet, start_shoot,
 }
 
 with test_tabs
 
 fn board(tab: BrowserTab) -> List<Text> { tab.texts(css(".board .who strong")) }
-
-fn is_tapped_in(tab: BrowserTab, track: Str) -> Bool {
-  tab.attribute(track, "aria-pressed") == "true"
-}
 
 // The rows of Releases that have these words.
 fn releases(tab: BrowserTab, words: Str) -> List<Text> {
@@ -85,8 +81,8 @@ test "seconds that both had count once, even after a reload or on another device
   go_to(tab, "Whom to ask")
   expect tab.texts(css(".lead h3")).map(it => it.cut(' ').0) == ["Walter", "June", "Priya", "Café"]
   expect tab.texts(css(".gain strong")) == ["+0:52", "+0:38", "+0:08", "+0:06"]
-  sheet = exported(tab, "Download stretches (CSV)")
-  expect sheet.contains("June") and not sheet.contains("Henrik")
+  lines = sheet(tab)
+  expect lines.any(it => it.contains("June")) and not lines.any(it => it.contains("Henrik"))
 }
 
 test "a release under the other name counts, and the toast and the reel follow" {
@@ -103,9 +99,7 @@ test "a release under the other name counts, and the toast and the reel follow" 
 }
 
 test "a merge reaches the shot that's rolling" {
-  tab = open_tab("/")
-  for button in ["Walter seen", "Roll"] { tab.click(button) }
-  wait(0.5s)
+  tab = rolled_for(0.5s)
   for button in ["June seen", "Henrik seen", "June seen"] {
     wait(2s)
     tab.click(button)

@@ -2,8 +2,8 @@
 import json
 import test_tabs { BrowserTab, css, open_tab, role }
 import ./helpers {
-  ask_to_merge, cleared, go_to, last_toast, merge, open_screen, record, rename, rows, save_unheard,
-  start_shoot,
+  ask_to_merge, cleared, go_to, last_toast, merge, open_saved, open_screen, record, rename, rows,
+  save_unheard, start_shoot,
 }
 import ./documents { backup_text }
 import ./rules/cast { Subject }
@@ -185,6 +185,10 @@ fn lead_up_to(change: Change, tab: BrowserTab) -> Text {
     tab.click("Correct the log")
   }
 
+  if change == :open_backup {
+    tab.add_file("old.json", "application/json", backup_text(Shoot("Old"), start, watched).bytes)
+  }
+
   (clicks, typing, last_click) = steps_of(change)
   for target in clicks { tab.click(target) }
   if typing is some((field, text)) { tab.type(field, text) }
@@ -217,21 +221,13 @@ fn steps_of(change: Change) -> (List<Text>, (Text, Text)?, Text) {
   }
 }
 
-fn open_with(shoot: Shoot) -> BrowserTab {
-  tab = open_tab("/")
-  tab.store(:unsent, "shoot", json.encode(shoot))
-  tab.add_file("old.json", "application/json", backup_text(Shoot("Old"), start, watched).bytes)
-  tab.reload()
-  tab
-}
-
 fn saved_in(tab: BrowserTab) -> Shoot { json.decode<Shoot>(tab.stored(:unsent, "shoot") else "") }
 
 test "a change that was chosen in one shoot is never made to another, and the page says so" {
   set_time_limit(120s)
   change = each(Change.all)
   is_heard = change.is_in_dialog and each(true, false)
-  tab = open_with(shoot_at("Café", Clock.now() - 9s))
+  tab = open_saved(json.encode(shoot_at("Café", Clock.now() - 9s)))
   bakery = shoot_at("Bakery", Clock.now() - 5s)
   make(change, tab, () => tab.store(:unsent, "shoot", json.encode(bakery), is_heard: is_heard))
   expect saved_in(tab) == bakery
@@ -242,7 +238,7 @@ test "a change is still made after another tab has changed something else" {
   set_time_limit(120s)
   change = each(Change.all)
   var shoot = shoot_at("Café", Clock.now() - 9s)
-  tab = open_with(shoot)
+  tab = open_saved(json.encode(shoot))
   shoot.set_permission(2, :withdrawn)
   make(change, tab, () => tab.store(:unsent, "shoot", json.encode(shoot), is_heard: false))
 

@@ -1,17 +1,8 @@
 import test_tabs { BrowserTab, css, open_tab, role, wait }
-import ./helpers { cleared, last_toast, newest_shot, record, save_unheard, start_shoot }
+import ./helpers { cleared, last_toast, newest_shot, record, rolled_for, save_unheard, start_shoot }
 import ./rules/timecode { read_timecode }
 
 with test_tabs
-
-// Everyone who's left in the room has signed, so every second of this shot counts as cleared.
-fn rolled_for(time: Duration) -> BrowserTab {
-  tab = open_tab("/")
-  tab.click("Walter seen")
-  tab.click("Roll")
-  wait(time)
-  tab
-}
 
 test "undoing a cut ten minutes later doesn't lengthen the shot" {
   tab = rolled_for(9.5s)

@@ -1,8 +1,9 @@
 // Each shot's clip name and timecode, and the shoot's frame rate.
 import test_tabs { BrowserTab, css, open_tab }
 import ./helpers {
-  exported, go_to, last_download, change_rate, choose_rate, last_toast, open_shot_dialog, rate_of,
-  save_unheard, start_shoot, back_up, choose, cleared, edit_shot, location, open_backup, open_files,
+  back_up, change_rate, choose, choose_rate, cleared, edit_shot, go_to, last_download, last_toast,
+  location, open_backup, open_files, open_shot_dialog, rate_of, save_unheard, sheet_rows,
+  start_shoot,
 }
 
 with test_tabs
@@ -148,8 +149,7 @@ test "an older save or backup opens at 25, with the same stretches and no timeco
 
 // The last three cells of a shot's rows in the sheet.
 fn sheet_ends(tab: BrowserTab, number: Int) -> List<Text> {
-  lines = exported(tab, "Download stretches (CSV)").replace("\"", "").lines()
-  lines.filter(line => line.starts_with("{number},")).map(line => {
+  sheet_rows(tab, number).map(line => {
     cells = line.split(',').list()
     cells[cells.size - 3..].join(",")
   })

@@ -1,5 +1,5 @@
 import test_tabs { BrowserTab, css, open_tab, wait }
-import ./helpers { bars, newest_shot, sync, sync_reading }
+import ./helpers { bars, newest_shot, rolled_for, sync, sync_reading }
 
 shared type FakeDevice { error: Duration = 0s }
 
@@ -15,11 +15,9 @@ fn pass(time: Duration) {
   for _ in 0..time / 100ms { wait(100ms) }
 }
 
-// June comes in at 0:05, and nothing is tapped after that.
-fn rolled_for_a_minute() -> BrowserTab {
-  tab = open_tab("/")
-  tab.click("Walter seen")
-  tab.click("Roll")
+// The shot has rolled for a minute. June came in at 0:05, and nothing was tapped after that.
+fn with_june_in_shot() -> BrowserTab {
+  tab = rolled_for(0s)
   pass(5.5s)
   tab.click("June seen")
   pass(55s)
@@ -27,14 +25,14 @@ fn rolled_for_a_minute() -> BrowserTab {
 }
 
 test "a clock that's set back just before the cut takes nothing off the shot" {
-  tab = rolled_for_a_minute()
+  tab = with_june_in_shot()
   Device.error = each(-50s, -24h)
   tab.click("Cut")
   expect newest_shot(tab) == "0:05 of 1:01 cleared"
 }
 
 test "after the clock is set back, taps are still logged at the camera's time" {
-  tab = rolled_for_a_minute()
+  tab = with_june_in_shot()
   tab.set_storage_full(each(false, true))
   Device.error = -50s
   pass(10s)
@@ -47,7 +45,7 @@ test "after the clock is set back, taps are still logged at the camera's time" {
 }
 
 test "a clock that's set back while the page is closed takes off nothing that was shown" {
-  rolled_for_a_minute().close()
+  with_june_in_shot().close()
   Device.error = -50s
   tab = open_tab("/")
   expect tab.texts(css(".clock")) == ["1:00"]
@@ -57,7 +55,7 @@ test "a clock that's set back while the page is closed takes off nothing that wa
 }
 
 test "two tabs make up for the clock once between them, and keep their Undo" {
-  first = rolled_for_a_minute()
+  first = with_june_in_shot()
   second = open_tab("/")
   Device.error = -50s
   pass(10s)
@@ -68,7 +66,7 @@ test "two tabs make up for the clock once between them, and keep their Undo" {
 }
 
 test "a backup has all of the rolling shot, though the clock was set back" {
-  tab = rolled_for_a_minute()
+  tab = with_june_in_shot()
   Device.error = -50s
   tab.click("Shoot menu")
   tab.click("Export and back up…")
@@ -77,14 +75,14 @@ test "a backup has all of the rolling shot, though the clock was set back" {
 }
 
 test "a shot goes on while the device sleeps, when only the date moves" {
-  tab = rolled_for_a_minute()
+  tab = with_june_in_shot()
   Device.error = 2m
   tab.click("Cut")
   expect newest_shot(tab) == "0:05 of 3:01 cleared"
 }
 
 test "setting the clock back doesn't make an old cut recent" {
-  tab = rolled_for_a_minute()
+  tab = with_june_in_shot()
   tab.click("Cut")
   pass(30s)
   Device.error = -29s
@@ -93,7 +91,7 @@ test "setting the clock back doesn't make an old cut recent" {
 }
 
 test "a clock that jumps forward, as after a sleep, leaves a span if that's over ten seconds" {
-  tab = rolled_for_a_minute()
+  tab = with_june_in_shot()
   jump = each(8s, 2m)
   Device.error = jump
   tab.click("June seen")

@@ -1,6 +1,6 @@
 // Logging with fingers, on a phone.
 import test_tabs { BrowserTab, css, open_blank_tab, wait }
-import ./helpers { bars, newest_shot }
+import ./helpers { bars, is_tapped_in, newest_shot }
 
 with test_tabs
 
@@ -10,10 +10,6 @@ fn open_phone() -> BrowserTab {
   tab.resize(390, 800)
   tab.visit("/")
   tab
-}
-
-fn is_tapped_in(tab: BrowserTab, track: Str) -> Bool {
-  tab.attribute(track, "aria-pressed") == "true"
 }
 
 test "two thumbs tap two people in" {

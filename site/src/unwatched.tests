@@ -1,23 +1,15 @@
 // Time in which a shot rolled with no tab of the page on screen.
 import test_tabs { BrowserTab, css, open_tab, wait }
 import ./helpers {
-  back_up, bars, exported, go_to, monitor, newest_shot, open_backup, record, rows, save_unheard,
-  start_shoot,
+  back_up, bars, go_to, monitor, newest_shot, open_backup, record, rolled_for, rows, save_unheard,
+  sheet_rows, start_shoot,
 }
 import ./rules/timecode { read_span }
 
 with test_tabs
 
-// Shot 4 is 9.5 seconds in, and everyone who's left in the room has signed.
-fn rolling() -> BrowserTab {
-  tab = open_tab("/")
-  for button in ["Walter seen", "Roll"] { tab.click(button) }
-  wait(9.5s)
-  tab
-}
-
 fn closed_for(time: Duration) -> BrowserTab {
-  rolling().close()
+  rolled_for(9.5s).close()
   wait(time)
   open_tab("/")
 }
@@ -29,12 +21,6 @@ fn hide_for(tab: BrowserTab, time: Duration) {
 }
 
 fn offers(tab: BrowserTab) -> List<Text> { tab.texts(css(".confirm-offer button")) }
-
-// Shot 4's rows in the editor's sheet.
-fn sheet(tab: BrowserTab) -> List<Text> {
-  text = exported(tab, "Download stretches (CSV)").replace("\"", "")
-  text.lines().filter(line => line.starts_with("4,")).map(line => "{line}")
-}
 
 test "fourteen hours with the page closed aren't cleared" {
   tab = closed_for(14h)
@@ -49,7 +35,7 @@ test "the sheet, the timeline and the monitor say what wasn't watched" {
   expect tab.texts(css(".verdict")) == ["Cleared"]
   tab.click("Cut")
   expect newest_shot(tab) == "0:19 of 5:20 cleared"
-  expect sheet(tab) == [
+  expect sheet_rows(tab, 4) == [
     "4,,00:00:00,00:00:09,Cleared,,0,,,,",
     "4,,00:00:09,00:05:10,Blocked,Not watched,0,,,,",
     "4,,00:05:10,00:05:20,Cleared,,0,,,,",
@@ -92,7 +78,7 @@ test "a backup that's made while the shot rolls has its span" {
 test "the page can be hidden or closed for ten seconds, and no longer" {
   (away, cleared) = each((8s, "0:20"), (9.9s, "0:20"), (10.1s, "0:09"))
   is_closed = each(false, true)
-  tab = if is_closed { closed_for(away) } else { rolling() }
+  tab = if is_closed { closed_for(away) } else { rolled_for(9.5s) }
   if not is_closed { hide_for(tab, away) }
   wait(10.1s - away)
   tab.click("Cut")
@@ -102,7 +88,7 @@ test "the page can be hidden or closed for ten seconds, and no longer" {
 }
 
 test "a second tab that stays on screen watches for a hidden one" {
-  (tab, second) = (rolling(), open_tab("/"))
+  (tab, second) = (rolled_for(9.5s), open_tab("/"))
   hide_for(tab, 1m)
   expect offers(tab).is_empty()
   tab.click("Cut")
@@ -110,7 +96,7 @@ test "a second tab that stays on screen watches for a hidden one" {
 }
 
 test "a span outlasts an Undo of a tap that came before it, even if nothing can be saved" {
-  tab = rolling()
+  tab = rolled_for(9.5s)
   tab.set_storage_full(each(false, true))
   tab.click("June seen")
   hide_for(tab, 1m)
@@ -121,7 +107,7 @@ test "a span outlasts an Undo of a tap that came before it, even if nothing can 
 }
 
 test "a span outlasts an Undo of the next Roll and of its own Cut, early or late" {
-  tab = rolling()
+  tab = rolled_for(9.5s)
   hide_for(tab, 1m)
   tab.click("Cut")
   (delay, shot) = each((5s, "0:14 of 1:15 cleared"), (1m, "0:09 of 1:10 cleared"))
@@ -138,13 +124,13 @@ test "confirming a span on Shots clears it, and is one step of Undo" {
   go_to(tab, "Shots")
   tab.click("Confirm 0:09–5:10")
   expect newest_shot(tab) == "5:20 of 5:20 cleared" and offers(tab).is_empty()
-  expect sheet(tab) == ["4,,00:00:00,00:05:20,Cleared,,0,,,,"]
+  expect sheet_rows(tab, 4) == ["4,,00:00:00,00:05:20,Cleared,,0,,,,"]
   tab.click("Undo")
   expect newest_shot(tab) == "0:19 of 5:20 cleared"
 }
 
 test "each span is confirmed by itself on Log, and a second that two share needs both" {
-  tab = rolling()
+  tab = rolled_for(9.5s)
   for _ in 0..2 { hide_for(tab, 20s) }
   tab.double_click("Confirm 0:09–0:30")
   expect offers(tab) == ["Confirm 0:29–0:50"]
@@ -157,7 +143,7 @@ test "each span is confirmed by itself on Log, and a second that two share needs
 }
 
 test "a held Enter confirms one span, and the logging keys work afterward" {
-  tab = rolling()
+  tab = rolled_for(9.5s)
   for _ in 0..2 { hide_for(tab, 20s) }
   tab.focus("Confirm 0:09–0:30")
   tab.key_down("enter")
@@ -197,7 +183,7 @@ test "no signature is credited with a span until it's confirmed" {
   hide_for(tab, 1m)
   wait(10s)
   tab.click("Cut")
-  expect sheet(tab) == [
+  expect sheet_rows(tab, 4) == [
     "4,,00:00:00,00:00:09,Blocked,Walter,7,,,,",
     "4,,00:00:09,00:01:10,Blocked,Walter; Not watched,61,,,,",
     "4,,00:01:10,00:01:20,Blocked,Walter,10,,,,",
@@ -229,7 +215,7 @@ test "someone who's only in a span is still listed, and their signature isn't a 
 
 test "the offer neither moves nor covers a tap button, at any width" {
   set_time_limit(120s)
-  tab = rolling()
+  tab = rolled_for(9.5s)
   tab.resize(each(320, 390, 992, 1280), 800)
   buttons = css(".toggle, .transport button")
   before = tab.bounding_boxes(buttons)
@@ -264,7 +250,7 @@ data Place { tab: BrowserTab? = none, is_on_screen: Bool = false }
 
 fn blocked_seconds(tab: BrowserTab) -> List<Int> {
   var seconds = List<Int>()
-  for row in sheet(tab) {
+  for row in sheet_rows(tab, 4) {
     cells = row.split(',').list()
     if cells[4] == "Cleared" { continue }
     (from, to) = read_span(cells[2], cells[3], 999)
@@ -276,10 +262,7 @@ fn blocked_seconds(tab: BrowserTab) -> List<Int> {
 
 test "however two tabs come and go, just the gaps of over ten seconds are blocked" (steps: Steps) {
   set_time_limit(120s)
-  first = open_tab("/")
-  for button in ["Walter seen", "Roll"] { first.click(button) }
-  wait(0.5s)
-  first.close()
+  rolled_for(0.5s).close()
 
   // Every step is taken in the middle of a second.
   var places = [Place {}, Place {}], second = 0, went = 0, unwatched = Set<Int>()

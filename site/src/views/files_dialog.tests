@@ -1,7 +1,7 @@
 import test_tabs { BrowserTab, css, open_tab, wait }
 import ../helpers {
-  back_up, choose, cleared, exported, keep_out, open_backup, open_files, record, save_unheard,
-  start_shoot,
+  back_up, choose, cleared, exported, keep_out, last_download, open_backup, open_files, record,
+  save_unheard, sheet, sheet_lines, start_shoot,
 }
 
 with test_tabs
@@ -9,11 +9,8 @@ with test_tabs
 test "the editor's sheet has every stretch, with today's permissions" {
   tab = open_tab("/")
   record(tab, "Henrik", "Signed")
-  open_files(tab)
-  tab.click("Download stretches (CSV)")
-  sheet = tab.downloads()[0]
-  expect sheet.name == "Last Day at Café Marisol stretches.csv"
-  lines = sheet.text().replace("\"", "").lines()
+  lines = sheet(tab)
+  expect tab.downloads()[0].name == "Last Day at Café Marisol stretches.csv"
   expect lines[1..] == [
     "1,Opening up,00:00:00,00:00:38,Cleared,,22,Unlocking for the last time,A001C001,10:00:00:00,10:00:38:00",
     "1,Opening up,00:00:38,00:00:56,Blocked,Priya,8,The first pour,A001C001,10:00:38:00,10:00:56:00",
@@ -36,12 +33,14 @@ test "the sheet and a backup have a withdrawal that this tab hadn't heard of" {
   tab = open_tab("/")
   open_files(tab)
   save_unheard(tab, other => record(other, "Marisol", "Withdrawn"))
-  (button, words) = each(
-    ("Download stretches (CSV)", "1,Opening up,00:00:00,00:00:38,Blocked,Marisol"),
-    ("Download a backup", "permission:withdrawn"),
-  )
-  tab.click(button)
-  expect tab.downloads()[0].text().replace("\"", "").contains(words)
+  if each(false, true) {
+    tab.click("Download stretches (CSV)")
+    expect sheet_lines(last_download(tab))[1]
+      .starts_with("1,Opening up,00:00:00,00:00:38,Blocked,Marisol")
+  } else {
+    tab.click("Download a backup")
+    expect last_download(tab).contains(`"permission":"withdrawn"`)
+  }
 }
 
 test "a spreadsheet won't take a name or a note for a number or a date" {
@@ -51,10 +50,7 @@ test "a spreadsheet won't take a name or a note for a number or a date" {
   tab.click("Save")
   for button in ["Roll", "Star this"] { tab.click(button) }
   tab.type("★ What happened?", "9-11")
-  open_files(tab)
-  tab.click("Download stretches (CSV)")
-  expect tab.downloads()[0].text().replace("\"", "").lines().last()
-    == "4,,00:00:00,00:00:01,Blocked,'007,1,'9-11,,,"
+  expect sheet(tab).last() == "4,,00:00:00,00:00:01,Blocked,'007,1,'9-11,,,"
 }
 
 fn rename_shoot(tab: BrowserTab, title: Str) {
@@ -96,11 +92,7 @@ test "the sheet has the shot that's rolling, with its hours" {
   tab.click("Roll")
   tab.close()
   wait(3724.5s)
-  later = open_tab("/")
-  open_files(later)
-  later.click("Download stretches (CSV)")
-  expect later.downloads()[0].text().replace("\"", "").lines().last()
-    == "4,,00:00:00,01:02:05,Blocked,Walter; Not watched,0,,,,"
+  expect sheet(open_tab("/")).last() == "4,,00:00:00,01:02:05,Blocked,Walter; Not watched,0,,,,"
 }
 
 test "a backup opens on another device, with the rolling shot cut where it had got to" {
@@ -131,18 +123,12 @@ test "the sheet and a backup both keep someone out of a shot" {
   keep_out(tab, "Marisol", "Shot 2: The window seat")
   tab.reload()
   board = tab.texts(css(".board li"))
-  open_files(tab)
-  tab.click("Download stretches (CSV)")
-  tab.click("Download a backup")
-  lines = tab.downloads()[0].text().replace("\"", "").lines()
-  expect lines.has(
+  expect sheet(tab).has(
     "2,The window seat,00:02:02,00:02:30,Blocked,Marisol,14,The empty chair,A001C002,10:07:02:00,10:07:30:00"
   )
 
   phone = open_tab("/", browser: "phone")
-  open_files(phone)
-  choose(phone, tab.downloads()[1].text())
-  phone.click("Open")
+  open_backup(phone, back_up(tab))
   expect cleared(phone) == ["0:54", "0:00", "0:22"] and phone.texts(css(".board li")) == board
 }
 

@@ -1,5 +1,7 @@
 import test_tabs { css, open_tab, role, wait }
-import ../helpers { bars, cleared, go_to, keep_out, last_toast, monitor, open_screen, record, rows }
+import ../helpers {
+  bars, cleared, go_to, keep_out, last_toast, monitor, open_screen, record, rolled_for, rows,
+}
 
 with test_tabs
 
@@ -21,10 +23,7 @@ test "a limited release frees only what it covers" {
 }
 
 test "a withdrawal reaches every shot, including the one that's rolling" {
-  tab = open_tab("/")
-  tab.click("Walter seen")
-  tab.click("Roll")
-  wait(9.5s)
+  tab = rolled_for(9.5s)
   record(tab, "Marisol", "Withdrawn")
   expect last_toast(tab)
     == "Marisol: Withdrawn. Updated shots 1, 2, and 4. Cleared footage goes from 2:08 to 0:22."
@@ -70,10 +69,7 @@ test "someone can be kept out of one shot, and a new signature doesn't lift that
 }
 
 test "being kept out of the rolling shot shows on the monitor, the board and the timeline" {
-  tab = open_tab("/")
-  tab.click("Walter seen")
-  tab.click("Roll")
-  wait(4.5s)
+  tab = rolled_for(4.5s)
   expect tab.count(css(".lacks-permission[aria-pressed=true]")) == 0
   keep_out(tab, "Priya", "Shot 4")
   expect tab.texts(css(".verdict")) == ["Blocked by Priya"]

@@ -1,13 +1,10 @@
 import test_tabs { css, open_tab, wait }
-import ../helpers { cleared, last_toast, record }
+import ../helpers { cleared, last_toast, record, rolled_for }
 
 with test_tabs
 
 test "undoing a wrong tap and an early cut leaves the shot as if neither had happened" {
-  tab = open_tab("/")
-  tab.click("Walter seen")
-  tab.click("Roll")
-  wait(2.5s)
+  tab = rolled_for(2.5s)
   tab.click("June seen")
   wait(2s)
   tab.click("Undo")
