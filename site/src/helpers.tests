@@ -70,6 +70,12 @@ pub fn cleared(tab: BrowserTab) -> List<Text> {
 
 pub fn newest_shot(tab: BrowserTab) -> Text? { tab.texts(css(".shot-line small")).last() }
 
+// The first word of each name on Whom to ask, and the starred time that they'd free.
+pub fn ranking(tab: BrowserTab) -> List<Text> {
+  names = tab.texts(css(".lead h3")).map(heading => heading.cut(' ').0)
+  List.filled_by(names.size, i => "{names[i]} {tab.texts(css(".gain strong"))[i]}")
+}
+
 // The newest toast's words, without its button.
 pub fn last_toast(tab: BrowserTab) -> Text {
   (tab.texts(css(".toast")).first() else "").replace(" ×", "")
@@ -80,6 +86,12 @@ pub fn start_shoot(tab: BrowserTab, title: Str) {
   tab.click("Start a new shoot…")
   tab.type("Title", title)
   tab.click("Start")
+}
+
+pub fn rename_shoot(tab: BrowserTab, title: Str) {
+  for button in ["Shoot menu", "Rename this shoot…"] { tab.click(button) }
+  tab.type("Title", title)
+  tab.click("Save")
 }
 
 pub fn keep_out(tab: BrowserTab, name: Str, shot: Str) {

@@ -1,5 +1,5 @@
 import test_tabs { css, open_tab, wait }
-import ./helpers { go_to, monitor }
+import ./helpers { cleared, go_to, monitor, newest_shot }
 
 with test_tabs
 
@@ -14,7 +14,7 @@ test "a whole shot can be logged from the keyboard" {
   tab.press("enter")
   wait(4s)
   tab.press("c")
-  expect tab.texts(css(".shot-line small"))[3..] == ["0:05 of 0:10 cleared"]
+  expect cleared(tab).size == 4 and newest_shot(tab) == "0:05 of 0:10 cleared"
   go_to(tab, "Whom to ask")
   expect tab.is_visible("A sneeze")
 }

@@ -2,7 +2,7 @@
 import test_tabs { BrowserTab, css, open_tab, wait }
 import ./helpers {
   add, ask_to_merge, back_up, cleared, exported, go_to, is_tapped_in, keep_out, last_toast, merge,
-  newest_shot, open_backup, record, rolled_for, rows, sheet, start_shoot,
+  newest_shot, open_backup, ranking, record, rolled_for, rows, sheet, start_shoot,
 }
 
 with test_tabs
@@ -79,8 +79,7 @@ test "seconds that both had count once, even after a reload or on another device
     "1:48–2:00 Cleared",
   ]
   go_to(tab, "Whom to ask")
-  expect tab.texts(css(".lead h3")).map(it => it.cut(' ').0) == ["Walter", "June", "Priya", "Café"]
-  expect tab.texts(css(".gain strong")) == ["+0:52", "+0:38", "+0:08", "+0:06"]
+  expect ranking(tab) == ["Walter +0:52", "June +0:38", "Priya +0:08", "Café +0:06"]
   lines = sheet(tab)
   expect lines.any(it => it.contains("June")) and not lines.any(it => it.contains("Henrik"))
 }

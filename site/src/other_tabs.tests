@@ -2,8 +2,8 @@
 import json
 import test_tabs { BrowserTab, css, open_tab, role }
 import ./helpers {
-  ask_to_merge, cleared, go_to, last_toast, merge, open_saved, open_screen, record, rename, rows,
-  save_unheard, start_shoot,
+  add, ask_to_merge, cleared, go_to, last_toast, merge, open_saved, open_screen, record, rename,
+  rows, save_unheard, start_shoot,
 }
 import ./documents { backup_text }
 import ./rules/cast { Subject }
@@ -15,11 +15,7 @@ with test_tabs
 // Bob has the id that Walter has in the sample, and both shoots have a shot 3.
 fn film_bakery(tab: BrowserTab) {
   start_shoot(tab, "Bakery")
-  for name in ["Ann", "Bob"] {
-    tab.type("Name to add", name)
-    tab.click("Add person")
-  }
-
+  for name in ["Ann", "Bob"] { add(tab, name) }
   tab.click("Bob seen")
   for _ in 0..6 { tab.press("c") }
 }

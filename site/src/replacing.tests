@@ -1,8 +1,8 @@
 // Nothing that she has logged is put out of her reach.
 import test_tabs { BrowserTab, css, open_tab }
 import ./helpers {
-  back_up, choose, cleared, exported, keep_out, last_download, open_backup, open_files, record,
-  save_unheard, start_shoot,
+  ask_to_open, back_up, cleared, exported, keep_out, last_download, open_backup, open_files,
+  open_saved, record, save_unheard, start_shoot,
 }
 
 with test_tabs
@@ -20,9 +20,7 @@ test "a new shoot offers a backup of the sample once a shot is logged in it" {
 }
 
 test "a save that can't be read can be downloaded after it's set aside" {
-  tab = open_tab("/")
-  tab.store(:unsent, "shoot", `{"title": 5`)
-  tab.reload()
+  tab = open_saved(`{"title": 5`)
   tab.click("Roll")
   tab.reload()
   expect exported(tab, "Download the unreadable save") == `{"title": 5`
@@ -56,8 +54,7 @@ test "both questions offer a backup of any work at all, even if this tab hadn't 
   if each(false, true) {
     for button in ["Shoot menu", "Start a new shoot…"] { tab.click(button) }
   } else {
-    open_files(tab)
-    choose(tab, sample)
+    _ = ask_to_open(tab, sample)
   }
 
   offer = css("dialog form button", text: "Download a backup")

@@ -1,5 +1,5 @@
 import test_tabs { BrowserTab, css, open_tab, wait }
-import ./helpers { bars, newest_shot, rolled_for, sync, sync_reading }
+import ./helpers { back_up, bars, newest_shot, rolled_for, sync, sync_reading }
 
 shared type FakeDevice { error: Duration = 0s }
 
@@ -68,10 +68,7 @@ test "two tabs make up for the clock once between them, and keep their Undo" {
 test "a backup has all of the rolling shot, though the clock was set back" {
   tab = with_june_in_shot()
   Device.error = -50s
-  tab.click("Shoot menu")
-  tab.click("Export and back up…")
-  tab.click("Download a backup")
-  expect tab.downloads()[0].text().contains(`"from":5,"to":61`)
+  expect back_up(tab).contains(`"from":5,"to":61`)
 }
 
 test "a shot goes on while the device sleeps, when only the date moves" {

@@ -1,8 +1,8 @@
 // Time in which a shot rolled with no tab of the page on screen.
 import test_tabs { BrowserTab, css, open_tab, wait }
 import ./helpers {
-  back_up, bars, go_to, monitor, newest_shot, open_backup, record, rolled_for, rows, save_unheard,
-  sheet_rows, start_shoot,
+  back_up, bars, edit_shot, go_to, monitor, newest_shot, open_backup, record, rolled_for, rows,
+  save_unheard, sheet_rows, start_shoot,
 }
 import ./rules/timecode { read_span }
 
@@ -53,10 +53,7 @@ test "a span is trimmed with its shot, and outlasts a reload and a backup" {
   tab = closed_for(5m)
   wait(10s)
   tab.click("Cut")
-  go_to(tab, "Shots")
-  tab.click("Edit shot")
-  tab.type("Ends at", "0:30")
-  tab.click("Save")
+  edit_shot(tab, 4, "Ends at", "0:30")
   expect newest_shot(tab) == "0:09 of 0:30 cleared"
   tab.reload()
   phone = open_tab("/", browser: "phone")

@@ -1,12 +1,7 @@
 import test_tabs { BrowserTab, css, open_tab, wait }
-import ../helpers { bars, go_to, keep_out, monitor, open_screen, record }
+import ../helpers { bars, go_to, keep_out, monitor, open_screen, ranking, record }
 
 with test_tabs
-
-fn ranking(tab: BrowserTab) -> List<Text> {
-  names = tab.texts(css(".lead h3")).map(heading => heading.cut(' ').0)
-  List.filled_by(names.size, i => "{names[i]} {tab.texts(css(".gain strong"))[i]}")
-}
 
 test "people are ranked by starred footage, with what they'd free alone and together" {
   tab = open_screen("Whom to ask")

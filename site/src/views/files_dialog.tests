@@ -1,7 +1,7 @@
 import test_tabs { BrowserTab, css, open_tab, wait }
 import ../helpers {
-  back_up, choose, cleared, exported, keep_out, last_download, open_backup, open_files, record,
-  save_unheard, sheet, sheet_lines, start_shoot,
+  ask_to_open, back_up, choose, cleared, exported, keep_out, last_download, open_backup, open_files,
+  record, rename, rename_shoot, save_unheard, sheet, sheet_lines, start_shoot,
 }
 
 with test_tabs
@@ -45,18 +45,10 @@ test "the sheet and a backup have a withdrawal that this tab hadn't heard of" {
 
 test "a spreadsheet won't take a name or a note for a number or a date" {
   tab = open_tab("/")
-  tab.click("Edit Walter")
-  tab.type("Name", "007")
-  tab.click("Save")
+  rename(tab, "Walter", "007")
   for button in ["Roll", "Star this"] { tab.click(button) }
   tab.type("★ What happened?", "9-11")
   expect sheet(tab).last() == "4,,00:00:00,00:00:01,Blocked,'007,1,'9-11,,,"
-}
-
-fn rename_shoot(tab: BrowserTab, title: Str) {
-  for button in ["Shoot menu", "Rename this shoot…"] { tab.click(button) }
-  tab.type("Title", title)
-  tab.click("Save")
 }
 
 // Linux allows a name of 255 bytes, and Chromium adds to it while it writes a second copy.
@@ -100,16 +92,13 @@ test "a backup opens on another device, with the rolling shot cut where it had g
   record(tab, "Walter", "Signed")
   tab.click("Roll")
   wait(6.5s)
-  open_files(tab)
-  tab.click("Download a backup")
-  backup = tab.downloads()[0].text()
+  backup = back_up(tab)
   tab.close()
   wait(1h)
 
   phone = open_tab("/", browser: "phone")
   start_shoot(phone, "Other")
-  open_files(phone)
-  choose(phone, backup)
+  _ = ask_to_open(phone, backup)
   phone.click("Cancel")
   expect phone.texts(css("h1")) == ["Other"]
   choose(phone, backup)

@@ -1,5 +1,5 @@
 import test_tabs { BrowserTab, css, open_tab, role, wait }
-import ../helpers { bars, go_to, monitor, record, sync }
+import ../helpers { bars, go_to, is_tapped_in, monitor, newest_shot, record, sync }
 
 with test_tabs
 
@@ -11,7 +11,7 @@ test "the monitor follows the taps, and names whoever blocks the shot" {
   tab.click("Priya seen")
   tab.click("Café radio playing")
   expect tab.texts(css(".verdict")) == ["Blocked by Priya and Café radio"]
-  expect tab.attribute("Priya seen", "aria-pressed") == "true"
+  expect is_tapped_in(tab, "Priya seen")
   expect tab.attribute("Walter seen", "aria-pressed") == "false"
 }
 
@@ -50,7 +50,7 @@ test "a shot goes on rolling through a reload" {
   tab.reload()
   wait(9s)
   tab.click("Cut")
-  expect tab.texts(css(".shot-line small")).last() == "0:09 of 0:40 cleared"
+  expect newest_shot(tab) == "0:09 of 0:40 cleared"
 }
 
 test "a double click on Roll or Cut counts once" {
@@ -72,7 +72,7 @@ test "two tabs log the same shot together" {
   expect monitor(first) == "0:09 | Marisol | Marisol, Priya, Accordion | Cleared"
   expect monitor(second) == monitor(first)
   second.click("Cut")
-  expect first.texts(css(".shot-line small")).last() == "0:07 of 0:10 cleared"
+  expect newest_shot(first) == "0:07 of 0:10 cleared"
 }
 
 test "a note on a star survives the clock, the next star and the cut" {

@@ -1,6 +1,7 @@
 import test_tabs { css, open_tab, role, wait }
 import ../helpers {
-  bars, cleared, go_to, keep_out, last_toast, monitor, open_screen, record, rolled_for, rows,
+  add, bars, cleared, go_to, keep_out, last_toast, monitor, open_screen, record, rename, rolled_for,
+  rows,
 }
 
 with test_tabs
@@ -45,8 +46,7 @@ test "someone who's added starts with no permission, and always has a name of th
   tab.click("Add person")
   tab.type("Name to add", " walter ")
   tab.press("enter")
-  tab.type("Name to add", "Ringtone")
-  tab.click("Add music")
+  add(tab, "Ringtone", button: "Add music")
   expect tab.texts(css(".who strong"))[8..] == ["Person 1", "walter 2", "Ringtone"]
   expect tab.value("Name to add") == ""
   tab.click("Person 1 heard")
@@ -82,9 +82,7 @@ test "being kept out of a shot survives a new name, and being let back into anot
   tab = open_tab("/")
   (first, second) = ("Shot 1: Opening up", "Shot 2: The window seat")
   for shot in [first, second] { keep_out(tab, "Marisol", shot) }
-  tab.click("Edit Marisol")
-  tab.type("Name", "Mari")
-  tab.click("Save")
+  rename(tab, "Marisol", "Mari")
   expect cleared(tab) == ["0:00", "0:00", "0:22"]
   (unticked, amounts) = each((first, "0:54 0:00 0:22"), (second, "0:00 0:42 0:22"))
   keep_out(tab, "Mari", unticked)

@@ -1,5 +1,5 @@
 import test_tabs { css, open_tab, wait }
-import ../helpers { cleared, go_to, record, start_shoot }
+import ../helpers { cleared, go_to, open_saved, record, rename_shoot, start_shoot }
 
 with test_tabs
 
@@ -36,10 +36,7 @@ test "a shoot goes from nothing to a wrap" {
 
 test "a renamed shoot is kept, and starting over by mistake can be undone" {
   tab = open_tab("/")
-  tab.click("Shoot menu")
-  tab.click("Rename this shoot…")
-  tab.type("Title", "Day two")
-  tab.click("Save")
+  rename_shoot(tab, "Day two")
   start_shoot(tab, "Oops")
   tab.click("Undo")
   tab.reload()
@@ -68,10 +65,8 @@ test "it isn't a wrap while anything is blocked, starred or not" {
 }
 
 test "a damaged save is reported, and set aside" {
-  tab = open_tab("/")
   damaged = `{"shots":[{"number":1,"length":-5}]}`
-  tab.store(:unsent, "shoot", damaged)
-  tab.reload()
+  tab = open_saved(damaged)
   expect tab.is_visible(
     "The shoot that was saved in this browser couldn’t be read, so this is the sample."
   )

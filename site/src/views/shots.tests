@@ -89,10 +89,7 @@ test "a shot can be renamed and shortened, but not lengthened" {
 
 test "renaming or deleting an earlier shot changes nothing else" {
   tab = open_screen("Shots")
-  tab.click("Shot 1: Opening up")
-  tab.click("Edit shot")
-  tab.type("Title", "Dawn")
-  tab.click("Save")
+  edit_shot(tab, 1, "Title", "Dawn")
   tab.click("Shot 2: The window seat")
   tab.click("Delete shot")
   tab.click("Delete")
@@ -103,9 +100,7 @@ test "renaming or deleting an earlier shot changes nothing else" {
 test "the playhead stays inside a shot that's been shortened" {
   tab = open_screen("Shots")
   tab.type("Playhead", "110")
-  tab.click("Edit shot")
-  tab.type("Ends at", "0:12")
-  tab.click("Save")
+  edit_shot(tab, 3, "Ends at", "0:12")
   expect monitor(tab) == "0:11 | June |  | Blocked by June"
 }
 

@@ -1,5 +1,5 @@
 import test_tabs { css, open_tab, wait }
-import ../helpers { cleared, last_toast, record, rolled_for }
+import ../helpers { cleared, last_toast, newest_shot, record, rolled_for }
 
 with test_tabs
 
@@ -15,7 +15,7 @@ test "undoing a wrong tap and an early cut leaves the shot as if neither had hap
   expect tab.texts(css(".clock")) == ["0:06"]
   wait(3s)
   tab.click("Cut")
-  expect tab.texts(css(".shot-line small"))[3..] == ["0:10 of 0:10 cleared"]
+  expect cleared(tab).size == 4 and newest_shot(tab) == "0:10 of 0:10 cleared"
 }
 
 test "undo and redo name each change, and stop at the ends" {
