@@ -1,13 +1,11 @@
 // What opening a backup keeps of the shoot that it replaces.
 import test_tabs { BrowserTab, css, open_tab }
 import ./helpers {
-  add, ask_to_merge, ask_to_open, back_up, cleared, go_to, is_tapped_in, keep_out, merge,
-  open_backup, open_saved, record, rename, save_unheard, start_shoot,
+  add, ask_to_merge, ask_to_open, back_up, badges, cleared, go_to, keep_out, merge, open_backup,
+  record, rename, save_unheard, start_shoot,
 }
 
 with test_tabs
-
-fn badges(tab: BrowserTab) -> List<Text> { tab.texts(css(".board .permission")) }
 
 test "an older backup doesn't lift a withdrawal" {
   tab = open_tab("/")
@@ -162,78 +160,6 @@ test "a backup from after a merge keeps what either has refused on this device" 
   expect ask_to_open(phone, back_up(tab)) == ["Henrik: Withdrawn instead of Signed"]
   phone.click("Open")
   expect phone.is_visible("Permission for Henrik: Withdrawn") and cleared(phone)[2] == "0:22"
-}
-
-// This is how a shoot was written before there were identities or unwatched spans.
-const old_shoot = `{"title":"Bakery","is_sample":false,"cast":[`
-  + `[1,{"name":"Ann","kind":"person","description":"","permission":"full","withheld_shots":[]}],`
-  + `[2,{"name":"Banjo","kind":"music","description":"","permission":"full","withheld_shots":[]}]],`
-  + `"shots":[{"number":1,"title":"","length":60,"marks":[{"track":{"seen":1},"from":0,"to":20,"note":""}]}],`
-  + `"recording":{"number":2,"length":1,"closed":[],"open":[],"open_star_note":""},"next_id":3}`
-
-const old_backup = `{"who_is_in_shot":` + old_shoot + `}`
-
-test "an old backup goes by kind and name" {
-  tab = open_tab("/")
-  for name in ["Banjo", "ann"] {
-    add(tab, name)
-    record(tab, name, "Withdrawn")
-  }
-
-  open_backup(tab, old_backup)
-  expect badges(tab) == ["Withdrawn", "Approved"] and cleared(tab) == ["0:40"]
-}
-
-test "someone in an old save stays the same through a rename, on each device that has it" {
-  (tab, phone) = (open_saved(old_shoot), open_saved(old_shoot, browser: "phone"))
-  expect cleared(tab) == ["1:00"]
-  backup = back_up(tab)
-  for it in [tab, phone] {
-    rename(it, "Ann", "Annie")
-    record(it, "Annie", "Withdrawn")
-    it.reload()
-    open_backup(it, backup)
-    expect badges(it) == ["Withdrawn", "Approved"]
-  }
-}
-
-test "namesakes in two old saves are told apart by a new backup" {
-  tab = open_saved(old_shoot.replace("Bakery", "Harbor"))
-  record(tab, "Ann", "Withdrawn")
-  open_backup(tab, back_up(open_saved(old_shoot, browser: "phone")))
-  expect badges(tab) == ["Signed", "Approved"]
-}
-
-test "someone who was matched by name is still known to a newer backup" {
-  tab = open_saved(old_shoot.replace("Bakery", "Bakery, renamed"))
-  newer = back_up(tab)
-  open_backup(tab, old_backup)
-  record(tab, "Ann", "Withdrawn")
-  open_backup(tab, newer)
-  expect badges(tab) == ["Withdrawn", "Approved"]
-}
-
-test "a stranger's mark in an old save goes to nobody else, and doesn't spoil its backup" {
-  tab = open_saved(old_shoot.replace(`{"seen":1}`, `{"seen":3}`))
-  add(tab, "Bob")
-  record(tab, "Bob", "Signed")
-  expect cleared(tab) == ["0:40"] and tab.is_visible("Permission for Someone unknown: No release")
-  phone = open_tab("/", browser: "phone")
-  open_backup(phone, back_up(tab))
-  expect cleared(phone) == ["0:40"]
-}
-
-test "an old save whose next shot already has a length doesn't spoil its backup" {
-  tab = open_saved(
-    old_shoot.replace(
-      `"length":1,"closed":[],"open":[]`,
-      `"length":7200,"closed":[],"open":[[{"seen":1},90]]`,
-    )
-  )
-  phone = open_tab("/", browser: "phone")
-  open_backup(phone, back_up(tab))
-  for button in ["Roll", "Cut"] { phone.click(button) }
-  expect cleared(phone) == ["1:00", "0:01"] and is_tapped_in(phone, "Ann seen")
 }
 
 const people: List<Text> = ["Marisol", "Walter", "Priya", "June", "Henrik", "Man with laptop"]

@@ -63,6 +63,8 @@ pub fn record(tab: BrowserTab, name: Str, permission: Str) {
   tab.click(role(:menuitemradio, permission))
 }
 
+pub fn badges(tab: BrowserTab) -> List<Text> { tab.texts(css(".board .permission")) }
+
 // How much of each shot is cleared, as the list of shots has it.
 pub fn cleared(tab: BrowserTab) -> List<Text> {
   tab.texts(css(".shot-line small")).map(text => text.cut(' ').0)

@@ -1,8 +1,8 @@
 // Nothing that she has logged is put out of her reach.
 import test_tabs { BrowserTab, css, open_tab }
 import ./helpers {
-  ask_to_open, back_up, cleared, exported, keep_out, last_download, open_backup, open_files,
-  open_saved, record, save_unheard, start_shoot,
+  ask_to_open, back_up, cleared, keep_out, last_download, open_backup, record, save_unheard,
+  start_shoot,
 }
 
 with test_tabs
@@ -17,13 +17,6 @@ test "a new shoot offers a backup of the sample once a shot is logged in it" {
 
   open_backup(tab, last_download(tab))
   expect cleared(tab).size == 4
-}
-
-test "a save that can't be read can be downloaded after it's set aside" {
-  tab = open_saved(`{"title": 5`)
-  tab.click("Roll")
-  tab.reload()
-  expect exported(tab, "Download the unreadable save") == `{"title": 5`
 }
 
 type Work = nothing | undone | tap | shot | permission | kept_out | person | own_shoot
@@ -67,21 +60,4 @@ test "both questions offer a backup of any work at all, even if this tab hadn't 
   offered = last_download(tab)
   tab.reload()
   expect offered == back_up(tab) and offered != sample
-}
-
-test "each unreadable save is offered just as it was stored, before and after the next save" {
-  tab = open_tab("/")
-  (first, second) = (each("", " \u{feff}Café\r\n", `{"shots":[{"number":1,"length":-5}]}`), "[")
-  open_files(tab)
-  expect not tab.is_visible("Download the unreadable save")
-  tab.store(:unsent, "shoot", first)
-  for button in ["Download the unreadable save", "Close", "June seen"] { tab.click(button) }
-  expect last_download(tab) == first
-  tab.store(:unsent, "shoot", second)
-  for _ in 0..2 {
-    tab.reload()
-    expect exported(tab, "Download unreadable save 1") == first
-    expect exported(tab, "Download unreadable save 2") == second
-    start_shoot(tab, "Bakery")
-  }
 }

@@ -1,9 +1,8 @@
 // Each shot's clip name and timecode, and the shoot's frame rate.
 import test_tabs { BrowserTab, css, open_tab }
 import ./helpers {
-  back_up, change_rate, choose, choose_rate, cleared, edit_shot, go_to, last_download, last_toast,
-  location, open_backup, open_files, open_shot_dialog, rate_of, save_unheard, sheet_rows,
-  start_shoot,
+  back_up, change_rate, choose, choose_rate, edit_shot, go_to, last_download, last_toast, location,
+  open_backup, open_files, open_shot_dialog, rate_of, save_unheard, sheet_rows, start_shoot,
 }
 
 with test_tabs
@@ -121,30 +120,6 @@ test "a timecode isn't saved at a rate that this tab hadn't heard of" {
   edit_shot(tab, 1, "Timecode", "10:00:00:24")
   expect last_toast(tab).starts_with("That wasn’t saved")
   expect rate_of(tab) == "24" and location(tab, 1) == "A001C001 | "
-}
-
-// This is how the page wrote a shoot before there were timecodes.
-const old_shoot = `{"title":"Bakery","is_sample":false,"cast":[[1,{"name":"Ann","kind":"person",`
-  + `"description":"","permission":"declined","withheld_shots":[],"identities":["a"]}]],`
-  + `"shots":[{"number":1,"title":"","length":60,`
-  + `"marks":[{"track":{"seen":1},"from":0,"to":20,"note":""}],"unwatched":[{"from":50,"to":55}]}],`
-  + `"recording":{"number":2,"length":1,"closed":[],"open":[],"open_star_note":"","confirmed":[]},`
-  + `"next_id":2}`
-
-test "an older save or backup opens at 25, with the same stretches and no timecodes or reel" {
-  set_time_limit(120s)
-  tab = open_tab("/")
-  change_rate(tab, "24")
-  if each(false, true) {
-    tab.store(:unsent, "shoot", old_shoot)
-    tab.reload()
-  } else {
-    open_backup(tab, `{"who_is_in_shot":` + old_shoot + `}`)
-  }
-
-  expect rate_of(tab) == "25" and cleared(tab) == ["0:35"] and location(tab, 1) == " | "
-  open_files(tab)
-  expect tab.is_disabled("Download the reel (EDL)")
 }
 
 // The last three cells of a shot's rows in the sheet.

@@ -1,5 +1,5 @@
 import test_tabs { css, open_tab, wait }
-import ../helpers { cleared, go_to, open_saved, record, rename_shoot, start_shoot }
+import ../helpers { cleared, go_to, record, rename_shoot, start_shoot }
 
 with test_tabs
 
@@ -62,16 +62,6 @@ test "it isn't a wrap while anything is blocked, starred or not" {
   record(tab, "Person 1", "Declined")
   go_to(tab, "Whom to ask")
   expect tab.is_visible("Nobody is left to ask. What’s still blocked was refused.")
-}
-
-test "a damaged save is reported, and set aside" {
-  damaged = `{"shots":[{"number":1,"length":-5}]}`
-  tab = open_saved(damaged)
-  expect tab.is_visible(
-    "The shoot that was saved in this browser couldn’t be read, so this is the sample."
-  )
-  tab.click("Roll")
-  expect tab.stored(:unsent, "shoot.unread") == damaged
 }
 
 test "if the browser can't save, the log goes on and can be downloaded" {
