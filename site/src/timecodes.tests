@@ -1,8 +1,8 @@
 // Each shot's clip name and timecode, and the shoot's frame rate.
 import test_tabs { BrowserTab, css, open_tab }
 import ./helpers {
-  back_up, change_rate, choose, choose_rate, edit_shot, go_to, last_download, last_toast, location,
-  open_backup, open_files, open_shot_dialog, rate_of, save_unheard, sheet_rows, start_shoot,
+  back_up, change_rate, choose_rate, edit_shot, go_to, last_download, last_toast, location,
+  open_backup, open_shot_dialog, rate_of, save_unheard, sheet_rows, start_shoot,
 }
 
 with test_tabs
@@ -35,25 +35,6 @@ test "a clip name and a timecode outlast shortening, a reload and a backup, and 
   expect location(tab, 2) == "B7 | "
   edit_shot(tab, 2, "Clip name", "")
   expect location(tab, 2) == " | " and location(tab, 1) == sample_locations[0]
-}
-
-test "a backup with a timecode that doesn't exist at its rate is refused as damaged" {
-  tab = open_tab("/")
-  sound = back_up(tab)
-  backup = each(
-    sound.replace(`"frames":10`, `"frames":25`),
-    sound.replace(`"frames":10`, `"frames":-1`),
-    sound.replace(`"hours":10`, `"hours":24`),
-    sound.replace(`"minutes":12`, `"minutes":60`),
-    sound.replace(`"frames":10`, `"frames":24`).replace("fps_25", "fps_24"),
-    sound.replace("fps_25", "fps_29_97_drop"),
-    sound.replace("fps_25", "fps_50"),
-  )
-  open_files(tab)
-  choose(tab, backup)
-  expect tab.has_text(css("dialog .alert"), "it’s damaged. Nothing was changed.")
-  tab.click("Close")
-  expect tab.is_disabled("Undo") and back_up(tab) == sound
 }
 
 test "a change of rate asks first, removes every timecode, and is one step of Undo" {

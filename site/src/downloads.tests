@@ -1,7 +1,8 @@
+// The editor's sheet, and what holds for every download. The reel and backups have their own tests.
 import test_tabs { BrowserTab, css, open_tab, wait }
-import ../helpers {
-  ask_to_open, back_up, choose, cleared, exported, keep_out, last_download, open_backup, open_files,
-  record, rename, rename_shoot, save_unheard, sheet, sheet_lines, start_shoot,
+import ./helpers {
+  back_up, cleared, exported, keep_out, last_download, open_backup, open_files, record, rename,
+  rename_shoot, save_unheard, sheet, sheet_lines,
 }
 
 with test_tabs
@@ -87,26 +88,6 @@ test "the sheet has the shot that's rolling, with its hours" {
   expect sheet(open_tab("/")).last() == "4,,00:00:00,01:02:05,Blocked,Walter; Not watched,0,,,,"
 }
 
-test "a backup opens on another device, with the rolling shot cut where it had got to" {
-  tab = open_tab("/")
-  record(tab, "Walter", "Signed")
-  tab.click("Roll")
-  wait(6.5s)
-  backup = back_up(tab)
-  tab.close()
-  wait(1h)
-
-  phone = open_tab("/", browser: "phone")
-  start_shoot(phone, "Other")
-  _ = ask_to_open(phone, backup)
-  phone.click("Cancel")
-  expect phone.texts(css("h1")) == ["Other"]
-  choose(phone, backup)
-  phone.click("Open")
-  expect cleared(phone) == ["0:54", "2:10", "0:22", "0:07"] and phone.is_visible("Roll")
-  expect phone.count(css("dialog")) == 0
-}
-
 test "the sheet and a backup both keep someone out of a shot" {
   tab = open_tab("/")
   keep_out(tab, "Marisol", "Shot 2: The window seat")
@@ -119,39 +100,4 @@ test "the sheet and a backup both keep someone out of a shot" {
   phone = open_tab("/", browser: "phone")
   open_backup(phone, back_up(tab))
   expect cleared(phone) == ["0:54", "0:00", "0:22"] and phone.texts(css(".board li")) == board
-}
-
-test "a file that isn't a sound backup changes nothing" {
-  tab = open_tab("/")
-  open_files(tab)
-  choose(
-    tab,
-    each(
-      "Dear diary",
-      `{}`,
-      `{"who_is_in_shot":{"shots":[{"number":1,"length":5}]}}`,
-      `{"who_is_in_shot":{"recording":{"number":2},"shots":[{"number":1,"length":5,"marks":[{"track":"star","from":2,"to":9}]}]}}`,
-      `{"who_is_in_shot":{"recording":{"number":3},"shots":[{"number":2,"length":5},{"number":1,"length":5}]}}`,
-      `{"who_is_in_shot":{"next_id":2,"cast":[[1,{"name":"Radio","kind":"music","permission":"voice_only"}]]}}`,
-    ),
-  )
-  expect tab.has_text(css("dialog .alert"), "Nothing was changed.")
-  tab.click("Close")
-  expect tab.is_disabled("Undo")
-}
-
-test "a backup with a rolling shot, or with a mark for a stranger, is refused" {
-  (sound, damaged) = each(
-    (`"recording":{`, `"recording":{"started":"2027-03-01T07:00:00Z",`),
-    (`{"seen":6}`, `{"seen":9}`),
-    (`[{"heard":3},0]`, `[{"heard":9},0]`),
-    (`"length":1,`, `"length":7200,`),
-  )
-  tab = open_tab("/")
-  backup = back_up(tab).replace(sound, damaged)
-  open_files(tab)
-  choose(tab, backup)
-  expect tab.has_text(css("dialog .alert"), "it’s damaged. Nothing was changed.")
-  tab.click("Close")
-  expect tab.is_disabled("Undo") and cleared(tab) == ["0:54", "0:42", "0:22"]
 }
