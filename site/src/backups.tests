@@ -397,6 +397,43 @@ test "someone who was renamed or merged since the backup is named both ways" {
   expect lost(tab) == ["Walter (now Wally): Picture only", "Henrik (now June): Picture only"]
 }
 
+test "the question has music that's lost, and all that's kept for someone who was renamed" {
+  tab = open_tab("/")
+  record(tab, "Priya", "Signed")
+  backup = back_up(tab)
+  rename(tab, "Priya", "Pri")
+  record(tab, "Pri", "Voice only")
+  for shot in ["Shot 3: The corner table", "Shot 1: Opening up"] { keep_out(tab, "Pri", shot) }
+  add(tab, "Jukebox", button: "Add music")
+  record(tab, "Jukebox", "Withdrawn")
+  expect ask_to_open(tab, backup)
+    == ["Priya (now Pri): Voice only instead of Signed, and kept out of shots 1 and 3"]
+  expect lost(tab) == ["Jukebox: Withdrawn"]
+  tab.click("Open")
+  expect tab.is_visible("Edit Priya") and not tab.is_visible("Edit Jukebox")
+  expect cleared(tab) == ["0:46", "0:42", "0:18"]
+}
+
+test "Undo brings back the refusals that a backup lost, and a later backup keeps them" {
+  set_time_limit(120s)
+  tab = open_tab("/")
+  first = back_up(tab)
+  add(tab, "Ann")
+  for name in ["Ann", "Walter"] { record(tab, name, "Signed") }
+  second = back_up(tab)
+  record(tab, "Ann", "Withdrawn")
+  record(tab, "Walter", "Voice only")
+  open_backup(tab, first)
+  tab.click("Undo")
+  expect tab.is_visible("Permission for Ann: Withdrawn")
+  expect tab.is_visible("Permission for Walter: Voice only")
+  expect ask_to_open(tab, second)
+    == ["Walter: Voice only instead of Signed", "Ann: Withdrawn instead of Signed"]
+  expect lost(tab).is_empty()
+  tab.click("Open")
+  expect cleared(tab) == ["0:54", "0:42", "0:22"]
+}
+
 test "a refusal that this tab hadn't heard of is named before Open can lose it" {
   tab = open_tab("/")
   _ = ask_to_open(tab, back_up(tab))

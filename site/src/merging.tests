@@ -189,6 +189,18 @@ test "a refusal outweighs a signature under either name, and the question says s
   expect cleared(tab) == ["0:00", "0:00", "0:22"]
 }
 
+test "music that's merged into approved music is cleared, but stays out of its shot" {
+  tab = open_tab("/")
+  keep_out(tab, "Café radio", "Shot 3: The corner table")
+  ask_to_merge(tab, "Café radio", "Accordion")
+  expect question(tab)[1]
+    .ends_with("so Accordion will be marked “Approved”. Accordion will be kept out of shot 3.")
+  tab.click("Merge")
+  expect last_toast(tab)
+    == "Café radio: Merged into Accordion. Updated shots 1 and 3. Cleared footage goes from 1:58 to 2:21."
+  expect cleared(tab) == ["1:17", "0:42", "0:22"]
+}
+
 test "two limits and a signature come to Declined, in either order" {
   tab = open_tab("/")
   record(tab, "June", "Picture only")

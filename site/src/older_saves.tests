@@ -1,9 +1,11 @@
 // Saves and backups that older versions of the page wrote, and saves that need mending.
-import test_tabs { open_tab }
+import json
+import test_tabs { css, open_tab }
 import ./helpers {
   add, back_up, badges, change_rate, cleared, is_tapped_in, location, open_backup, open_files,
   open_saved, rate_of, record, rename,
 }
+import ./sample { sample_shoot }
 
 with test_tabs
 
@@ -89,6 +91,20 @@ test "a stranger's mark in an old save goes to nobody else, and doesn't spoil it
   phone = open_tab("/", browser: "phone")
   open_backup(phone, back_up(tab))
   expect cleared(phone) == ["0:40"]
+}
+
+test "two strangers in a save each join the cast, with no release" {
+  saved = json.encode(sample_shoot())
+  tab = open_saved(
+    saved.replace(`{"seen":6}`, `{"seen":20}`).replace(`{"heard":8}`, `{"heard":21}`)
+  )
+  phone = open_tab("/", browser: "phone")
+  open_backup(phone, back_up(tab))
+  for it in [tab, phone] {
+    expect it.texts(css(".board .who strong"))[8..] == ["Someone unknown", "Someone unknown 2"]
+    expect badges(it)[8..] == ["No release", "No release"]
+    expect cleared(it) == ["0:54", "0:14", "0:22"]
+  }
 }
 
 test "an old save whose next shot already has a length doesn't spoil its backup" {

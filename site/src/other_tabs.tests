@@ -74,6 +74,31 @@ test "in a tab that couldn't save, Undo and Redo don't erase another tab's withd
   expect tab.has_text(css("main .alert"), "This browser isn’t saving the log.")
 }
 
+fn redescribe_walter(tab: BrowserTab) {
+  tab.click("Edit Walter")
+  tab.type("Description", "Gone to the bar")
+  tab.click("Save")
+}
+
+test "a rename is refused if another tab has changed only that person's description" {
+  tab = open_tab("/")
+  tab.click("Edit Walter")
+  redescribe_walter(open_tab("/"))
+  tab.type("Name", "Wally")
+  tab.click("Save")
+  expect last_toast(tab).starts_with("That wasn’t saved")
+  expect tab.texts(css(".board .who"))[1] == "Walter Gone to the bar"
+}
+
+test "a signature is refused once, if this tab hadn't heard of that person's new description" {
+  tab = open_tab("/")
+  save_unheard(tab, other => redescribe_walter(other))
+  record(tab, "Walter", "Signed")
+  expect last_toast(tab).starts_with("That wasn’t saved") and cleared(tab)[1] == "0:42"
+  record(tab, "Walter", "Signed")
+  expect cleared(tab)[1] == "2:10"
+}
+
 test "a merge is refused if another tab has renamed either one" {
   set_time_limit(120s)
   tab = open_tab("/")

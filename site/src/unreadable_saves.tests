@@ -14,6 +14,12 @@ test "a damaged save is reported, and set aside" {
   expect tab.stored(:unsent, "shoot.unread") == damaged
 }
 
+test "a save that can't be read downloads as a text file" {
+  tab = open_saved("[")
+  expect exported(tab, "Download the unreadable save") == "["
+  expect tab.downloads()[0].name == "Unreadable save.txt"
+}
+
 test "a save that can't be read can be downloaded after it's set aside" {
   tab = open_saved(`{"title": 5`)
   tab.click("Roll")

@@ -1,5 +1,5 @@
 import test_tabs { BrowserTab, css, open_tab, wait }
-import ../helpers { bars, go_to, keep_out, monitor, open_screen, ranking, record }
+import ../helpers { bars, go_to, keep_out, last_toast, monitor, open_screen, ranking, record }
 
 with test_tabs
 
@@ -27,6 +27,15 @@ test "one of a pair signing moves the other up, and a refusal leaves the list" {
   for name in ["Henrik", "Priya"] { record(tab, name, "Signed") }
   record(tab, "Café radio", "Approved")
   expect tab.is_visible("Nobody is left to ask. What’s still blocked was refused.")
+}
+
+test "a signature that frees nothing moves its partner up, and a limited release stays listed" {
+  tab = open_screen("Whom to ask")
+  record(tab, "Henrik", "Signed")
+  expect last_toast(tab) == "Henrik: Signed. Updated shot 3. Cleared footage stays at 1:58."
+  record(tab, "Walter", "Picture only")
+  expect ranking(tab) == ["Walter +0:52", "June +0:38", "Priya +0:08", "Café +0:06"]
+  expect tab.texts(css(".request"))[0] == "Ask to add voice. That frees 1:06 in all."
 }
 
 test "each starred moment says how much of it is cleared" {

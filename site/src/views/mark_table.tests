@@ -1,5 +1,5 @@
 import test_tabs { BrowserTab, css, open_tab, role }
-import ../helpers { cleared, go_to, open_screen, rows }
+import ../helpers { cleared, go_to, open_screen, rows, sheet_rows }
 
 with test_tabs
 
@@ -81,6 +81,23 @@ test "times that can't be right are explained, and nothing is saved" {
 
   tab.press("escape")
   expect cleared(tab) == ["0:54", "0:42", "0:22"]
+}
+
+test "a mistyped start is explained, and times with no colon are read as seconds" {
+  tab = correcting_first_shot()
+  tab.click("Add a missed mark")
+  for (field, text) in [("What happened", "Man with laptop seen"), ("From", "1:5"), ("To", "70")] {
+    tab.type(field, text)
+  }
+
+  tab.click("Save")
+  expect tab.texts(css("dialog .alert"))
+    == ["Write the start as minutes and seconds, such as 1:05."]
+  tab.type("From", "5")
+  tab.click("Save")
+  expect cleared(tab)[0] == "0:07"
+  expect sheet_rows(tab, 1).filter(row => row.contains(",Cleared,"))[1]
+    == "1,Opening up,00:01:10,00:01:12,Cleared,,0,,A001C001,10:01:10:00,10:01:12:00"
 }
 
 test "a shot can't be corrected while it rolls" {
