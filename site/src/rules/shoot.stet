@@ -1,4 +1,5 @@
-// All that's known about one day's filming, and every change that can be made to it.
+// All that's known about one day's filming, and every edit that can be made to it. Its two parts,
+// in shoot/, make a whole shoot from a backup or from an older save.
 import json { Json }
 import ./cast { Cast, Permission, Subject, SubjectId, Track }
 import ./clearance { is_usable }
@@ -10,6 +11,8 @@ import ./refusals { is_same_subject, parted_identities, respects, still_refuses,
 import ./shot { Mark, Second, Shot, UnwatchedSpan }
 import ./smpte { Rate, Timecode }
 import ./sync { Sync }
+
+part shoot/backups, shoot/older_saves
 
 pub type Shoot {
   pub title: Text = "",
@@ -128,119 +131,6 @@ pub fn Shoot.new(title: Str = "") -> Shoot {
   Shoot { title }
 }
 
-// A browser may have saved a damaged backup before those were refused. Once it's mended, its own
-// backups will open.
-pub fn Shoot.mended(self) -> Shoot {
-  claim result.can_be_backed_up()
-  claim if @can_be_backed_up() { result == self }
-
-  if @recording.is_rolling() or @recording.length == 1 { return @with_strangers_added() }
-  Shoot { ..self, recording: @recording.restarted() }.with_strangers_added()
-}
-
-// Whoever the marks are for joins the cast, so that the marks go to nobody else.
-fn Shoot.with_strangers_added(self) -> Shoot {
-  claim result.shows_only_cast() and identical(result.recording, @recording)
-  claim if @shows_only_cast() { result == self }
-
-  var shoot = copy self
-  logged = @logged_subjects()
-  for i, id in logged {
-    invariant every j in 0..i { shoot.cast.has(logged[j]) }
-    invariant if @shows_only_cast() { identical(shoot, self) }
-
-    if shoot.cast.has(id) { continue }
-    shoot.next_id = max(shoot.next_id, id + 1)
-    shoot.cast[id] = Subject { name: distinct_name(shoot.cast, "Someone unknown", :person) }
-  }
-
-  shoot
-}
-
-fn Shoot.logged_subjects(self) -> List<SubjectId> {
-  claim every id: SubjectId { result.has(id) == shows(@shots, @recording, id) }
-
-  var ids = List<SubjectId>()
-  for i, shot in @shots {
-    invariant every id: SubjectId {
-      ids.has(id) == any j in 0..i { @shots[j].features(id) }
-    }
-
-    ids += shot.subjects()
-  }
-
-  next = @recording.shot()
-  prove every mark in next.marks { @recording.has_logged(mark.track, mark.from) }
-  ids + next.subjects()
-}
-
-// Gives an identity to whoever was saved before there were any. It isn't random, so that every tab
-// and device that has the same shoot agrees on it.
-pub fn Shoot.identified(self) -> Shoot {
-  claim result.can_be_backed_up() == @can_be_backed_up()
-  claim result == Shoot { ..self, cast: result.cast }
-  claim every id: SubjectId { result.cast.has(id) == @cast.has(id) }
-  claim every id, was in @cast { result.cast[id] == @with_identity(id, was) }
-
-  var shoot = copy self
-  for id, subject in @cast { shoot.cast[id] = @with_identity(id, subject) }
-  shoot
-}
-
-fn Shoot.with_identity(self, id: SubjectId, subject: Subject) -> Subject {
-  claim result == Subject { ..subject, identities: result.identities }
-
-  if not subject.identities.is_empty() { return subject }
-  Subject { ..subject, identities: ["{@title}/{id}/{subject.name}"] }
-}
-
-// What this backup becomes when it's opened in place of a shoot that has this cast.
-pub fn Shoot.opened_over(self, replaced: Cast) -> Shoot {
-  claim result == Shoot { ..self, cast: result.cast, sync: none }
-  claim identical(result.shots, @shots) and identical(result.recording, @recording)
-  claim every id: SubjectId { result.cast.has(id) == @cast.has(id) }
-  claim every id, was in @cast {
-    result.cast[id].name == was.name
-      and if every _, current in replaced { not is_same_subject(was, current) } {
-        result.cast[id] == @with_identity(id, was)
-      }
-  }
-
-  // The harm: footage that someone has refused, in either shoot, is usable afterward.
-  claim every id, was in @cast {
-    respects(result.cast[id], was, @shots.map(it => it.number)) and every _, current in replaced {
-      if is_same_subject(was, current) {
-        respects(result.cast[id], current, @shots.map(it => it.number))
-      }
-    }
-  }
-
-  // The harm: a refusal is forgotten, so that the next backup can lift it. Only a backup that has
-  // them as No release does that.
-  claim every id, was in @cast {
-    still_refuses(result.cast[id], was) and every _, current in replaced {
-      if is_same_subject(was, current) and was.permission != :not_asked {
-        still_refuses(result.cast[id], current)
-      }
-    }
-  }
-
-  (numbers, others) = (@shots.map(it => it.number), replaced.values())
-  parted = parted_identities(@cast, others)
-  var shoot = Shoot { ..self, sync: none }
-  for id, subject in @cast {
-    matches = others.filter(current => is_same_subject(subject, current))
-    shoot.cast[id] = with_refusals(@with_identity(id, subject), matches, numbers, parted)
-  }
-
-  shoot
-}
-
-pub proof fn opened_backup_is_sound(backup: Shoot, replaced: Cast) {
-  require backup.can_be_backed_up()
-  claim backup.opened_over(replaced).can_be_backed_up()
-}
-
 pub fn Shoot.add_subject(edit self, take subject: Subject) -> ignorable SubjectId {
   claim not (old @cast).has(result) and @cast.get(result) == subject
   claim every id, other in old @cast { @cast.get(id) == other }
@@ -313,33 +203,6 @@ spec fn shows(shots: [Shot], recording: Recording, id: SubjectId) -> Bool {
     or any second in 0..recording.length {
       recording.has_logged(:seen(id), second) or recording.has_logged(:heard(id), second)
     }
-}
-
-// No mark or tap is waiting for whoever is next given its id.
-pub spec fn Shoot.shows_only_cast(self) -> Bool {
-  every id: SubjectId {
-    if shows(@shots, @recording, id) { @cast.has(id) }
-  }
-}
-
-spec fn is_sound_log(cast: Cast, shots: [Shot], recording: Recording) -> Bool {
-  (recording.is_rolling() or recording.length == 1) and every id: SubjectId {
-    if shows(shots, recording, id) { cast.has(id) }
-  }
-}
-
-// Every function here that makes a shoot claims this of it, and every method keeps it.
-pub spec fn Shoot.can_be_backed_up(self) -> Bool { is_sound_log(@cast, @shots, @recording) }
-
-// Only a file that was edited by hand can make this false. It's no claim on the type, since a
-// browser that has saved such a shoot must still open it.
-pub fn Shoot.is_sound(self) -> Bool {
-  claim result == (@shows_only_cast() and (@recording.is_rolling() or @recording.length == 1))
-  claim result == @can_be_backed_up()
-
-  @shots.all(shot => shot.features_only(@cast))
-    and @recording.shot().features_only(@cast)
-    and (@recording.is_rolling() or @recording.length == 1)
 }
 
 pub fn Shoot.has_logged(self, id: SubjectId) -> Bool {
@@ -419,12 +282,6 @@ pub fn Shoot.stop_sync(edit self) {
   claim identical(self, Shoot { ..old self, sync: none })
 
   @sync = none
-}
-
-pub fn Shoot.without_sync(self) -> Shoot {
-  claim result == Shoot { ..self, sync: none } and result.can_be_backed_up() == @can_be_backed_up()
-
-  Shoot { ..self, sync: none }
 }
 
 // The camera's frame that's under way, if there's a sync.
