@@ -20,7 +20,7 @@ Backup is Json { is_saved = true }
 // A shot that's rolling is cut in the backup, or it would be hours long when that's opened. The
 // sync is left out, since it goes by this device's clock.
 pub fn backup_text(shoot: Shoot, now: Moment, presence: Presence) -> Text {
-  claim if shoot.can_be_backed_up() or shoot.after_cut(now, presence).is_sound() {
+  claim if shoot.can_be_backed_up() {
     read_backup(result) == shoot.after_cut(now, presence).without_sync()
   }
 
@@ -30,13 +30,11 @@ pub fn backup_text(shoot: Shoot, now: Moment, presence: Presence) -> Text {
 pub fn read_backup(text: Str) -> Shoot? {
   // Whatever the file holds, it brings no shot that's under way, and no mark for a stranger.
   claim if result is some(shoot) {
-    not shoot.recording.is_rolling() and shoot.recording.length == 1 and shoot.shows_only_cast()
+    not shoot.recording.is_rolling() and shoot.can_be_backed_up()
   }
 
-  claim if result is some(shoot) { shoot.can_be_backed_up() }
-
   shoot = try json.try_decode<Backup>(text)?.who_is_in_shot
-  if shoot.recording.is_rolling() or not shoot.is_sound() { return none }
+  if shoot.recording.is_rolling() or shoot.is_damaged() { return none }
   shoot
 }
 

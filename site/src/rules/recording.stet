@@ -31,6 +31,15 @@ pub fn Recording.new() -> Recording { Recording {} }
 
 pub fn Recording.is_rolling(self) -> Bool { @started is not none }
 
+// It hasn't rolled, but is already past its first second, so it would begin with time that nobody
+// watched. Only a damaged save has that.
+pub fn Recording.has_head_start(self) -> Bool {
+  // The rules and their claims both lean on this, so a slip here would fool both.
+  claim result == (@started is none and @length != 1)
+
+  not @is_rolling() and @length > 1
+}
+
 pub fn Recording.is_on(self, track: Track) -> Bool { @open.has(track) }
 
 pub fn Recording.tracks(self) -> List<Track> { @open.keys() }

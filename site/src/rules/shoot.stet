@@ -118,8 +118,8 @@ pub type Shoot {
 
   // The harm: an edit leaves a shoot whose backup would be refused.
   claim every method {
-    if is_sound_log(old @cast, old @shots, old @recording) {
-      is_sound_log(@cast, @shots, @recording)
+    if can_be_backed_up(old @cast, old @shots, old @recording) {
+      can_be_backed_up(@cast, @shots, @recording)
     }
   }
 
@@ -394,7 +394,7 @@ pub fn Shoot.after_cut(self, now: Moment, presence: Presence) -> Shoot {
   claim identical(result.cast, @cast) and result.title == @title
   claim result.rate == @rate and result.sync == @sync
   claim not result.recording.is_rolling()
-  claim if @can_be_backed_up() { result.can_be_backed_up() }
+  claim result.can_be_backed_up() == @can_be_backed_up()
   claim if @recording.is_rolling() {
     result.shots.size == @shots.size + 1
       and identical(result.shots[..@shots.size], @shots[..])

@@ -280,6 +280,6 @@ test "no run of edits makes a shoot whose backup would be refused" (edits: List<
       :set_rate(rate) => shoot.set_rate(rate)
     }
 
-    expect shoot.after_cut(now, watched).is_sound()
+    expect not shoot.after_cut(now, watched).is_damaged()
   }
 }

@@ -1,31 +1,26 @@
 // Which shoots can be backed up, and what a backup becomes when it's opened.
 part of shoot
 
-// No mark or tap is waiting for whoever is next given its id.
-pub spec fn Shoot.shows_only_cast(self) -> Bool {
-  every id: SubjectId {
-    if shows(@shots, @recording, id) { @cast.has(id) }
-  }
-}
+// A shoot's backup will open if its next shot has no head start, and no mark or tap is waiting for
+// whoever is next given its id. Every function that makes a shoot claims this, and every method
+// keeps it. It's no claim on the type, since a browser that has saved a damaged shoot must still
+// open it.
+pub spec fn Shoot.can_be_backed_up(self) -> Bool { can_be_backed_up(@cast, @shots, @recording) }
 
-spec fn is_sound_log(cast: Cast, shots: [Shot], recording: Recording) -> Bool {
-  (recording.is_rolling() or recording.length == 1) and every id: SubjectId {
+// This takes just these fields, since a claim on every method can't read the `pub` ones.
+spec fn can_be_backed_up(cast: Cast, shots: [Shot], recording: Recording) -> Bool {
+  not recording.has_head_start() and every id: SubjectId {
     if shows(shots, recording, id) { cast.has(id) }
   }
 }
 
-// Every function here that makes a shoot claims this of it, and every method keeps it.
-pub spec fn Shoot.can_be_backed_up(self) -> Bool { is_sound_log(@cast, @shots, @recording) }
+// The test that's run on a file. Only one that was edited by hand fails it.
+pub fn Shoot.is_damaged(self) -> Bool {
+  claim result == not @can_be_backed_up()
 
-// Only a file that was edited by hand can make this false. It's no claim on the type, since a
-// browser that has saved such a shoot must still open it.
-pub fn Shoot.is_sound(self) -> Bool {
-  claim result == (@shows_only_cast() and (@recording.is_rolling() or @recording.length == 1))
-  claim result == @can_be_backed_up()
-
-  @shots.all(shot => shot.features_only(@cast))
-    and @recording.shot().features_only(@cast)
-    and (@recording.is_rolling() or @recording.length == 1)
+  not @shots.all(shot => shot.features_only(@cast))
+    or not @recording.shot().features_only(@cast)
+    or @recording.has_head_start()
 }
 
 pub fn Shoot.without_sync(self) -> Shoot {
@@ -76,7 +71,7 @@ pub fn Shoot.opened_over(self, replaced: Cast) -> Shoot {
   shoot
 }
 
-pub proof fn opened_backup_is_sound(backup: Shoot, replaced: Cast) {
+pub proof fn opened_backup_can_be_backed_up(backup: Shoot, replaced: Cast) {
   require backup.can_be_backed_up()
   claim backup.opened_over(replaced).can_be_backed_up()
 }

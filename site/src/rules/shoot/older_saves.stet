@@ -7,20 +7,21 @@ pub fn Shoot.mended(self) -> Shoot {
   claim result.can_be_backed_up()
   claim if @can_be_backed_up() { result == self }
 
-  if @recording.is_rolling() or @recording.length == 1 { return @with_strangers_added() }
+  if not @recording.has_head_start() { return @with_strangers_added() }
   Shoot { ..self, recording: @recording.restarted() }.with_strangers_added()
 }
 
 // Whoever the marks are for joins the cast, so that the marks go to nobody else.
 fn Shoot.with_strangers_added(self) -> Shoot {
-  claim result.shows_only_cast() and identical(result.recording, @recording)
-  claim if @shows_only_cast() { result == self }
+  proved require not @recording.has_head_start()
+  claim result.can_be_backed_up() and identical(result.recording, @recording)
+  claim if @can_be_backed_up() { result == self }
 
   var shoot = copy self
   logged = @logged_subjects()
   for i, id in logged {
     invariant every j in 0..i { shoot.cast.has(logged[j]) }
-    invariant if @shows_only_cast() { identical(shoot, self) }
+    invariant if @can_be_backed_up() { identical(shoot, self) }
 
     if shoot.cast.has(id) { continue }
     shoot.next_id = max(shoot.next_id, id + 1)
