@@ -66,8 +66,8 @@ fn cells(cast: Cast, shot: Shot, stretch: Stretch) -> List<Text> {
   [
     "{shot.number}",
     shot.title,
-    full_timecode(stretch.from),
-    full_timecode(stretch.to),
+    full_time_text(stretch.from),
+    full_time_text(stretch.to),
     if stretch.is_cleared() { "Cleared" } else { "Blocked" },
     reasons(cast, stretch.blockers, stretch.is_unwatched),
     "{stretch.starred}",
@@ -76,7 +76,7 @@ fn cells(cast: Cast, shot: Shot, stretch: Stretch) -> List<Text> {
 }
 
 // A spreadsheet would take 1:05 for an hour and five minutes.
-fn full_timecode(seconds: Int) -> Text {
+fn full_time_text(seconds: Int) -> Text {
   [seconds / 3600, seconds / 60 % 60, seconds % 60].map(part => part.zero_pad(2)).join(":")
 }
 

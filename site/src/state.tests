@@ -1,6 +1,6 @@
 import test_tabs { BrowserTab, css, open_tab, role, wait }
 import ./helpers { cleared, last_toast, newest_shot, record, rolled_for, save_unheard, start_shoot }
-import ./rules/timecode { read_timecode }
+import ./rules/shot_time { read_time }
 
 with test_tabs
 
@@ -140,7 +140,7 @@ test "no mix of undo and redo puts a long wait between shots into one" (steps: S
     // A shot's clock reads one second less than its length.
     lengths = tab.texts(css(".shot-line small")).map(line => line.words().list()[2])
     for shown in lengths + tab.texts(css(".clock")) {
-      expect read_timecode(shown) is some(seconds) and seconds <= watched + 1
+      expect read_time(shown) is some(seconds) and seconds <= watched + 1
     }
   }
 }

@@ -4,7 +4,7 @@ import ./helpers {
   back_up, bars, edit_shot, go_to, monitor, newest_shot, open_backup, record, rolled_for, rows,
   save_unheard, sheet_rows, start_shoot,
 }
-import ./rules/timecode { read_span }
+import ./rules/shot_time { read_span }
 
 with test_tabs
 

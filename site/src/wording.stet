@@ -3,8 +3,8 @@ import locale
 import ./rules/cast { Cast, Kind, Permission, SubjectId, Track }
 import ./rules/review { Review, grand_totals }
 import ./rules/shot { Shot }
+import ./rules/shot_time { time_text }
 import ./rules/smpte { Rate, TimecodeProblem }
-import ./rules/timecode { timecode }
 
 pub fn name_of(cast: Cast, id: SubjectId) -> Text { cast.get(id)?.name else "Someone unknown" }
 
@@ -30,7 +30,7 @@ pub fn shot_name(shot: Shot) -> Text {
   if shot.title.is_empty() { "Shot {shot.number}" } else { "Shot {shot.number}: {shot.title}" }
 }
 
-pub fn span_text(from: Int, to: Int) -> Text { "{timecode(from)}–{timecode(to)}" }
+pub fn span_text(from: Int, to: Int) -> Text { "{time_text(from)}–{time_text(to)}" }
 
 pub fn track_name(cast: Cast, track: Track) -> Text {
   match track {
@@ -90,9 +90,9 @@ pub fn effect_text(before: [Review], after: [Review]) -> Text {
   if changed.is_empty() { return "No shot has changed." }
   (was, now) = (grand_totals(before).cleared, grand_totals(after).cleared)
   amount = if was.seconds == now.seconds {
-    "stays at {timecode(now.seconds)}"
+    "stays at {time_text(now.seconds)}"
   } else {
-    "goes from {timecode(was.seconds)} to {timecode(now.seconds)}"
+    "goes from {time_text(was.seconds)} to {time_text(now.seconds)}"
   }
 
   "Updated {shots_text(changed)}. Cleared footage {amount}."

@@ -1,7 +1,7 @@
 // The screen for the last minutes on location: whom to approach, and what that would free.
 import ../rules/cast { Subject, SubjectId }
 import ../rules/ranking { Lead, Share }
-import ../rules/timecode { timecode }
+import ../rules/shot_time { time_text }
 import ../state
 import ../wording { names_of, shots_text }
 import ./highlights { Highlights }
@@ -69,7 +69,7 @@ view LeadCard(lead: Lead, ...li) {
       <PermissionMenu id={lead.id} subject={subject}/>
     </div>
     <p class="gain" class.is-nothing={lead.starred == 0}>
-      <strong>"+{timecode(lead.starred)}"</strong>" starred"
+      <strong>"+{time_text(lead.starred)}"</strong>" starred"
     </p>
   </li>
 }
@@ -87,12 +87,12 @@ fn gain_text(lead: Lead) -> Text {
   if lead.seconds == 0 {
     "That frees nothing by itself."
   } else {
-    "That frees {timecode(lead.seconds)} in all."
+    "That frees {time_text(lead.seconds)} in all."
   }
 }
 
 fn share_text(share: Share) -> Text {
-  "+{timecode(share.starred)} starred together with {names_of(state.shoot.cast, share.others)}"
+  "+{time_text(share.starred)} starred together with {names_of(state.shoot.cast, share.others)}"
 }
 
 view Refusals() {

@@ -4,7 +4,7 @@ import ../rules/clearance { Stretch }
 import ../rules/footage { would_free }
 import ../rules/highlights { Highlight, highlights_of }
 import ../rules/ranking { Lead }
-import ../rules/timecode { timecode }
+import ../rules/shot_time { time_text }
 import ../state
 import ../wording { name_of, span_text, verdict }
 import ./strip { Span }
@@ -35,7 +35,7 @@ view Progress(lead: Lead?) {
 
   <div class="progress">
     <p class="headline">
-      <strong>{timecode(@cleared)}</strong>" of {timecode(@all)} starred is cleared"
+      <strong>{time_text(@cleared)}</strong>" of {time_text(@all)} starred is cleared"
     </p>
     <div class="bar">
       if @cleared > 0 {
@@ -54,7 +54,7 @@ view Progress(lead: Lead?) {
     if lead is some(asked) {
       <p class="forecast">
         <span class="swatch freed"></span>
-        "With {name_of(state.shoot.cast, asked.id)}, it would be {timecode(@cleared + @gain)}."
+        "With {name_of(state.shoot.cast, asked.id)}, it would be {time_text(@cleared + @gain)}."
       </p>
     }
   </div>
@@ -99,7 +99,7 @@ fn tone(shot_number: Int, part: Stretch, lead: Lead?) -> Literal {
 
 fn standing(highlight: Highlight) -> Text {
   (cleared, length) = (highlight.cleared(), highlight.length())
-  if cleared == length { return "All {timecode(length)} cleared" }
+  if cleared == length { return "All {time_text(length)} cleared" }
   why = verdict(state.shoot.cast, highlight.blockers(), highlight.has_unwatched())
-  "{timecode(cleared)} of {timecode(length)} cleared. {why}"
+  "{time_text(cleared)} of {time_text(length)} cleared. {why}"
 }

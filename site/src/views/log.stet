@@ -5,7 +5,7 @@ import ../logging
 import ../navigation
 import ../rules/recording { star_lead_in }
 import ../rules/shot { Mark }
-import ../rules/timecode { timecode }
+import ../rules/shot_time { time_text }
 import ../state
 import ../wording { name_of }
 import ./board { Board }
@@ -64,7 +64,7 @@ view NextToAsk() {
   <button class="plain next-to-ask" on.click={navigation.go_to(:ask)}>
     <span>
       <strong>"Next to ask: {name_of(state.shoot.cast, lead.id)}."</strong>
-      " A yes would free {timecode(lead.starred)} of starred footage."
+      " A yes would free {time_text(lead.starred)} of starred footage."
     </span>
     <Icon name={icons.arrow_right}/>
   </button>

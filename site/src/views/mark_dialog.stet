@@ -3,7 +3,7 @@ import widgets/dialog
 import ../correcting
 import ../rules/lanes { possible_tracks }
 import ../rules/shot { Mark, Shot }
-import ../rules/timecode { SpanProblem, read_span, timecode }
+import ../rules/shot_time { SpanProblem, read_span, time_text }
 import ../state
 import ../wording { track_name }
 
@@ -14,8 +14,8 @@ pub view MarkDialog(shot: Shot, original: Mark?, playhead: Int, on.close) {
   var cast = state.shoot.cast
   var tracks = possible_tracks(@cast)
   var choice: Int = @tracks.find(original?.track else :star) else 0
-  var from = timecode(original?.from else playhead)
-  var to = timecode(original?.to else min(playhead + usual_length, shot.length))
+  var from = time_text(original?.from else playhead)
+  var to = time_text(original?.to else min(playhead + usual_length, shot.length))
   var note: Text = original?.note else ""
   var problem: SpanProblem? = none
 
@@ -72,6 +72,6 @@ fn explain(problem: SpanProblem, length: Int) -> Text {
     :unreadable_start => "Write the start as minutes and seconds, such as 1:05."
     :unreadable_end => "Write the end as minutes and seconds, such as 1:05."
     :backward => "The end has to come after the start."
-    :past_the_end => "This shot ends at {timecode(length)}."
+    :past_the_end => "This shot ends at {time_text(length)}."
   }
 }

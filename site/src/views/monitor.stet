@@ -2,7 +2,7 @@
 import icons { Icon }
 import ../rules/cast { SubjectId, Track, blockers_among, permits }
 import ../rules/shot { Shot }
-import ../rules/timecode { timecode }
+import ../rules/shot_time { time_text }
 import ../state
 import ../wording { name_of, not_watched, verdict }
 import ./confirm_offer { ConfirmOffer }
@@ -32,7 +32,7 @@ pub view Monitor(
         if tracks.has(:star) {
           <span class="star-lamp"><Icon name={icons.star}/>"Starred"</span>
         }
-        <span role="timer" class="clock">{timecode(second)}</span>
+        <span role="timer" class="clock">{time_text(second)}</span>
       </div>
       <ul class="in-picture" aria-label="In picture">
         for id in @seen {

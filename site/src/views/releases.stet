@@ -4,7 +4,7 @@ import fields
 import icons { Icon }
 import extra/data_table { actions_column, column }
 import ../rules/cast { Subject, SubjectId }
-import ../rules/timecode { timecode }
+import ../rules/shot_time { time_text }
 import ../state
 import ../wording { permission_label }
 import ./permission { PermissionMenu }
@@ -71,8 +71,8 @@ view Cell(row: ReleaseRow, field: Str) {
       <PermissionMenu id={row.id} subject={subject}/>
     }
     "shots" => "{row.shots}"
-    "seen" => if row.seen > 0 { "{timecode(row.seen)}" }
-    "heard" => if row.heard > 0 { "{timecode(row.heard)}" }
+    "seen" => if row.seen > 0 { "{time_text(row.seen)}" }
+    "heard" => if row.heard > 0 { "{time_text(row.heard)}" }
     else => <button
       class="ghost icon small"
       aria-label="Edit {row.name}"

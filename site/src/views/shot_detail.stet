@@ -2,7 +2,7 @@
 import widgets/tabs
 import ../navigation
 import ../rules/review { Review }
-import ../rules/timecode { timecode }
+import ../rules/shot_time { time_text }
 import ../state
 import ../wording { shot_name }
 import ./clip_name { ClipName }
@@ -81,7 +81,7 @@ view Playhead(second: Int, length: Int, on.move: Int) {
     type="range"
     class="scrubber"
     aria-label="Playhead"
-    aria-valuetext={timecode(second)}
+    aria-valuetext={time_text(second)}
     min="0"
     max={length - 1}
     value={second}

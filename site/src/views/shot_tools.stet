@@ -3,8 +3,8 @@ import icons { Icon }
 import widgets/dialog
 import ../correcting
 import ../rules/shot { Shot }
+import ../rules/shot_time { read_span, time_text }
 import ../rules/smpte { Timecode }
-import ../rules/timecode { read_span, timecode }
 import ../state
 import ../wording { rate_text, timecode_refusal }
 
@@ -37,22 +37,22 @@ pub view ShotTools(shot: Shot) {
 view ShotDialog(shot: Shot, on.close) {
   var as_opened = shot
   var title: Text = shot.title
-  var end = timecode(shot.length)
+  var end = time_text(shot.length)
   var clip: Text = shot.clip
-  var start: Text = shot.timecode.map(it => it.written(state.shoot.rate)) else ""
+  var timecode: Text = shot.timecode.map(it => it.written(state.shoot.rate)) else ""
   var problem = ""
 
   live rate = state.shoot.rate
 
   fn save() {
     (_, length) = read_span("0:00", @end, shot.length) catch _ {
-      @problem = "Write a time from 0:01 to {timecode(shot.length)}."
+      @problem = "Write a time from 0:01 to {time_text(shot.length)}."
       return
     }
 
     var first_frame: Timecode? = none
-    if not @start.is_blank() {
-      first_frame = @rate.read(@start) catch e {
+    if not @timecode.is_blank() {
+      first_frame = @rate.read(@timecode) catch e {
         @problem = timecode_refusal(e, @rate)
         return
       }
@@ -71,7 +71,9 @@ view ShotDialog(shot: Shot, on.close) {
         "If you tapped Cut late, end it sooner. Whatever was logged after that is dropped."
       </small>
       <label>"Clip name" <input autocomplete="off" value={edit @clip}/></label>
-      <label>"Timecode" <input inputmode="numeric" autocomplete="off" value={edit @start}/></label>
+      <label>
+        "Timecode" <input inputmode="numeric" autocomplete="off" value={edit @timecode}/>
+      </label>
       <small class="muted">
         "The camera’s timecode at this shot’s 0:00, at {rate_text(@rate)}. Eight digits will do."
       </small>

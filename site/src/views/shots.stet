@@ -1,7 +1,7 @@
 // The screen for going through the shots, one at a time.
 import ../navigation
 import ../rules/review { Review }
-import ../rules/timecode { timecode }
+import ../rules/shot_time { time_text }
 import ../state
 import ../wording { shot_name }
 import ./clip_name { ClipName }
@@ -21,7 +21,7 @@ pub view ShotsScreen() {
       <ShotList reviews={state.reviews} current={@current?.number} shows_clips={true}/>
       if not state.reviews.is_empty() {
         <p class="total">
-          "{timecode(state.totals.cleared.seconds)} of {timecode(state.totals.all().seconds)} cleared in all"
+          "{time_text(state.totals.cleared.seconds)} of {time_text(state.totals.all().seconds)} cleared in all"
         </p>
       }
     </section>
@@ -56,7 +56,7 @@ view ShotSummary(review: Review, shows_clip: Bool) {
       if shows_clip { <ClipName shot={review.shot}/> }
     </span>
     <small>
-      "{timecode(review.totals.cleared.seconds)} of {timecode(review.shot.length)} cleared"
+      "{time_text(review.totals.cleared.seconds)} of {time_text(review.shot.length)} cleared"
     </small>
   </div>
   <Strip review={review}/>

@@ -4,7 +4,7 @@ import extra/data_table { column }
 import ../rules/clearance { Stretch }
 import ../rules/frames { points_of }
 import ../rules/review { Review }
-import ../rules/timecode { timecode }
+import ../rules/shot_time { time_text }
 import ../state
 import ../wording { reasons, span_text }
 
@@ -59,10 +59,10 @@ pub view StretchTable(review: Review) {
         "is_cleared" if row.is_cleared => <span class="badge success">"Cleared"</span>
         "is_cleared" => <span class="badge danger">"Blocked"</span>
         "waiting_on" => "{row.waiting_on}"
-        "length" => "{timecode(row.length)}"
+        "length" => "{time_text(row.length)}"
         "in_point" => "{row.in_point}"
         "out_point" => "{row.out_point}"
-        else => if row.starred > 0 { "★ {timecode(row.starred)}" }
+        else => if row.starred > 0 { "★ {time_text(row.starred)}" }
       }
     }
   </data_table.Table>

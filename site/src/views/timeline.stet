@@ -4,7 +4,7 @@ import ../rules/cast { Track, permits }
 import ../rules/lanes { Lane, lanes_of }
 import ../rules/review { Review }
 import ../rules/shot { Shot }
-import ../rules/timecode { ruler_ticks, timecode }
+import ../rules/shot_time { ruler_ticks, time_text }
 import ../state
 import ../wording { is_music, name_of, not_watched, span_text, track_name }
 import ./strip { Span, Stretches, percent }
@@ -16,7 +16,7 @@ pub view Timeline(review: Review, children: view()) {
   <div class="timeline">
     <div class="ruler" aria-hidden="true">
       for tick in ruler_ticks(@length) {
-        <span style.left="{percent(tick, @length)}%">{timecode(tick)}</span>
+        <span style.left="{percent(tick, @length)}%">{time_text(tick)}</span>
       }
     </div>
     <div class="lane"><strong class="lane-name">"Footage"</strong><Stretches review={review}/></div>

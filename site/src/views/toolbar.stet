@@ -1,7 +1,7 @@
 // The buttons at the top of every screen.
 import icons { Icon }
 import ../navigation
-import ../rules/timecode { timecode }
+import ../rules/shot_time { time_text }
 import ../state
 import ./shoot_menu { ShootMenu }
 
@@ -14,7 +14,7 @@ pub view Toolbar() {
         on.click={navigation.go_to(:log)}
       >
         <span class="tally"></span>
-        "{timecode(state.second)}"
+        "{time_text(state.second)}"
       </button>
     }
     <button

@@ -1,14 +1,14 @@
-// Times as a crew writes them: 0:07, 12:30 or 1:02:05.
+// Times within a shot, and lengths of footage, as a crew writes them: 0:07, 12:30 or 1:02:05.
 import ./shot { Second }
 
-pub fn timecode(seconds: Int) -> Text {
+pub fn time_text(seconds: Int) -> Text {
   (hours, minutes) = (seconds / 3600, seconds / 60 % 60)
   rest = (seconds % 60).zero_pad(2)
   if hours == 0 { "{minutes}:{rest}" } else { "{hours}:{minutes.zero_pad(2)}:{rest}" }
 }
 
 // A plain number is read as seconds.
-pub fn read_timecode(text: Str) -> Second? {
+pub fn read_time(text: Str) -> Second? {
   parts = text.trim().split(':').list()
   if parts.size > 3 { return none }
   var total: Second = 0
@@ -28,8 +28,8 @@ pub fn read_span(from_text: Str, to_text: Str, length: Second) -> (Second, Secon
     fails SpanProblem {
   claim if succeeds { result.0 < result.1 <= length }
 
-  from = read_timecode(from_text) else fail SpanProblem.unreadable_start
-  to = read_timecode(to_text) else fail SpanProblem.unreadable_end
+  from = read_time(from_text) else fail SpanProblem.unreadable_start
+  to = read_time(to_text) else fail SpanProblem.unreadable_end
   if to <= from { fail SpanProblem.backward }
   if to > length { fail SpanProblem.past_the_end }
   (from, to)
@@ -43,16 +43,16 @@ pub fn ruler_ticks(length: Second) -> List<Int> {
   List.filled_by(6, i => i * step).filter(tick => tick * 10 <= length * 9)
 }
 
-expect [0, 7, 750, 3725].map(timecode) == ["0:00", "0:07", "12:30", "1:02:05"]
-expect read_timecode(" 90 ") == 90
+expect [0, 7, 750, 3725].map(time_text) == ["0:00", "0:07", "12:30", "1:02:05"]
+expect read_time(" 90 ") == 90
 expect ruler_ticks(95) == [0, 30, 60] and ruler_ticks(1) == [0]
 
 test "a time reads back as it was written" (seconds: Second) {
-  expect read_timecode(timecode(seconds)) == seconds
+  expect read_time(time_text(seconds)) == seconds
 }
 
 test "a mistyped time is refused" {
   text =
     each("", "1:5", "1:60", "-3", "1.5", ":10", "1:00:00:00", "25:00:00", "99999999999999999999")
-  expect read_timecode(text) is none
+  expect read_time(text) is none
 }
