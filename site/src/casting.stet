@@ -3,7 +3,7 @@ import page
 import widgets/toasts
 import ./rules/cast { Kind, Permission, Subject, SubjectId }
 import ./rules/names { distinct_name }
-import ./rules/seen { Seen }
+import ./rules/premise { Premise }
 import ./rules/shoot { Shoot }
 import ./state
 import ./wording { effect_text, permission_label }
@@ -20,7 +20,7 @@ pub fn add(name: Str, kind: Kind) {
 // `subject` is who they were when their dialog opened. A name that's left blank stays as it was.
 pub fn describe(id: SubjectId, subject: Subject, name: Str, description: Str) {
   wanted: Str = if name.is_blank() { subject.name } else { name }
-  state.change("Edit {subject.name}", [:subject(id, subject)], shoot => {
+  state.change("Edit {subject.name}", [:name_and_description(id, subject)], shoot => {
     shoot.describe(
       id,
       distinct_name(shoot.cast, wanted, subject.kind, renaming: id),
@@ -30,13 +30,17 @@ pub fn describe(id: SubjectId, subject: Subject, name: Str, description: Str) {
 }
 
 pub fn remove(id: SubjectId, subject: Subject) {
-  state.change("Remove {subject.name}", [:subject(id, subject)], shoot => shoot.remove_subject(id))
+  state.change(
+    "Remove {subject.name}",
+    [:name_and_description(id, subject)],
+    shoot => shoot.remove_subject(id),
+  )
 }
 
 pub fn set_permission(id: SubjectId, subject: Subject, permission: Permission) {
   change_and_report(
     "{subject.name}: {permission_label(subject.kind, permission)}",
-    [:subject(id, subject)],
+    [:name_and_description(id, subject)],
     shoot => shoot.set_permission(id, permission),
   )
 }
@@ -45,7 +49,7 @@ pub fn set_withheld(id: SubjectId, subject: Subject, shot_number: Int, is_withhe
   standing = if is_withheld { "Kept out of" } else { "No longer kept out of" }
   change_and_report(
     "{subject.name}: {standing} shot {shot_number}",
-    [:subject(id, subject)],
+    [:name_and_description(id, subject)],
     shoot => shoot.set_withheld(id, shot_number, is_withheld),
   )
 }
@@ -55,9 +59,9 @@ pub fn merge(extra_id: SubjectId, extra: Subject, kept_id: SubjectId, kept: Subj
   change_and_report(
     "{extra.name}: Merged into {kept.name}",
     [
-      :subject(extra_id, extra),
+      :name_and_description(extra_id, extra),
       :identity(extra_id, extra),
-      :subject(kept_id, kept),
+      :name_and_description(kept_id, kept),
       :identity(kept_id, kept),
     ],
     shoot => shoot.merge(extra_id, kept_id),
@@ -65,10 +69,10 @@ pub fn merge(extra_id: SubjectId, extra: Subject, kept_id: SubjectId, kept: Subj
 }
 
 // These changes reach shots that aren't on the screen, so the page says what became of them.
-fn change_and_report(summary: Str, about: [Seen], make_change: pure fn(edit Shoot)) {
+fn change_and_report(summary: Str, premises: [Premise], make_change: pure fn(edit Shoot)) {
   state.catch_up()
   (cast, reviews) = (copy state.shoot.cast, copy state.reviews)
-  if state.change(summary, about, make_change) and state.shoot.cast != cast {
+  if state.change(summary, premises, make_change) and state.shoot.cast != cast {
     toasts.show("{summary}. {effect_text(reviews, state.reviews)}", duration: 7s)
   }
 }

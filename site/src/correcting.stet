@@ -3,7 +3,7 @@
 import unicode
 import widgets/dialog
 import ./rules/cast { Cast }
-import ./rules/seen { Seen, camera_of, subjects_on }
+import ./rules/premise { Premise, camera_of, subjects_on }
 import ./rules/shot { Mark, Second, Shot, UnwatchedSpan }
 import ./rules/smpte { Timecode }
 import ./state
@@ -11,8 +11,8 @@ import ./wording { span_text }
 
 // `wrong` is the mark that this one replaces, if any. Its subject was chosen from `cast`.
 pub fn save_mark(shot: Shot, cast: Cast, mark: Mark, wrong: Mark?) {
-  about = subjects_on(mark.track, cast) + [Seen.shot(shot)]
-  state.change("Correct shot {shot.number}", about, shoot => {
+  premises = subjects_on(mark.track, cast) + [Premise.shot(shot)]
+  state.change("Correct shot {shot.number}", premises, shoot => {
     is_saved = match wrong {
       some(it) => shoot.replace_mark(shot.number, it, mark)
       none => shoot.add_mark(shot.number, mark)
@@ -44,7 +44,7 @@ pub fn save_shot(shot: Shot, title: Str, end: Second, clip: Str, timecode: Timec
 pub fn confirm(shot: Shot, span: UnwatchedSpan) {
   state.change(
     "Confirm {span_text(span.from, span.to)} of shot {shot.number}",
-    [if state.is_finished(shot.number) { Seen.shot(shot) } else { camera_of(state.shoot) }],
+    [if state.is_finished(shot.number) { Premise.shot(shot) } else { camera_of(state.shoot) }],
     shoot => shoot.confirm(shot.number, span),
   )
 }

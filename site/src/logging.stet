@@ -1,6 +1,6 @@
 // What the assistant does while the crew films.
 import ./rules/cast { Track }
-import ./rules/seen { camera_of, subjects_on }
+import ./rules/premise { camera_of, subjects_on }
 import ./rules/smpte { Timecode }
 import ./state
 import ./timing

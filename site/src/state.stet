@@ -5,11 +5,11 @@ import storage
 import extra/undo
 import widgets/toasts
 import ./rules/frames { Run }
+import ./rules/premise { Premise }
 import ./rules/presence { longest_gap }
 import ./rules/ranking { rank }
 import ./rules/reel { is_reel_empty, reel_of }
 import ./rules/review { grand_totals, review }
-import ./rules/seen { Seen }
 import ./rules/shoot { Shoot }
 import ./rules/watch { Watch }
 import ./sample { sample_shoot }
@@ -94,10 +94,14 @@ task follow_clock {
   }
 }
 
-// `summary` is what Undo will call this change. If another tab has changed what it's `about`, this
-// says so, changes nothing and returns false.
-pub fn change(summary: Str, about: [Seen], make_change: pure fn(edit Shoot)) -> ignorable Bool {
-  change_at(timing.now(), summary, about, make_change)
+// `summary` is what Undo will call this change. If another tab has broken one of its `premises`,
+// this says so, changes nothing and returns false.
+pub fn change(
+  summary: Str,
+  premises: [Premise],
+  make_change: pure fn(edit Shoot),
+) -> ignorable Bool {
+  change_at(timing.now(), summary, premises, make_change)
 }
 
 // For a change that uses the time itself, so that Undo knows it by the same reading. Changes
@@ -105,7 +109,7 @@ pub fn change(summary: Str, about: [Seen], make_change: pure fn(edit Shoot)) -> 
 pub fn change_at(
   now: Moment,
   summary: Str,
-  about: [Seen],
+  premises: [Premise],
   make_change: pure fn(edit Shoot),
   is_typing: Bool = false,
 ) -> ignorable Bool {
@@ -114,7 +118,7 @@ pub fn change_at(
   before = Version { shoot: @shoot, summary: @last_summary }
   @watch.note(@shoot, now, timing.presence)
   is_accepted = @saved.change(newest => {
-    if not about.all(seen => seen.is_still_in(newest)) { return false }
+    if not premises.all(it => it.holds_in(newest)) { return false }
     make_change(edit newest)
     true
   })

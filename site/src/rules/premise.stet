@@ -6,23 +6,26 @@ import ./shoot { Shoot }
 import ./shot { Shot }
 import ./smpte { Rate }
 
-// Something that a change is about, as it was shown when the change was chosen.
-pub type Seen =
+// Something that a change takes for granted, as it was shown when the change was chosen.
+//
+// `name_and_description` is how she knows someone, whatever they've allowed since. It catches a
+// rename, but not a namesake with the same description, such as a second "Person 1". `identity`
+// catches the namesake, but outlasts a rename. Only a merge asks for both, since it gives one
+// person's footage to the other's release, and no later edit can part them again.
+pub type Premise =
   | title(Text)
   | rate(Rate)
   | camera(number: Int, started: Moment?)
-  | subject(SubjectId, Subject)
+  | name_and_description(SubjectId, Subject)
   | identity(SubjectId, Subject)
   | shot(Shot)
 
-// Someone is known by their name and description, whatever they've allowed since. `identity` tells
-// them from a namesake too.
-pub fn Seen.is_still_in(self, shoot: Shoot) -> Bool {
+pub fn Premise.holds_in(self, shoot: Shoot) -> Bool {
   match self {
     :title(title) => shoot.title == title
     :rate(rate) => shoot.rate == rate
     :camera(_, _) => self == camera_of(shoot)
-    :subject(id, was) => shoot.cast.get(id) is some(it)
+    :name_and_description(id, was) => shoot.cast.get(id) is some(it)
       and (it.kind, it.name, it.description) == (was.kind, was.name, was.description)
     :identity(id, was) => shoot.cast.get(id) is some(it) and is_same_subject(was, it)
     :shot(shot) => shoot.shots.has(shot)
@@ -30,10 +33,12 @@ pub fn Seen.is_still_in(self, shoot: Shoot) -> Bool {
 }
 
 // The shot that's rolling, or is about to.
-pub fn camera_of(shoot: Shoot) -> Seen { :camera(shoot.recording.number, shoot.recording.started) }
+pub fn camera_of(shoot: Shoot) -> Premise {
+  :camera(shoot.recording.number, shoot.recording.started)
+}
 
 // Whoever this track follows. For a star, that's nobody.
-pub fn subjects_on(track: Track, cast: Cast) -> List<Seen> {
+pub fn subjects_on(track: Track, cast: Cast) -> List<Premise> {
   id = track.subject() else return []
-  [:subject(id, cast.get(id) else return [])]
+  [:name_and_description(id, cast.get(id) else return [])]
 }
