@@ -472,7 +472,7 @@ fn shoot_on(device: Device) -> Shoot {
 }
 
 fn says_no_to_as_much(now: Permission, was: Permission) -> Bool {
-  was is :not_asked | :full or now == was or now.is_refusal
+  was is :not_asked | :full or now == was or now.refuses_all
 }
 
 test "each refusal is kept, or else is named as lost" (here: Device, backed_up: Device) {

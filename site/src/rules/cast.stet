@@ -2,8 +2,9 @@
 
 pub type Kind = person | music
 
-// For music, `full` means that it's approved.
-pub table Permission | covers_picture: Bool | covers_sound: Bool | is_refusal: Bool {
+// For music, `full` means that it's approved. A limited release is a refusal too, but only of
+// picture or of sound.
+pub table Permission | covers_picture: Bool | covers_sound: Bool | refuses_all: Bool {
   not_asked          | false                | false              | false
   full               | true                 | true               | false
   voice_only         | false                | true               | false

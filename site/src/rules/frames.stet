@@ -8,8 +8,8 @@ import ./smpte { Rate, Timecode }
 // The frames from `from` up to, but not including, `to`.
 pub data Run { from: Int, to: Int } where from < to
 
-// The ticket's rates, kept apart from their table so that each checks the other. Times are in
-// 120,000ths of a second, so that every frame begins at a whole one.
+// The rates again, kept apart from their table in smpte.stet so that each checks the other. Times
+// are in 120,000ths of a second, so that every frame begins at a whole one.
 pub spec fn begins(rate: Rate, frame: Int) -> Int {
   match rate {
     :fps_23_976 => frame * 5005

@@ -54,7 +54,7 @@ pub fn losses_of(current: Subject, backed_up: Cast, opened: Cast) -> List<Loss> 
 fn loss_to(current: Subject, heir: SubjectId?, permission: Permission, withheld: [Int]) -> Loss {
   is_kept = current.permission is :not_asked | :full
     or permission == current.permission
-    or permission.is_refusal
+    or permission.refuses_all
   Loss {
     heir,
     answer: if is_kept { none } else { current.permission },

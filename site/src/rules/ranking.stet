@@ -38,7 +38,7 @@ pub fn rank(cast: Cast, shots: [Shot]) -> List<Lead> {
   stretches = unrefused_stretches(cast, shots, by_shot)
   var leads = List<Lead>()
   for id, subject in cast {
-    if subject.permission.is_refusal { continue }
+    if subject.permission.refuses_all { continue }
     starred = total_starred_freed(cast, shots, by_shot, id)
     if starred > 0 or stretches.any(it => it.blockers.has(id)) {
       seconds = footage_where(stretches, it => it.waits_only_on(id)).seconds
@@ -65,7 +65,7 @@ fn unrefused_stretches(cast: Cast, shots: [Shot], by_shot: [List<Stretch>]) -> L
   var unrefused = List<Stretch>()
   for i, shot in shots {
     for stretch in by_shot[i] {
-      is_refused = stretch.blockers.any(id => permission_in(cast, shot.number, id).is_refusal)
+      is_refused = stretch.blockers.any(id => permission_in(cast, shot.number, id).refuses_all)
       if not is_refused { unrefused.push(stretch) }
     }
   }

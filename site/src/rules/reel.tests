@@ -18,7 +18,7 @@ fn blocked_frames(cast: Cast, rate: Rate, shot: Shot) -> List<Bool> {
   frames
 }
 
-// The ticket's rule, by listing every blocked timecode that could be from this shot's clip.
+// The reel's rule, by listing every blocked timecode that could be from this shot's clip.
 fn slow_runs(cast: Cast, rate: Rate, shot: Shot, shots: [Shot]) -> List<Run> {
   first = shot.timecode else return []
   var banned = Set<Text>()

@@ -205,7 +205,7 @@ spec fn shows(shots: [Shot], recording: Recording, id: SubjectId) -> Bool {
     }
 }
 
-pub fn Shoot.has_logged(self, id: SubjectId) -> Bool {
+pub fn Shoot.features(self, id: SubjectId) -> Bool {
   claim result == shows(@shots, @recording, id)
 
   @shots.any(shot => shot.features(id)) or @recording.shot().features(id)
@@ -222,7 +222,7 @@ pub fn Shoot.remove_subject(edit self, id: SubjectId) {
     }
   }
 
-  if not @has_logged(id) { @cast.retain((other, _) => other != id) }
+  if not @features(id) { @cast.retain((other, _) => other != id) }
 }
 
 pub fn Shoot.can_merge(self, extra: SubjectId, kept: SubjectId) -> Bool {

@@ -97,7 +97,7 @@ fn share_text(share: Share) -> Text {
 
 view Refusals() {
   live cast = state.shoot.cast
-  live refused = @cast.keys().filter(id => @cast[id].permission.is_refusal)
+  live refused = @cast.keys().filter(id => @cast[id].permission.refuses_all)
 
   if not @refused.is_empty() {
     <p class="refusals muted">

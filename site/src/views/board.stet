@@ -1,5 +1,5 @@
-// The buttons that tap people and music in and out. Rows never change places, so that a thumb can
-// learn where they are.
+// The buttons that tap people and music in and out. Rows keep their order, so that a thumb can
+// learn where they are. Merging or removing someone moves up the rows below theirs.
 import avatar { Avatar }
 import icons { Icon }
 import ../casting

@@ -68,7 +68,7 @@ view SubjectForm(id: SubjectId, subject: Subject) {
   var name: Text = subject.name
   var description: Text = subject.description
 
-  live is_logged = state.shoot.has_logged(id)
+  live is_logged = state.shoot.features(id)
   live others = state.shoot.cast.filter((other, _) => state.shoot.can_merge(id, other))
 
   fn save() {
