@@ -1,6 +1,6 @@
 // Who someone is, and what they allow, once the two entries that were made for them become one.
 import ./cast { Cast, Permission, Subject, SubjectId }
-import ./refusals { refuses_picture, refuses_sound, respects }
+import ./refusals { kept_permission, refuses_picture, refuses_sound, respects }
 
 // There's no telling which of two answers came later, so the stricter one stands.
 table merged_permission(kept: Permission, extra: Permission) -> Permission {
@@ -14,6 +14,15 @@ table merged_permission(kept: Permission, extra: Permission) -> Permission {
   :picture_only | :voice_only   => :declined
   :full         | _             => extra
   _             | _             => kept
+}
+
+// Opening a backup comes to another answer in just these cases. `kept_permission` says why.
+claim every current: Permission {
+  every backed_up: Permission {
+    (kept_permission(current, backed_up) != merged_permission(current, backed_up))
+      == ((current is :full | :voice_only | :picture_only and backed_up == :not_asked)
+        or (current == :declined and backed_up == :withdrawn))
+  }
 }
 
 // It has the identities of both, so that a backup from before the merge can't lift a refusal.

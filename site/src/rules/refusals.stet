@@ -12,7 +12,11 @@ pub fn is_same_subject(backed_up: Subject, current: Subject) -> Bool {
     }
 }
 
-table kept_permission(current: Permission, backed_up: Permission) -> Permission {
+// This is merging.stet's `merged_permission` but for two cases, which a claim there pins down. In a
+// merge neither answer comes first. Here the open shoot can only take away from what the backup
+// allows, so the backup's No release stands against any release, even a limited one. And the open
+// shoot's Declined is kept as it is, even against the backup's Withdrawn.
+pub table kept_permission(current: Permission, backed_up: Permission) -> Permission {
   :declined     | _             => :declined
   :withdrawn    | _             => :withdrawn
   :voice_only   | :full         => :voice_only

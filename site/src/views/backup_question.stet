@@ -2,9 +2,8 @@
 import widgets/dialog
 import widgets/toasts
 import ../navigation
+import ../rules/backup_effects { Kept, Loss, current_name, kept_by, losses_of }
 import ../rules/cast { Cast, Subject }
-import ../rules/losses { Loss, losses_of }
-import ../rules/refusals { is_same_subject }
 import ../rules/shoot { Shoot }
 import ../state
 import ../wording { permission_label, shots_text }
@@ -14,11 +13,12 @@ pub view BackupQuestion(backup: Shoot, on.close, on.open) {
   var replaced = state.shoot.title
   var is_asking_again = false
 
-  live differences = differences_from(backup, state.shoot.cast)
+  live opened = backup.opened_over(state.shoot.cast).cast
+  live differences = kept_lines(backup.cast, @opened, state.shoot.cast)
   live losses: List<Text> = if state.is_untouched_sample {
     []
   } else {
-    losses_from(backup, state.shoot.cast)
+    lost_lines(backup.cast, @opened, state.shoot.cast)
   }
 
   fn open() {
@@ -80,33 +80,30 @@ pub view BackupQuestion(backup: Shoot, on.close, on.open) {
   </dialog.AlertDialog>
 }
 
-// A line for each one who won't be as the backup has them.
-fn differences_from(backup: Shoot, replaced: Cast) -> List<Text> {
-  var lines = List<Text>()
-  for id, kept in backup.opened_over(replaced).cast {
-    was = backup.cast[id]
-    var changes = List<Text>()
-    if kept.permission != was.permission {
-      label = permission_label(kept.kind, kept.permission)
-      changes.push("{label} instead of {permission_label(was.kind, was.permission)}")
-    }
-
-    shots = kept.withheld_shots.filter(number => not was.withheld_shots.has(number))
-    if not shots.is_empty() { changes.push("kept out of {shots_text(shots.sorted())}") }
-    if not changes.is_empty() {
-      lines.push("{both_names(was, replaced)}: {changes.join(", and ")}")
-    }
-  }
-
-  lines
+fn kept_lines(backed_up: Cast, opened: Cast, replaced: Cast) -> List<Text> {
+  backed_up.keys().filter_map(id => {
+    kept_text(try kept_by(backed_up[id], opened[id]), backed_up[id], replaced)
+  })
 }
 
-// A line for each one with a refusal that won't be kept.
-fn losses_from(backup: Shoot, replaced: Cast) -> List<Text> {
-  opened = backup.opened_over(replaced).cast
+fn lost_lines(backed_up: Cast, opened: Cast, replaced: Cast) -> List<Text> {
   replaced.values().flat_map(current => {
-    losses_of(current, backup.cast, opened).map(loss => loss_text(loss, current, backup.cast))
+    losses_of(current, backed_up, opened).map(loss => loss_text(loss, current, backed_up))
   })
+}
+
+fn kept_text(kept: Kept, was: Subject, replaced: Cast) -> Text {
+  var refusals = List<Text>()
+  if kept.answer is some(answer) {
+    label = permission_label(was.kind, answer)
+    refusals.push("{label} instead of {permission_label(was.kind, was.permission)}")
+  }
+
+  if not kept.shots.is_empty() {
+    refusals.push("kept out of {shots_text(kept.shots.sorted())}")
+  }
+
+  line_for(was.name, current_name(was, replaced), refusals)
 }
 
 fn loss_text(loss: Loss, current: Subject, backed_up: Cast) -> Text {
@@ -116,20 +113,12 @@ fn loss_text(loss: Loss, current: Subject, backed_up: Cast) -> Text {
     refusals.push("being kept out of {shots_text(loss.shots.sorted())}")
   }
 
-  name = match loss.heir {
-    some(heir) if backed_up[heir].name != current.name =>
-      "{backed_up[heir].name} (now {current.name})"
-    else => current.name
-  }
-
-  "{name}: {refusals.join(", and ")}"
+  heir = if loss.heir is some(id) { backed_up[id] } else { current }
+  line_for(heir.name, current.name, refusals)
 }
 
-// Someone who was merged before the backup may be several people in the open shoot.
-fn both_names(backed_up: Subject, replaced: Cast) -> Text {
-  names = replaced.values().filter(it => is_same_subject(backed_up, it)).map(it => it.name)
-  match names.first() {
-    some(name) if not names.has(backed_up.name) => "{backed_up.name} (now {name})"
-    else => backed_up.name
-  }
+// Such as "Walter (now Wally): Voice only, and being kept out of shot 4".
+fn line_for(name_then: Str, name_now: Str, refusals: [Text]) -> Text {
+  renamed = if name_now == name_then { "" } else { " (now {name_now})" }
+  "{name_then}{renamed}: {refusals.join(", and ")}"
 }

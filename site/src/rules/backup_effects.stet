@@ -1,6 +1,38 @@
-// The open shoot's refusals that opening a backup can't keep.
+// Which of the open shoot's refusals a backup will keep, and which it will lose, so that she can be
+// told before it's opened.
 import ./cast { Cast, Permission, Subject, SubjectId }
 import ./refusals { is_same_subject, refuses_picture, refuses_sound, still_refuses }
+
+// What someone in a backup will take on from the open shoot: another answer on their badge, being
+// kept out of more shots, or both.
+pub data Kept { answer: Permission?, shots: List<Int> }
+
+// `opened` is who they become when the backup is opened.
+pub fn kept_by(backed_up: Subject, opened: Subject) -> Kept? {
+  // The harm: someone isn't as the backup has them, and that goes without being named.
+  claim (result?.answer else backed_up.permission) == opened.permission
+  claim every number: Int {
+    (result is some(kept) and kept.shots.has(number))
+      == (opened.withheld_shots.has(number) and not backed_up.withheld_shots.has(number))
+  }
+
+  // Nothing is named that the backup has already.
+  claim if result is some(kept) {
+    kept.answer != backed_up.permission and (kept.answer is not none or not kept.shots.is_empty())
+  }
+
+  is_same_answer = opened.permission == backed_up.permission
+  shots = opened.withheld_shots.filter(number => not backed_up.withheld_shots.has(number))
+  if is_same_answer and shots.is_empty() { return none }
+  Kept { answer: if is_same_answer { none } else { opened.permission }, shots }
+}
+
+// What someone in a backup is called in the open shoot. If they were merged before the backup, they
+// may be several people there, and keep their name if any of those has it.
+pub fn current_name(backed_up: Subject, replaced: Cast) -> Text {
+  names = replaced.values().filter(it => is_same_subject(backed_up, it)).map(it => it.name)
+  if names.has(backed_up.name) { backed_up.name } else { names.first() else backed_up.name }
+}
 
 // What someone in the open shoot will lose: the answer on their badge, being kept out of some
 // shots, or both. `heir` is who they are in the backup, if it has them.
