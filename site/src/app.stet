@@ -3,12 +3,12 @@ import widgets/dialog
 import widgets/tabs
 import widgets/toasts
 import widgets/tooltips
+import ./downloads
 import ./keys
 import ./navigation { Screen }
 import ./state
 import ./timing { Device, ThisDevice }
 import ./views/ask { AskScreen }
-import ./views/files_dialog
 import ./views/help { HelpDialog }
 import ./views/log { LogScreen }
 import ./views/releases { ReleasesScreen }
@@ -28,7 +28,7 @@ claim never uses Clock.now except [timing.now]
 claim before Files.download(_) { state.catch_up called }
 
 // Every file has a name that's short enough to be written.
-claim never uses Files.download except [files_dialog.save_file]
+claim never uses Files.download except [downloads.save_file]
 
 view Page() {
   <div class="app" on.keydown={keys.press(event)}>

@@ -55,7 +55,7 @@ test "a spreadsheet won't take a name or a note for a number or a date" {
 // Linux allows a name of 255 bytes, and Chromium adds to it while it writes a second copy.
 fn can_be_written(name: Str) -> Bool { "{name} (99).crdownload".size <= 255 }
 
-const downloads: List<(Text, Text)> = [
+const buttons_and_endings: List<(Text, Text)> = [
   ("Download a backup", " backup.json"),
   ("Download the reel (EDL)", " cleared.edl"),
   ("Download stretches (CSV)", " stretches.csv"),
@@ -66,7 +66,7 @@ test "a long title is shortened in each file's name, and is whole inside it" {
   _ = back_up(tab)
   expect tab.downloads()[0].name == "Last Day at Café Marisol backup.json"
   rename_shoot(tab, title)
-  for i, (button, ending) in downloads {
+  for i, (button, ending) in buttons_and_endings {
     _ = exported(tab, button)
     name = tab.downloads()[i + 1].name
     expect can_be_written(name)

@@ -7,7 +7,7 @@ import ../rules/cast { Cast, Subject }
 import ../rules/shoot { Shoot }
 import ../state
 import ../wording { permission_label, shots_text }
-import ./files_dialog { BackupOffer }
+import ./backup_button { BackupOffer }
 
 pub view BackupQuestion(backup: Shoot, on.close, on.open) {
   var replaced = state.shoot.title

@@ -1,19 +1,17 @@
-// Downloads for the editor, and backups.
+// The dialog that offers the editor's files, and makes and opens backups.
 import browser
 import icons { Icon }
 import storage
 import uploads
 import widgets/dialog
-import ../documents { backup_text, edit_list, read_backup, stretch_sheet }
-import ../rules/file_names { FileName, file_name }
+import ../documents { read_backup }
+import ../downloads { download }
 import ../rules/shoot { Shoot }
 import ../state
-import ../timing
 import ../wording { shots_text }
+import ./backup_button { BackupButton }
 import ./backup_question { BackupQuestion }
 import ./overlap_warning { OverlapWarning }
-
-type Document = sheet | reel | backup | unreadable(Text)
 
 pub view FilesDialog(on.close) {
   var problem = ""
@@ -125,36 +123,3 @@ view UnreadableSaves() {
     }
   </section>
 }
-
-// For a question before the shoot is replaced.
-pub view BackupOffer() {
-  if not state.is_untouched_sample { <div><BackupButton/></div> }
-}
-
-pub view BackupButton() {
-  <button type="button" on.click={download(:backup)}>
-    <Icon name={icons.download}/>"Download a backup"
-  </button>
-}
-
-fn download(document: Document) {
-  state.catch_up()
-  (title, now) = (state.shoot.title, timing.now())
-  (name, text) = match document {
-    :sheet => (
-      file_name(title, " stretches.csv"),
-      stretch_sheet(state.shoot.cast, state.shoot.rate, state.reviews),
-    )
-    :reel => {
-      // Catching up may have blocked the last frame. The dialog now says so.
-      if not state.has_reel() { return }
-      (file_name(title, " cleared.edl"), edit_list(state.shoot, state.reel()))
-    }
-    :backup => (file_name(title, " backup.json"), backup_text(state.shoot, now, timing.presence))
-    :unreadable(stored) => ("Unreadable save.txt", stored)
-  }
-
-  save_file(name, text)
-}
-
-pub fn save_file(name: FileName, text: Str) { Files.download(File([text], name)) }

@@ -8,7 +8,8 @@ import ../rules/shoot { Shoot }
 import ../rules/smpte { Rate }
 import ../state
 import ../wording { rate_text }
-import ./files_dialog { BackupButton, BackupOffer, FilesDialog }
+import ./backup_button { BackupButton, BackupOffer }
+import ./files_dialog { FilesDialog }
 
 type Task = renaming(title: Text) | starting | exporting
 
