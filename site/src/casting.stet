@@ -1,6 +1,7 @@
 // Adding and merging people and music, and recording what they allow.
 import page
 import widgets/toasts
+import ./figures
 import ./rules/cast { Kind, Permission, Subject, SubjectId }
 import ./rules/names { distinct_name }
 import ./rules/premise { Premise }
@@ -71,8 +72,8 @@ pub fn merge(extra_id: SubjectId, extra: Subject, kept_id: SubjectId, kept: Subj
 // These changes reach shots that aren't on the screen, so the page says what became of them.
 fn change_and_report(summary: Str, premises: [Premise], make_change: pure fn(edit Shoot)) {
   state.catch_up()
-  (cast, reviews) = (copy state.shoot.cast, copy state.reviews)
+  (cast, reviews) = (copy state.shoot.cast, copy figures.reviews)
   if state.change(summary, premises, make_change) and state.shoot.cast != cast {
-    toasts.show("{summary}. {effect_text(reviews, state.reviews)}", duration: 7s)
+    toasts.show("{summary}. {effect_text(reviews, figures.reviews)}", duration: 7s)
   }
 }

@@ -1,6 +1,7 @@
 // Every file that the page downloads. documents.stet says what's in each.
 import browser
 import ./documents { backup_text, edit_list, stretch_sheet }
+import ./figures
 import ./rules/file_names { FileName, file_name }
 import ./state
 import ./timing
@@ -13,12 +14,12 @@ pub fn download(document: Document) {
   (name, text) = match document {
     :sheet => (
       file_name(title, " stretches.csv"),
-      stretch_sheet(state.shoot.cast, state.shoot.rate, state.reviews),
+      stretch_sheet(state.shoot.cast, state.shoot.rate, figures.reviews),
     )
     :reel => {
       // Catching up may have blocked the last frame. The dialog now says so.
-      if not state.has_reel() { return }
-      (file_name(title, " cleared.edl"), edit_list(state.shoot, state.reel()))
+      if not figures.has_reel() { return }
+      (file_name(title, " cleared.edl"), edit_list(state.shoot, figures.reel()))
     }
     :backup => (file_name(title, " backup.json"), backup_text(state.shoot, now, timing.presence))
     :unreadable(stored) => ("Unreadable save.txt", stored)

@@ -1,5 +1,5 @@
 // The editor's sheet, and what holds for every download. The reel and backups have their own tests.
-import test_tabs { BrowserTab, css, open_tab, wait }
+import test_tabs { css, open_tab, wait }
 import ./helpers {
   back_up, cleared, exported, keep_out, last_download, open_backup, open_files, record, rename,
   rename_shoot, save_unheard, sheet, sheet_lines,

@@ -1,15 +1,11 @@
-// The shoot that's open, and all that's worked out from it. Every change goes through `change`.
+// The shoot that's open. Every change goes through `change`.
 import browser
 import json
 import storage
 import extra/undo
 import widgets/toasts
-import ./rules/frames { Run }
 import ./rules/premise { Premise }
 import ./rules/presence { longest_gap }
-import ./rules/ranking { rank }
-import ./rules/reel { is_reel_empty, reel_of }
-import ./rules/review { grand_totals, review }
 import ./rules/shoot { Shoot }
 import ./rules/watch { Watch }
 import ./sample { sample_shoot }
@@ -25,10 +21,12 @@ var watch = Watch()
 // Whether the latest step of Undo is typing, which the next key will add to.
 var was_typing = false
 
+pub const storage_key = "shoot"
+
 // The area :unsent outlasts a browser that's killed, as a phone's often is. Once another tab has
 // saved, Undo would erase its work, which might be a withdrawal, so the history is dropped.
 live saved = storage.slot(
-  "shoot",
+  storage_key,
   sample_shoot(),
   from_text: read_saved,
   area: :unsent,
@@ -47,32 +45,6 @@ pub live is_untouched_sample = @shoot == sample_shoot()
 pub live is_unreadable = @saved.is_unreadable
 pub live has_failed_to_save = @saved.has_failed
 pub live is_rolling = @shoot.recording.is_rolling()
-
-live rolling_shot = @shoot.rolling_shot(timing.latest, timing.presence)
-live finished_reviews = @shoot.shots.map(shot => review(@shoot.cast, shot))
-
-pub live rolling_review = @rolling_shot.map(shot => review(@shoot.cast, shot))
-
-pub live reviews = if @rolling_review is some(rolling) {
-  @finished_reviews + [rolling]
-} else {
-  @finished_reviews
-}
-
-pub live totals = grand_totals(@reviews)
-pub live leads = rank(@shoot.cast, @reviews.map(it => it.shot))
-
-// The second that's under way in the shot that's rolling.
-pub live second = if @rolling_shot is some(shot) { shot.length - 1 } else { 0 }
-
-// The runs of frames that each finished shot gives to the reel.
-pub fn reel() -> List<List<Run>> {
-  reel_of(@shoot.cast, @shoot.rate, @reviews.map(it => it.shot), @shoot.shots.size)
-}
-
-pub fn has_reel() -> Bool {
-  not is_reel_empty(@shoot.cast, @shoot.rate, @reviews.map(it => it.shot), @shoot.shots.size)
-}
 
 pub fn is_finished(shot_number: Int) -> Bool { shot_number < @shoot.recording.number }
 
@@ -155,14 +127,6 @@ pub fn redo_change() {
 // A tab that was frozen may not have heard another one save. Undo would write over that save, and
 // a download would lack it.
 pub fn catch_up() { @saved.read_again() }
-
-// The saves that couldn't be read, just as they were stored. The slot leaves one where it is until
-// the next save, and then moves it to "shoot.unread", "shoot.unread.2" and so on.
-pub fn unreadable_saves() -> List<Text> {
-  var keys = Storage.keys(:unsent).filter(key => key.starts_with("shoot.unread"))
-  if @is_unreadable { keys.push("shoot") }
-  keys.filter_map(key => Storage.get(:unsent, key))
-}
 
 fn forget_history() {
   @history.clear()

@@ -1,4 +1,4 @@
-import test_tabs { BrowserTab, css, open_tab, role, wait }
+import test_tabs { css, open_tab, role, wait }
 import ./helpers { cleared, last_toast, newest_shot, record, rolled_for, save_unheard, start_shoot }
 import ./rules/shot_time { read_time }
 

@@ -1,4 +1,5 @@
 // The screen for the last minutes on location: whom to approach, and what that would free.
+import ../figures
 import ../rules/cast { Subject, SubjectId }
 import ../rules/ranking { Lead, Share }
 import ../rules/shot_time { time_text }
@@ -10,12 +11,13 @@ import ./permission { PermissionMenu }
 const most_shares = 3
 
 live unconfirmed_shots =
-  state.reviews.filter(it => not it.shot.unwatched.is_empty()).map(it => it.number)
+  figures.shots.filter(it => not it.unwatched.is_empty()).map(it => it.number)
 
 pub view AskScreen() {
   var pointed_at: SubjectId? = none
 
-  live previewed = state.leads.first_where(lead => lead.id == @pointed_at) else state.leads.first()
+  live previewed =
+    figures.leads.first_where(lead => lead.id == @pointed_at) else figures.leads.first()
 
   <div class="ask">
     <section class="panel">
@@ -28,9 +30,9 @@ pub view AskScreen() {
           "There’s unconfirmed time in {shots_text(@unconfirmed_shots)}. It wasn’t watched, so no signature frees it until you confirm it on Shots."
         </p>
       }
-      if state.leads.is_empty() { <p class="empty">{nobody_to_ask()}</p> }
+      if figures.leads.is_empty() { <p class="empty">{nobody_to_ask()}</p> }
       <ol class="leads" tabindex="-1">
-        for lead in state.leads {
+        for lead in figures.leads {
           <LeadCard
             lead={lead}
             class.is-previewed={lead.id == @previewed?.id}
@@ -46,11 +48,11 @@ pub view AskScreen() {
 }
 
 fn nobody_to_ask() -> Str {
-  if state.reviews.is_empty() {
+  if figures.reviews.is_empty() {
     return "Nobody to ask yet. Log a shot, and star its best moments."
   }
 
-  if state.totals.blocked.seconds == 0 { return "Every second is cleared. That’s a wrap." }
+  if figures.totals.blocked.seconds == 0 { return "Every second is cleared. That’s a wrap." }
   if not @unconfirmed_shots.is_empty() { return "Nobody is left to ask." }
   "Nobody is left to ask. What’s still blocked was refused."
 }

@@ -1,4 +1,4 @@
-import test_tabs { BrowserTab, css, open_tab, wait }
+import test_tabs { css, open_tab, wait }
 import ../helpers { bars, go_to, keep_out, last_toast, monitor, open_screen, ranking, record }
 
 with test_tabs

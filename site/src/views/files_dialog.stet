@@ -6,8 +6,10 @@ import uploads
 import widgets/dialog
 import ../documents { read_backup }
 import ../downloads { download }
+import ../figures
 import ../rules/shoot { Shoot }
 import ../state
+import ../unreadable_saves
 import ../wording { shots_text }
 import ./backup_button { BackupButton }
 import ./backup_question { BackupQuestion }
@@ -70,7 +72,7 @@ pub view FilesDialog(on.close) {
 }
 
 view ReelOffer() {
-  live is_empty = not state.has_reel()
+  live is_empty = not figures.has_reel()
   live left_out = state.shoot.shots.filter(it => it.timecode is none).map(it => it.number)
 
   <section>
@@ -95,14 +97,14 @@ view ReelOffer() {
 }
 
 view UnreadableSaves() {
-  var saves = state.unreadable_saves()
+  var saves = unreadable_saves.find()
 
   fn look_again() {
     state.catch_up()
-    @saves = state.unreadable_saves()
+    @saves = unreadable_saves.find()
   }
 
-  live other_tabs = storage.watch("shoot", on.outside_change: look_again())
+  live other_tabs = storage.watch(state.storage_key, on.outside_change: look_again())
 
   if @saves.is_empty() { return }
 

@@ -1,4 +1,5 @@
 // Every starred moment and how much of it can be used, with what one signature would add.
+import ../figures
 import ../navigation
 import ../rules/clearance { Stretch }
 import ../rules/footage { would_free }
@@ -10,7 +11,7 @@ import ../wording { name_of, span_text, verdict }
 import ./strip { Span }
 
 pub view Highlights(lead: Lead?) {
-  live highlights = state.reviews.flat_map(highlights_of)
+  live highlights = figures.reviews.flat_map(highlights_of)
 
   <section class="panel highlights">
     <header><h2>"Starred moments"</h2></header>
@@ -30,7 +31,7 @@ pub view Highlights(lead: Lead?) {
 }
 
 view Progress(lead: Lead?) {
-  live (cleared, all) = (state.totals.cleared.starred, state.totals.all().starred)
+  live (cleared, all) = (figures.totals.cleared.starred, figures.totals.all().starred)
   live gain = lead?.starred else 0
 
   <div class="progress">

@@ -1,6 +1,7 @@
 // The screen that's used while filming.
 import browser
 import icons { Icon }
+import ../figures
 import ../logging
 import ../navigation
 import ../rules/recording { star_lead_in }
@@ -28,8 +29,8 @@ pub view LogScreen() {
       <Monitor
         shot_number={@number}
         tracks={state.shoot.recording.tracks()}
-        second={state.second}
-        shot={state.rolling_review?.shot}
+        second={figures.second}
+        shot={figures.rolling_review?.shot}
       >
         if state.is_rolling {
           <span class="tally"></span>"Rolling · Shot {@number}"
@@ -39,12 +40,12 @@ pub view LogScreen() {
       </Monitor>
       <Transport/>
       <section class="panel progress">
-        if state.rolling_review is some(review) {
+        if figures.rolling_review is some(review) {
           <header><h2>"Shot {review.number} so far"</h2><Legend/></header>
           <Timeline review={review}></Timeline>
         } else {
           <header><h2>"Latest shots"</h2><Legend/></header>
-          <ShotList reviews={state.reviews[max(0, state.reviews.size - latest_count)..]}/>
+          <ShotList reviews={figures.reviews[max(0, figures.reviews.size - latest_count)..]}/>
         }
       </section>
     </div>
@@ -57,7 +58,7 @@ pub view LogScreen() {
 
 // The top of the ranking, for the pause between shots.
 view NextToAsk() {
-  lead = state.leads.first() else return
+  lead = figures.leads.first() else return
 
   if lead.starred == 0 { return }
 
@@ -73,7 +74,7 @@ view NextToAsk() {
 view Transport() {
   live is_starring = state.shoot.recording.is_on(:star)
   live stars =
-    state.rolling_review.map(it => it.shot.marks.filter(mark => mark.track == :star)) else []
+    figures.rolling_review.map(it => it.shot.marks.filter(mark => mark.track == :star)) else []
 
   <div class="transport" id="transport" tabindex="-1">
     <RollButton/>

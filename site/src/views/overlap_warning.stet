@@ -1,10 +1,11 @@
 // The warning that some shots were logged over the same footage.
+import ../figures
 import ../rules/overlaps { Overlap, overlaps_among }
 import ../state
 import ../wording { shots_text }
 
 pub view OverlapWarning() {
-  live overlaps = overlaps_among(state.shoot.rate, state.reviews.map(it => it.shot))
+  live overlaps = overlaps_among(state.shoot.rate, figures.shots)
 
   if @overlaps.is_empty() { return }
 

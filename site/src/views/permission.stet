@@ -2,14 +2,13 @@
 import icons { Icon }
 import widgets/menus
 import ../casting
+import ../figures
 import ../rules/cast { Permission, Subject, SubjectId }
-import ../state
 import ../wording { permission_label, permission_meaning, shot_name }
 
 pub view PermissionMenu(id: SubjectId, subject: Subject) {
-  live shots = state.reviews
-    .map(it => it.shot)
-    .filter(shot => shot.features(id) or subject.withheld_shots.has(shot.number))
+  live shots =
+    figures.shots.filter(shot => shot.features(id) or subject.withheld_shots.has(shot.number))
   live withheld =
     @shots.map(shot => shot.number).filter(number => subject.withheld_shots.has(number))
   live current = permission_label(subject.kind, subject.permission) + exception_text(@withheld)

@@ -1,4 +1,4 @@
-import test_tabs { css, open_tab, role, wait }
+import test_tabs { css, open_tab, role }
 import ../helpers {
   add, bars, cleared, go_to, keep_out, last_toast, monitor, open_screen, record, rename, rolled_for,
   rows,

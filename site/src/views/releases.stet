@@ -3,6 +3,7 @@ import avatar { Avatar }
 import fields
 import icons { Icon }
 import extra/data_table { actions_column, column }
+import ../figures
 import ../rules/cast { Subject, SubjectId }
 import ../rules/shot_time { time_text }
 import ../state
@@ -28,9 +29,9 @@ fn row_for(id: SubjectId, subject: Subject) -> ReleaseRow {
     name: subject.name,
     description: subject.description,
     permission: permission_label(subject.kind, subject.permission),
-    seen: state.reviews.sum(it => it.shot.seconds_on(:seen(id))),
-    heard: state.reviews.sum(it => it.shot.seconds_on(:heard(id))),
-    shots: state.reviews.filter(it => it.shot.features(id)).map(it => "{it.number}").join(", "),
+    seen: figures.shots.sum(it => it.seconds_on(:seen(id))),
+    heard: figures.shots.sum(it => it.seconds_on(:heard(id))),
+    shots: figures.shots.filter(it => it.features(id)).map(it => "{it.number}").join(", "),
   }
 }
 

@@ -1,8 +1,8 @@
 // The screen for going through the shots, one at a time.
+import ../figures
 import ../navigation
 import ../rules/review { Review }
 import ../rules/shot_time { time_text }
-import ../state
 import ../wording { shot_name }
 import ./clip_name { ClipName }
 import ./overlap_warning { OverlapWarning }
@@ -11,17 +11,17 @@ import ./strip { Legend, Strip }
 
 // The newest shot stands in until one is chosen, or if that one has gone.
 live current =
-  state.reviews.first_where(it => it.number == navigation.chosen_shot) else state.reviews.last()
+  figures.reviews.first_where(it => it.number == navigation.chosen_shot) else figures.reviews.last()
 
 pub view ShotsScreen() {
   <div class="shots">
     <section class="panel">
       <header><h2>"Shots"</h2><Legend/></header>
       <OverlapWarning/>
-      <ShotList reviews={state.reviews} current={@current?.number} shows_clips={true}/>
-      if not state.reviews.is_empty() {
+      <ShotList reviews={figures.reviews} current={@current?.number} shows_clips={true}/>
+      if not figures.reviews.is_empty() {
         <p class="total">
-          "{time_text(state.totals.cleared.seconds)} of {time_text(state.totals.all().seconds)} cleared in all"
+          "{time_text(figures.totals.cleared.seconds)} of {time_text(figures.totals.all().seconds)} cleared in all"
         </p>
       }
     </section>

@@ -2,6 +2,7 @@
 import widgets/dialog
 import widgets/menus
 import ../casting
+import ../figures
 import ../rules/cast { Subject, SubjectId }
 import ../rules/merging { merged_subject }
 import ../state
@@ -45,7 +46,7 @@ fn merge_effects(extra: Subject, kept: Subject) -> Text {
     text += " {extra.name} is marked {badge(extra)} and {kept.name} {badge(kept)}, so {kept.name} will be marked {badge(merged)}."
   }
 
-  withheld = state.reviews.map(it => it.number).filter(it => merged.withheld_shots.has(it))
+  withheld = figures.reviews.map(it => it.number).filter(it => merged.withheld_shots.has(it))
   if not withheld.is_empty() {
     text += " {kept.name} will be kept out of {shots_text(withheld)}."
   }

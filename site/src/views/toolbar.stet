@@ -1,5 +1,6 @@
 // The buttons at the top of every screen.
 import icons { Icon }
+import ../figures
 import ../navigation
 import ../rules/shot_time { time_text }
 import ../state
@@ -14,7 +15,7 @@ pub view Toolbar() {
         on.click={navigation.go_to(:log)}
       >
         <span class="tally"></span>
-        "{time_text(state.second)}"
+        "{time_text(figures.second)}"
       </button>
     }
     <button
