@@ -3,6 +3,7 @@ import widgets/dialog
 import widgets/tabs
 import widgets/toasts
 import widgets/tooltips
+import ./changes
 import ./downloads
 import ./keys
 import ./navigation { Screen }
@@ -23,6 +24,9 @@ with Device = ThisDevice {}, Display = ThisDisplay {}
 // Nothing is timed by the device's date alone, since that can be set back.
 claim never uses Device.date except [timing.now]
 claim never uses Clock.now except [timing.now]
+
+// Every change to the shoot is a step of Undo, or comes from one.
+claim never uses state.save except [changes.make_at, changes.restore]
 
 // A file that leaves the page mustn't lack a withdrawal that another tab has saved.
 claim before Files.download(_) { state.catch_up called }

@@ -1,6 +1,7 @@
 // Adding and merging people and music, and recording what they allow.
 import page
 import widgets/toasts
+import ./changes
 import ./figures
 import ./rules/cast { Kind, Permission, Subject, SubjectId }
 import ./rules/names { distinct_name }
@@ -11,7 +12,7 @@ import ./wording { effect_text, permission_label }
 
 pub fn add(name: Str, kind: Kind) {
   identity = page.uuid()
-  state.change("Add {kind.name}", [], shoot => shoot.add_subject(Subject {
+  changes.make("Add {kind.name}", [], shoot => shoot.add_subject(Subject {
     name: distinct_name(shoot.cast, name, kind),
     kind,
     identities: [identity],
@@ -21,7 +22,7 @@ pub fn add(name: Str, kind: Kind) {
 // `subject` is who they were when their dialog opened. A name that's left blank stays as it was.
 pub fn describe(id: SubjectId, subject: Subject, name: Str, description: Str) {
   wanted: Str = if name.is_blank() { subject.name } else { name }
-  state.change("Edit {subject.name}", [:name_and_description(id, subject)], shoot => {
+  changes.make("Edit {subject.name}", [:name_and_description(id, subject)], shoot => {
     shoot.describe(
       id,
       distinct_name(shoot.cast, wanted, subject.kind, renaming: id),
@@ -31,7 +32,7 @@ pub fn describe(id: SubjectId, subject: Subject, name: Str, description: Str) {
 }
 
 pub fn remove(id: SubjectId, subject: Subject) {
-  state.change(
+  changes.make(
     "Remove {subject.name}",
     [:name_and_description(id, subject)],
     shoot => shoot.remove_subject(id),
@@ -73,7 +74,7 @@ pub fn merge(extra_id: SubjectId, extra: Subject, kept_id: SubjectId, kept: Subj
 fn change_and_report(summary: Str, premises: [Premise], make_change: pure fn(edit Shoot)) {
   state.catch_up()
   (cast, reviews) = (copy state.shoot.cast, copy figures.reviews)
-  if state.change(summary, premises, make_change) and state.shoot.cast != cast {
+  if changes.make(summary, premises, make_change) and state.shoot.cast != cast {
     toasts.show("{summary}. {effect_text(reviews, figures.reviews)}", duration: 7s)
   }
 }

@@ -2,6 +2,7 @@
 // when the change was chosen.
 import unicode
 import widgets/dialog
+import ./changes
 import ./rules/cast { Cast }
 import ./rules/premise { Premise, camera_of, subjects_on }
 import ./rules/shot { Mark, Second, Shot, UnwatchedSpan }
@@ -12,7 +13,7 @@ import ./wording { span_text }
 // `wrong` is the mark that this one replaces, if any. Its subject was chosen from `cast`.
 pub fn save_mark(shot: Shot, cast: Cast, mark: Mark, wrong: Mark?) {
   premises = subjects_on(mark.track, cast) + [Premise.shot(shot)]
-  state.change("Correct shot {shot.number}", premises, shoot => {
+  changes.make("Correct shot {shot.number}", premises, shoot => {
     is_saved = match wrong {
       some(it) => shoot.replace_mark(shot.number, it, mark)
       none => shoot.add_mark(shot.number, mark)
@@ -25,7 +26,7 @@ pub fn save_mark(shot: Shot, cast: Cast, mark: Mark, wrong: Mark?) {
 }
 
 pub fn remove_mark(shot: Shot, mark: Mark) {
-  state.change(
+  changes.make(
     "Delete a mark from shot {shot.number}",
     [:shot(shot)],
     shoot => shoot.remove_mark(shot.number, mark),
@@ -34,7 +35,7 @@ pub fn remove_mark(shot: Shot, mark: Mark) {
 
 // `timecode` was read at the rate that this tab shows.
 pub fn save_shot(shot: Shot, title: Str, end: Second, clip: Str, timecode: Timecode?) {
-  state.change("Edit shot {shot.number}", [:shot(shot), :rate(state.shoot.rate)], shoot => {
+  changes.make("Edit shot {shot.number}", [:shot(shot), :rate(state.shoot.rate)], shoot => {
     shoot.name_shot(shot.number, title.trim())
     shoot.locate_shot(shot.number, unicode.trim(clip), timecode)
     shoot.shorten_shot(shot.number, end)
@@ -42,7 +43,7 @@ pub fn save_shot(shot: Shot, title: Str, end: Second, clip: Str, timecode: Timec
 }
 
 pub fn confirm(shot: Shot, span: UnwatchedSpan) {
-  state.change(
+  changes.make(
     "Confirm {span_text(span.from, span.to)} of shot {shot.number}",
     [if state.is_finished(shot.number) { Premise.shot(shot) } else { camera_of(state.shoot) }],
     shoot => shoot.confirm(shot.number, span),
@@ -59,7 +60,7 @@ pub action delete_shot(shot: Shot) {
     accept: "Delete",
     is_destructive: true,
   ) {
-    state.change(
+    changes.make(
       "Delete shot {shot.number}",
       [:shot(shot)],
       shoot => shoot.delete_shot(shot.number),

@@ -1,6 +1,7 @@
 // The keyboard's commands. A row of the board has a digit for picture, and the letter below that
 // for sound.
 import widgets/shortcuts { Command, Keys }
+import ./changes
 import ./logging
 import ./navigation
 import ./rules/cast { Track }
@@ -62,8 +63,8 @@ pub fn press(key: KeyEvent) {
   match pressed {
     :roll_or_cut => logging.roll_or_cut()
     :toggle(track) => logging.toggle(track)
-    :undo => state.undo_change()
-    :redo => state.redo_change()
+    :undo => changes.undo()
+    :redo => changes.redo()
     :help => show_help(true)
   }
 }

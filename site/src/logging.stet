@@ -1,4 +1,6 @@
 // What the assistant does while the crew films.
+import ./changes
+import ./history
 import ./rules/cast { Track }
 import ./rules/premise { camera_of, subjects_on }
 import ./rules/smpte { Timecode }
@@ -11,9 +13,9 @@ pub fn roll_or_cut() {
   camera = camera_of(state.shoot)
   if state.is_rolling {
     presence = copy timing.presence
-    state.change_at(now, "Cut", [camera], shoot => shoot.cut(now, presence))
+    changes.make_at(now, "Cut", [camera], shoot => shoot.cut(now, presence))
   } else {
-    state.change_at(now, "Roll", [camera], shoot => shoot.roll(now))
+    changes.make_at(now, "Roll", [camera], shoot => shoot.roll(now))
   }
 }
 
@@ -23,7 +25,7 @@ pub fn toggle(track: Track) {
   direction = if was_on { "out" } else { "in" }
 
   // If another tab has made the same tap, this one mustn't reverse it.
-  state.change_at(
+  changes.make_at(
     now,
     "{track_name(state.shoot.cast, track)}: {direction}",
     if track == :star { [camera_of(state.shoot)] } else { subjects_on(track, state.shoot.cast) },
@@ -32,7 +34,7 @@ pub fn toggle(track: Track) {
 }
 
 pub fn note_star(note: Str) {
-  state.change_at(
+  changes.make_at(
     timing.now(),
     "Describe a star",
     [camera_of(state.shoot)],
@@ -43,13 +45,13 @@ pub fn note_star(note: Str) {
 
 pub fn finish_note(note: Str) {
   note_star(note.trim())
-  state.end_typing()
+  history.end_typing()
 }
 
 // `timecode` was read at the rate that this tab shows.
 pub fn start_sync(timecode: Timecode) {
   now = timing.now()
-  state.change_at(
+  changes.make_at(
     now,
     "Sync at {timecode.written(state.shoot.rate)}",
     [:title(state.shoot.title), :rate(state.shoot.rate)],
@@ -58,5 +60,5 @@ pub fn start_sync(timecode: Timecode) {
 }
 
 pub fn stop_sync() {
-  state.change("Stop the sync", [:title(state.shoot.title)], shoot => shoot.stop_sync())
+  changes.make("Stop the sync", [:title(state.shoot.title)], shoot => shoot.stop_sync())
 }

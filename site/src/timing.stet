@@ -1,8 +1,10 @@
 // Tells the time for the whole page, and notes when it's on screen. rules/timekeeper.stet and
 // rules/presence.stet say how.
+import browser
 import storage
 import ./rules/presence { Presence }
 import ./rules/timekeeper { Timekeeper }
+import ./state
 
 // This is a port so that a test can set the date back.
 pub port Device {
@@ -42,8 +44,21 @@ fn by_stopwatch(steady: MonotonicTime) -> Moment {
   if @stopwatch is some(it) { it.time + (steady - it.started) } else { @latest }
 }
 
+// This wakes as each second of the shot begins. Times come from the clock and not from counting,
+// so a reload or a sleeping screen loses nothing. Closing a tab hides it first.
+task follow_clock {
+  restart on state.shoot.recording.started
+
+  started = copy (state.shoot.recording.started else return)
+  document.on_visibilitychange(_ => if Window.is_visible() { _ = now() } else { note_hidden() })
+  loop {
+    elapsed = now() - started
+    await sleep(Duration.from_ms(1000 - elapsed.ms().floor_mod(1000)))
+  }
+}
+
 // This goes by the stopwatch, since a jump in the date isn't time on screen.
-pub fn note_hidden() {
+fn note_hidden() {
   time = by_stopwatch(Clock.monotonic())
   @on_screen.change(it => it.note_leaving(time))
 }

@@ -1,6 +1,7 @@
 // The question before a backup replaces the open shoot. It follows what other tabs record.
 import widgets/dialog
 import widgets/toasts
+import ../changes
 import ../navigation
 import ../rules/backup_effects { Kept, Loss, current_name, kept_by, losses_of }
 import ../rules/cast { Cast, Subject }
@@ -29,7 +30,7 @@ pub view BackupQuestion(backup: Shoot, on.close, on.open) {
     if @is_asking_again { return }
 
     chosen = copy backup
-    if state.change(
+    if changes.make(
       "Open a backup",
       [:title(@replaced)],
       shoot => shoot = chosen.opened_over(shoot.cast),

@@ -2,6 +2,7 @@
 import icons { Icon }
 import widgets/dialog
 import widgets/menus
+import ../changes
 import ../keys
 import ../navigation
 import ../rules/shoot { Shoot }
@@ -87,7 +88,7 @@ pub view ShootNotices() {
 }
 
 fn rename(old_title: Str, title: Str) {
-  state.change("Rename the shoot", [:title(old_title)], shoot => {
+  changes.make("Rename the shoot", [:title(old_title)], shoot => {
     shoot.title = title
     shoot.is_sample = false
   })
@@ -104,12 +105,12 @@ action change_rate(rate: Rate) {
     accept: "Change",
     is_destructive: true,
   ) {
-    state.change("Change the frame rate", [:title(title)], shoot => shoot.set_rate(rate))
+    changes.make("Change the frame rate", [:title(title)], shoot => shoot.set_rate(rate))
   }
 }
 
 fn start(title: Str) {
-  if state.change("Start a new shoot", [:title(state.shoot.title)], shoot => shoot = Shoot(title)) {
+  if changes.make("Start a new shoot", [:title(state.shoot.title)], shoot => shoot = Shoot(title)) {
     navigation.start_over()
   }
 }

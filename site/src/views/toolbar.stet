@@ -1,6 +1,8 @@
 // The buttons at the top of every screen.
 import icons { Icon }
+import ../changes
 import ../figures
+import ../history
 import ../navigation
 import ../rules/shot_time { time_text }
 import ../state
@@ -22,8 +24,8 @@ pub view Toolbar() {
       class="ghost icon"
       aria-label="Undo"
       data-tip="Undo"
-      disabled={not state.history.can_undo()}
-      on.click={state.undo_change()}
+      disabled={not history.can_undo}
+      on.click={changes.undo()}
     >
       <Icon name={icons.undo_2}/>
     </button>
@@ -31,8 +33,8 @@ pub view Toolbar() {
       class="ghost icon"
       aria-label="Redo"
       data-tip="Redo"
-      disabled={not state.history.can_redo()}
-      on.click={state.redo_change()}
+      disabled={not history.can_redo}
+      on.click={changes.redo()}
     >
       <Icon name={icons.redo_2}/>
     </button>

@@ -1,3 +1,4 @@
+// Undo and Redo, and changes that meet another tab's save.
 import test_tabs { css, open_tab, role, wait }
 import ./helpers { cleared, last_toast, newest_shot, record, rolled_for, save_unheard, start_shoot }
 import ./rules/shot_time { read_time }
