@@ -1,7 +1,9 @@
 import json
 import test_tabs { BrowserTab, css, open_tab, wait }
 import ./documents { backup_text }
-import ./helpers { ask_to_open, cleared, exported, go_to, open_saved }
+import ./helpers {
+  ask_to_open, cleared, exported, go_to, last_toast, newest_shot, open_saved, ranking, record,
+}
 import ./rules/cast { Subject }
 import ./rules/examples { mark, start, watched }
 import ./rules/shoot { Shoot }
@@ -11,6 +13,26 @@ with test_tabs
 test "a first visit opens the sample" {
   tab = open_tab("/")
   expect tab.texts(css("h1")) == ["Last Day at Café Marisol"]
+}
+
+test "README.md's example runs as it's shown" {
+  tab = open_tab("/")
+  tab.click("Roll")
+  for (pause, clock, button) in [(5.5s, "0:05", "Star this"), (14s, "0:19", "Cut")] {
+    wait(pause)
+    expect tab.texts(css(".clock")) == [clock]
+    tab.click(button)
+  }
+
+  expect newest_shot(tab) == "0:00 of 0:20 cleared" and cleared(tab)[1] == "0:42"
+  go_to(tab, "Whom to ask")
+  expect ranking(tab)[0] == "Walter +1:10" and tab.texts(css(".gain"))[0] == "+1:10 starred"
+  expect tab.texts(css(".request"))[0] == "Ask for a release. That frees 1:48 in all."
+  record(tab, "Walter", "Signed")
+  expect last_toast(tab)
+    == "Walter: Signed. Updated shots 2 and 4. Cleared footage goes from 1:58 to 3:46."
+  go_to(tab, "Shots")
+  expect newest_shot(tab) == "0:20 of 0:20 cleared" and tab.is_visible("2:10 of 2:30 cleared")
 }
 
 // Thirty people take turns in ten-minute shots, and all but the first have signed. A new turn
